@@ -1,0 +1,83 @@
+// The sea is the sum of the waves that are crossing it.
+import ./motion { Motion }
+import ./ticks { seconds }
+import ./vector { Vector, xy }
+import ./waves { Echo, Rhythm, Swell, echo_interval, echo_life, swell_life }
+
+const max_swells = 64
+const tallest_swell = 60.0
+
+pub type Sea {
+  pub readonly tick: Int = 0,
+  pub readonly last_stirred: Int = 0,
+  pub readonly swells: List<Swell> = [],
+  pub readonly echoes: List<Echo> = [],
+}
+  claim @last_stirred <= @tick
+  claim every swell in @swells { @tick - swell_life < swell.born <= @last_stirred }
+
+// However it was stirred, a sea that's left alone for six seconds has only the echo in it.
+pub proof fn settles(sea: Sea) {
+  claim if sea.tick - sea.last_stirred >= 360 { sea.swells.is_empty() }
+}
+
+pub fn Sea.new() -> Sea { Sea {} }
+pub fn Sea.time(self) -> F64 { seconds(@tick) }
+
+// A full sea takes no more. Dropping its oldest swell would stop any from reaching the canoe.
+pub fn Sea.stir(edit self, rhythm: Rhythm, origin: Vector) {
+  if @swells.size >= max_swells { return }
+  @last_stirred = @tick
+  @swells.push(Swell { rhythm, origin, born: @tick })
+}
+
+pub fn Sea.advance(edit self, island: Vector) {
+  claim @tick == old @tick + 1 and @last_stirred == old @last_stirred
+
+  if @tick % echo_interval == 0 { @echoes.push(Echo { origin: island, born: @tick }) }
+  now = @tick + 1
+  @swells.retain(swell => now - swell.born < swell_life)
+  @echoes.retain(echo => now - echo.born < echo_life)
+  @tick = now
+}
+
+// How strongly one rhythm is running at a point, where 1 is the middle of one fresh swell.
+pub fn Sea.strength_of(self, rhythm: Rhythm, point: Vector) -> F64 {
+  var total = 0.0
+  for swell in @swells {
+    if swell.rhythm == rhythm {
+      total += swell.strength(swell.origin.distance_to(point), @time())
+    }
+  }
+
+  total
+}
+
+pub fn Sea.height_at(self, point: Vector) -> F64 { @height_when(point, @time()) }
+
+fn Sea.height_when(self, point: Vector, time: F64) -> F64 {
+  var stirred = 0.0, echoed = 0.0
+  for swell in @swells {
+    stirred += swell.height(swell.origin.distance_to(point), time)
+  }
+
+  for echo in @echoes { echoed += echo.height(echo.origin.distance_to(point), time) }
+
+  // Swells that pile up level off smoothly.
+  excess = stirred / tallest_swell
+  stirred / (1.0 + excess * excess).sqrt() + echoed
+}
+
+pub fn Sea.motion_at(self, point: Vector) -> Motion {
+  instant = 0.001
+  heave = @height_at(point)
+  Motion {
+    heave,
+    rise: (heave - @height_when(point, @time() - instant)) / instant,
+    tilt: xy(@climb_across(point, xy(0.5, 0.0)), @climb_across(point, xy(0.0, 0.5))),
+  }
+}
+
+fn Sea.climb_across(self, point: Vector, half_step: Vector) -> F64 {
+  @height_at(point + half_step) - @height_at(point - half_step)
+}
