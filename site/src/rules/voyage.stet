@@ -1,0 +1,87 @@
+// The whole scene, a tick at a time.
+import random { Rng }
+import ./canoe { Canoe }
+import ./chart { Chart, landing_distance }
+import ./feeling { feel }
+import ./navigator { Navigator }
+import ./sea { Sea }
+import ./ticks { ticks_per_second }
+import ./vector { Vector, turn_between, xy }
+import ./waves { Rhythm }
+
+pub const shore_leave = 6 * ticks_per_second
+
+pub type Leg = at_sea(since: Int) | landed(since: Int)
+
+pub type Voyage {
+  pub readonly chart: Chart,
+  pub readonly island: Vector,
+  pub readonly canoe: Canoe,
+  pub readonly sea: Sea = Sea(),
+  pub readonly navigator: Navigator = Navigator(),
+  pub readonly leg: Leg = :at_sea(0),
+  pub readonly landfalls: Int = 0,
+  rng: Rng,
+}
+
+// The canoe starts with its stern to the island, so that it has to come round.
+pub fn Voyage.new(chart: Chart, seed: Int) -> Voyage {
+  canoe = Canoe { position: xy(chart.canoe_room().x * 0.2, 0.0), heading: 0.2 }
+  island = chart.place_island(chart.island_room() * -0.85, canoe.position)
+  Voyage { chart, island, canoe, rng: random.new(seed) }
+}
+
+pub fn Voyage.stir(edit self, rhythm: Rhythm, origin: Vector) { @sea.stir(rhythm, origin) }
+
+pub fn Voyage.move_island(edit self, wanted: Vector) {
+  // Nobody on board is told.
+  claim identical(self, Voyage { ..old self, island: @island })
+
+  if @leg is :at_sea(_) { @island = @chart.place_island(wanted, @canoe.position) }
+}
+
+pub fn Voyage.resize(edit self, chart: Chart) {
+  @chart = chart
+  @canoe.position = @canoe.position.kept_within(chart.canoe_room())
+  @island = chart.place_island(@island, @canoe.position)
+}
+
+pub fn Voyage.advance(edit self) {
+  // The navigator goes only by the hull's motion, and forgets the old island after a landfall.
+  claim @navigator == (old @navigator).after(feel(@canoe.motion))
+    or (old @leg is :landed(_) and @navigator == Navigator())
+
+  @sea.advance(@island)
+  @canoe.float_on(@sea)
+  @navigator = @navigator.after(feel(@canoe.motion))
+  match @leg {
+    :at_sea(_) => @sail()
+    :landed(since) => if @sea.tick - since >= shore_leave { @put_to_sea() }
+  }
+}
+
+fn Voyage.sail(edit self) {
+  @canoe.steer(@navigator.answer())
+  next = @canoe.next_position().kept_within(@chart.canoe_room())
+  if next.distance_to(@island) >= landing_distance { @canoe.position = next }
+  if @has_arrived() {
+    @leg = :landed(@sea.tick)
+    @landfalls += 1
+    @canoe.speed = 0.0
+    @canoe.turning = 0.0
+  }
+}
+
+// Drifting up to the island doesn't count. The navigator has to have brought the canoe in.
+fn Voyage.has_arrived(self) -> Bool {
+  offset = @island - @canoe.position
+  @navigator.answer() is not none
+    and offset.length() < landing_distance + 2.0
+    and turn_between(@canoe.heading, offset.angle()).abs() < 0.2
+}
+
+fn Voyage.put_to_sea(edit self) {
+  @island = @chart.far_shore(@canoe.position, edit @rng)
+  @navigator = Navigator()
+  @leg = :at_sea(@sea.tick)
+}

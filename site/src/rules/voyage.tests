@@ -1,0 +1,103 @@
+import ./bearing
+
+pub fn new_voyage(seed: Int = 1) -> Voyage { Voyage(Chart(xy(630.0, 430.0)), seed) }
+
+// Two bytes pick any point on the chart.
+fn Voyage.point(self, bytes: (u8, u8)) -> Vector {
+  corner = @chart.corner
+  xy((F64(bytes.0) / 127.5 - 1.0) * corner.x, (F64(bytes.1) / 127.5 - 1.0) * corner.y)
+}
+
+// How many degrees the arm is from the island, if it's raised.
+fn Voyage.error(self) -> F64? {
+  answer = bearing.to_angle(try @navigator.answer())
+  turn_between(answer, (@island - @canoe.position).angle()).abs().to_degrees()
+}
+
+// The seconds that pass before it's done, or none if that's over the limit.
+fn Voyage.run_until(edit self, limit: Int, is_done: fn(Voyage) -> Bool) -> Int? {
+  for tick in 0..limit * 60 {
+    @advance()
+    if is_done(self) { return tick / 60 }
+  }
+
+  none
+}
+
+test "left alone, the navigator points, the canoe comes round and lands, and a new leg begins" {
+  var voyage = new_voyage()
+  expect voyage.run_until(20, it => it.error() is not none) == 10
+  expect (voyage.error() else 180.0) < 1.0 and voyage.canoe.heading.is_near(0.2, 0.001)
+  expect voyage.run_until(40, it => it.landfalls == 1) is not none
+
+  beach = voyage.island
+  voyage.move_island(xy(500.0, 300.0))
+  expect voyage.island == beach
+  expect voyage.run_until(7, it => it.leg is :at_sea(_)) is not none
+  expect voyage.island.distance_to(voyage.canoe.position) > 500.0 and voyage.error() is none
+}
+
+test "the canoe reaches any island on any chart" (size: (u8, u8), island: (u8, u8)) {
+  set_time_limit(120s)
+  var voyage = Voyage(Chart(xy(F64(size.0), F64(size.1)) * 5.0), 1)
+  voyage.move_island(voyage.point(island))
+  expect voyage.run_until(120, it => it.landfalls == 1 or (it.error() else 0.0) > 2.0) is not none
+  expect voyage.landfalls == 1
+}
+
+type Prank = stir(Rhythm, (u8, u8)) | move_island((u8, u8)) | wait(u8)
+
+test "after any mischief, a settled sea gives the right answer" (pranks: List<Prank>) {
+  set_time_limit(120s)
+  var voyage = new_voyage()
+  for prank in pranks {
+    match prank {
+      :stir(rhythm, at) => voyage.stir(rhythm, voyage.point(at))
+      :move_island(to) => voyage.move_island(voyage.point(to))
+      :wait(ticks) => for _ in 0..ticks { voyage.advance() }
+    }
+  }
+
+  for _ in 0..6 * 60 { voyage.advance() }
+  expect voyage.run_until(15, it => (it.error() else 180.0) < 1.0) is not none
+}
+
+test "stirring never makes the navigator point the wrong way" (
+  stirs: List<(Rhythm, (u8, u8), u8)>,
+) {
+  set_time_limit(120s)
+  var voyage = new_voyage()
+  for (rhythm, at, pause) in stirs {
+    voyage.stir(rhythm, voyage.point(at))
+    for _ in 0..2 * Int(pause) {
+      voyage.advance()
+      expect (voyage.error() else 0.0) < 6.0
+    }
+  }
+}
+
+test "the answer waits for as long as the mischief lasts" {
+  rhythm = each(Rhythm.all)
+  var voyage = new_voyage()
+  for tick in 0..30 * 60 {
+    if tick % 20 == 0 { voyage.stir(rhythm, xy(300.0, 300.0)) }
+    voyage.advance()
+    expect voyage.error() is none
+  }
+
+  expect voyage.run_until(15, it => it.error() is not none) is not none
+}
+
+test "the navigator learns that the island has moved only when its echo arrives" {
+  var moved = new_voyage()
+  for _ in 0..12 * 60 { moved.advance() }
+  var unmoved = copy moved
+  moved.move_island(xy(-500.0, 340.0))
+  for _ in 0..2 * 60 {
+    moved.advance()
+    unmoved.advance()
+  }
+
+  expect moved.navigator == unmoved.navigator and moved.error() is not none
+  expect moved.run_until(2, it => it.error() is none) is not none
+}
