@@ -1,0 +1,28 @@
+// Puts the whole picture together, from back to front.
+import browser
+import ../rules/ticks { seconds }
+import ../rules/voyage { Voyage, shore_leave }
+import ./camera { Camera }
+import ./ink { Pen, eased }
+import ./island
+import ./sky
+import ./water
+
+pub fn draw(pen: Pen, camera: Camera, voyage: Voyage) {
+  time = voyage.sea.time()
+  ink.at(pen, camera.origin(), () => {
+    pen.scale(camera.zoom(), camera.zoom())
+    sky.draw(pen, camera.sea_corner(), time)
+    water.draw(pen, voyage.sea, camera.sea_corner())
+    island.draw(pen, voyage.island, island_size(voyage), time)
+  })
+}
+
+// One island dwindles as the canoe leaves it, and the next grows.
+fn island_size(voyage: Voyage) -> F64 {
+  match voyage.leg {
+    :at_sea(0) => 1.0
+    :at_sea(since) => eased(seconds(voyage.sea.tick - since))
+    :landed(since) => eased(seconds(since + shore_leave - voyage.sea.tick))
+  }
+}
