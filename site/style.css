@@ -34,4 +34,35 @@ main {
   user-select: none;
 }
 
-.sea { display: block; width: 100%; height: 100%; touch-action: none; }
+.sea { display: block; width: 100%; height: 100%; touch-action: none; cursor: pointer; }
+.sea.can-lift { cursor: grab; }
+.sea.carrying { cursor: grabbing; }
+
+main > footer {
+  display: flex;
+  align-items: center;
+  gap: 8px 20px;
+  padding: 12px 0 8px;
+}
+
+.gestures { display: flex; gap: 7px; }
+
+.ticket {
+  gap: 8px;
+  height: 48px;
+  padding: 0 11px;
+  border: 2px solid var(--navy);
+  background: var(--gold);
+  box-shadow: 2px 2px 0 var(--navy);
+  color: var(--navy);
+  line-height: 1.15;
+  text-align: left;
+  white-space: nowrap;
+}
+
+.ticket:hover { background: #fad577; }
+.ticket:active { translate: 2px 2px; box-shadow: none; }
+.ticket.working { background: var(--red); color: white; }
+.ticket b { display: block; font-size: 0.9rem; font-weight: 800; letter-spacing: 0.06em; text-transform: uppercase; }
+.ticket small { display: block; color: inherit; font-size: 0.75rem; font-style: italic; }
+.gestures svg { width: 28px; height: 24px; fill: none; stroke: currentColor; stroke-width: 2.4; stroke-linecap: round; stroke-linejoin: round; }

@@ -1,15 +1,29 @@
 import browser
+import ./controls
 import ./show
 
 view Page() {
-  <main>
+  <main on.keydown={controls.press_key(event)}>
     <div class="stage">
-      <canvas
-        class="sea"
-        role="img"
-        aria-label="The sea"
-        on.mount={await show.run(element)}
-      ></canvas>
+      <Sea/>
     </div>
+    <footer>
+      <controls.Gestures/>
+    </footer>
   </main>
+}
+
+view Sea() {
+  <canvas
+    class="sea"
+    class.can-lift={show.is_over_island}
+    class.carrying={show.hands.is_carrying()}
+    role="img"
+    aria-label="The sea"
+    on.mount={await show.run(element)}
+    on.pointerdown={show.press(event)}
+    on.pointermove={show.move(event)}
+    on.pointerup={show.lift(event)}
+    on.pointercancel={show.cancel(event)}
+  ></canvas>
 }

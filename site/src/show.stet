@@ -3,14 +3,38 @@ import browser
 import ./art/camera { Camera }
 import ./art/ink
 import ./art/scene
+import ./rules/hands { Hands }
 import ./rules/ticks { tick_seconds }
+import ./rules/vector { Vector, xy }
 import ./rules/voyage { Voyage }
+import ./rules/waves { Rhythm }
 
 // A hidden tab gets no frames, so a longer gap than this isn't caught up with.
 const longest_frame_seconds = 0.3
 
 var camera = Camera { width: 1280.0, height: 720.0 }
 pub var voyage = Voyage(@camera.chart(), 0)
+pub var hands = Hands()
+var pointer: Vector? = none
+
+pub live is_over_island = @pointer is some(point) and @voyage.can_lift_island_at(point)
+
+pub fn press(event: PointerEvent) {
+  if event.button == 0 { @hands.press(event.id, point_of(event), @voyage) }
+}
+
+pub fn move(event: PointerEvent) {
+  point = point_of(event)
+  @pointer = point
+  @hands.move(event.id, point, edit @voyage)
+}
+
+pub fn lift(event: PointerEvent) { @hands.lift(event.id, edit @voyage) }
+pub fn cancel(event: PointerEvent) { @hands.cancel(event.id) }
+pub fn demonstrate(rhythm: Rhythm) { @hands.demonstrate(rhythm, @voyage) }
+pub fn push_island(step: Vector) { @voyage.move_island(@voyage.island + step) }
+
+fn point_of(event: PointerEvent) -> Vector { @camera.to_sea(xy(event.x, event.y)) }
 
 pub fn run(canvas: HTMLCanvasElement) {
   @camera = camera_of(canvas)
@@ -30,7 +54,10 @@ pub fn run(canvas: HTMLCanvasElement) {
   }
 }
 
-fn advance() { @voyage.advance() }
+fn advance() {
+  @hands.advance(edit @voyage)
+  @voyage.advance()
+}
 
 fn camera_of(canvas: HTMLCanvasElement) -> Camera {
   Camera { width: F64(canvas.client_width), height: F64(canvas.client_height) }
@@ -44,5 +71,5 @@ fn paint(canvas: HTMLCanvasElement) {
 
   pen = ink.pen_for(canvas, @camera.width, @camera.height, min(window.device_pixel_ratio, 2.0))
     else return
-  scene.draw(pen, @camera, @voyage)
+  scene.draw(pen, @camera, @voyage, @hands)
 }

@@ -20,12 +20,6 @@ pub fn draw(pen: Pen, place: Vector, size: F64, time: F64) {
   })
 }
 
-// Whether the island's picture covers this point of the sea. Its peak stands up in front of the
-// water to the north.
-pub fn covers(place: Vector, point: Vector) -> Bool {
-  point.distance_to(place - xy(0.0, 25.0)) < 118.0
-}
-
 fn draw_reef(pen: Pen, time: F64) {
   reef = ink.oval(0.0, 4.0, 106.0, 50.0)
   pen.set_line_dash([0.1, 15.3])

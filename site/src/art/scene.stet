@@ -1,20 +1,24 @@
 // Puts the whole picture together, from back to front.
 import browser
+import ../rules/hands { Hands }
 import ../rules/ticks { seconds }
 import ../rules/voyage { Voyage, shore_leave }
 import ./camera { Camera }
 import ./ink { Pen, eased }
 import ./island
 import ./sky
+import ./wakes
 import ./water
 
-pub fn draw(pen: Pen, camera: Camera, voyage: Voyage) {
+pub fn draw(pen: Pen, camera: Camera, voyage: Voyage, hands: Hands) {
   time = voyage.sea.time()
   ink.at(pen, camera.origin(), () => {
     pen.scale(camera.zoom(), camera.zoom())
     sky.draw(pen, camera.sea_corner(), time)
     water.draw(pen, voyage.sea, camera.sea_corner())
+    wakes.draw(pen, hands)
     island.draw(pen, voyage.island, island_size(voyage), time)
+    wakes.draw_gloves(pen, hands)
   })
 }
 

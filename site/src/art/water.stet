@@ -16,7 +16,7 @@ const column_gap = 11.0
 const scallop: List<F64> = [9.0, 3.2, 0.7, 0.0, 1.2, 4.2]
 
 // A point on a row's top edge, and how far down from it each ink reaches.
-data Mark { x: F64, y: F64, red: F64, gold: F64 }
+data Mark { x: F64, y: F64, red: F64, gold: F64, foam: F64 }
 
 pub fn draw(pen: Pen, sea: Sea, corner: Vector) {
   count = (2.0 * corner.y / row_gap).to_int_clamped(0, 200) + 5
@@ -26,6 +26,7 @@ pub fn draw(pen: Pen, sea: Sea, corner: Vector) {
     draw_band(pen, rows[row], rows[row + 1], if row % 2 == 0 { ink.blue } else { ink.deep_blue })
     draw_ribbon(pen, rows[row], ink.red, mark => mark.red)
     draw_ribbon(pen, rows[row], ink.gold, mark => mark.gold)
+    draw_ribbon(pen, rows[row], ink.paper, mark => mark.foam)
   }
 
   draw_echoes(pen, sea, corner)
@@ -44,8 +45,9 @@ fn marks_of(row: Int, sea: Sea, corner: Vector) -> List<Mark> {
     Mark {
       x: point.x,
       y: y * slant - height * 0.8 - peak,
-      red: (glow + height.abs() * 0.9).clamp(0.0, 24.0),
-      gold: (glow * 0.7 - 2.5 + height * 0.6).clamp(0.0, 13.0),
+      red: (glow + height.abs() * 0.8).clamp(0.0, 13.0 + peak * 0.5),
+      gold: (glow * 0.7 - 2.5 + height * 0.7).clamp(0.0, 10.0 + peak * 0.3),
+      foam: (min(height * 0.3, 8.0) + peak * 0.6 - 8.0).clamp(0.0, 6.0),
     }
   })
 }

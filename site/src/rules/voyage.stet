@@ -33,6 +33,11 @@ pub fn Voyage.new(chart: Chart, seed: Int) -> Voyage {
 
 pub fn Voyage.stir(edit self, rhythm: Rhythm, origin: Vector) { @sea.stir(rhythm, origin) }
 
+// The island can be held by its peak too, which stands in front of the water to the north.
+pub fn Voyage.can_lift_island_at(self, point: Vector) -> Bool {
+  @leg is :at_sea(_) and point.distance_to(@island - xy(0.0, 30.0)) < 120.0
+}
+
 pub fn Voyage.move_island(edit self, wanted: Vector) {
   // Nobody on board is told.
   claim identical(self, Voyage { ..old self, island: @island })

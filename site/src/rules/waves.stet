@@ -6,9 +6,9 @@ import ./vector { Vector }
 
 // A period is the seconds between crests, and a length is the seconds that a swell takes to pass.
 pub table Rhythm | period: F64 | length: F64 | speed: F64 | height: F64 {
-  knock          | 0.3         | 0.45        | 520.0      | 20.0
-  chop           | 0.4         | 0.8         | 360.0      | 11.0
-  whirl          | 0.8         | 1.2         | 330.0      | 17.0
+  knock          | 0.3         | 0.45        | 520.0      | 30.0
+  chop           | 0.4         | 0.8         | 360.0      | 19.0
+  whirl          | 0.8         | 1.2         | 330.0      | 22.0
   roll           | 2.0         | 2.4         | 300.0      | 30.0
 }
 

@@ -1,0 +1,100 @@
+// The hands that are in the sea. Each one either stirs the water or carries the island.
+import math { tau }
+import ./stroke { Stroke }
+import ./ticks { seconds, ticks_per_second }
+import ./vector { Vector, toward, xy }
+import ./voyage { Voyage }
+import ./waves { Rhythm }
+
+const demonstration_ticks = 5 * ticks_per_second
+const ticks_between_taps = 50
+
+// The offset is from the pointer to the middle of the island.
+data Carrier { pointer: Int, offset: Vector }
+
+// The ringmaster's glove, which shows how a rhythm is made by really making it.
+pub data Glove { stroke: Stroke, middle: Vector, age: Int = 0, ticks_left: Int = 0 }
+
+pub type Hands {
+  pub readonly strokes: Map<Int, Stroke> = Map(),
+  pub readonly gloves: Map<Rhythm, Glove> = Map(),
+  carrier: Carrier? = none,
+}
+
+pub fn Hands.new() -> Hands { Hands {} }
+pub fn Hands.is_carrying(self) -> Bool { @carrier is not none }
+
+pub fn Hands.press(edit self, pointer: Int, point: Vector, voyage: Voyage) {
+  if @carrier is none and voyage.can_lift_island_at(point) {
+    @carrier = Carrier { pointer, offset: voyage.island - point }
+  } else {
+    @strokes[pointer] = Stroke(point)
+  }
+}
+
+pub fn Hands.move(edit self, pointer: Int, point: Vector, edit voyage: Voyage) {
+  if edit @strokes.get(pointer) is some(stroke) { stroke.position = point }
+  if @carrier is some(carrier) and carrier.pointer == pointer {
+    voyage.move_island(point + carrier.offset)
+  }
+}
+
+pub fn Hands.lift(edit self, pointer: Int, edit voyage: Voyage) {
+  if @strokes.get(pointer) is some(stroke) and stroke.parting_swell() is some(rhythm) {
+    voyage.stir(rhythm, stroke.position)
+  }
+
+  @cancel(pointer)
+}
+
+pub fn Hands.cancel(edit self, pointer: Int) {
+  _ = @strokes.swap_remove(pointer)
+  if @carrier?.pointer == pointer { @carrier = none }
+}
+
+// Asking again while a glove is at work keeps it going for longer.
+pub fn Hands.demonstrate(edit self, rhythm: Rhythm, voyage: Voyage) {
+  (across, down) = glove_station(rhythm)
+  middle = xy(across * voyage.chart.corner.x, down * voyage.chart.corner.y)
+  fresh = Glove { stroke: Stroke(middle + gesture(rhythm, 0.0)), middle }
+  @gloves.get_or_insert(rhythm, fresh).ticks_left = demonstration_ticks
+}
+
+pub fn Hands.advance(edit self, edit voyage: Voyage) {
+  if voyage.leg is :landed(_) { @carrier = none }
+  for _, edit stroke in @strokes { stir_with(edit stroke, edit voyage) }
+  for rhythm, edit glove in @gloves { glove.perform(rhythm, edit voyage) }
+  @gloves.retain((_, glove) => glove.ticks_left > 0)
+}
+
+fn stir_with(edit stroke: Stroke, edit voyage: Voyage) {
+  if stroke.advance() is some(rhythm) { voyage.stir(rhythm, stroke.position) }
+}
+
+fn Glove.perform(edit self, rhythm: Rhythm, edit voyage: Voyage) {
+  if rhythm == :knock and @age % ticks_between_taps == 0 { voyage.stir(:knock, @middle) }
+  @age += 1
+  @ticks_left -= 1
+  @stroke.position = @middle + gesture(rhythm, seconds(@age))
+  stir_with(edit @stroke, edit voyage)
+}
+
+// How far a tapping glove is through its tap, from 0 to 1.
+pub fn Glove.tap_progress(self) -> F64 { F64(@age % ticks_between_taps) / F64(ticks_between_taps) }
+
+// Each glove has its own part of the chart, so that they can all work at once.
+table glove_station(rhythm: Rhythm) -> (F64, F64) {
+  :chop  => (-0.68, 0.45)
+  :roll  => (0.62, 0.55)
+  :whirl => (0.7, -0.5)
+  :knock => (-0.72, -0.2)
+}
+
+fn gesture(rhythm: Rhythm, time: F64) -> Vector {
+  match rhythm {
+    :chop => xy(60.0 * (tau * 3.5 * time).sin(), 50.0 * (tau * 0.4 * time).sin())
+    :roll => xy(110.0 * (tau * 0.3 * time).sin(), 0.0)
+    :whirl => toward(tau * 1.3 * time) * 70.0
+    :knock => Vector {}
+  }
+}

@@ -1,0 +1,42 @@
+import ./chart { Chart }
+
+fn new_voyage() -> Voyage { Voyage(Chart(xy(630.0, 430.0)), 1) }
+
+test "each glove raises its own rhythm and no other, and then leaves" {
+  rhythm = each(Rhythm.all)
+  var voyage = new_voyage(), hands = Hands()
+  hands.demonstrate(rhythm, voyage)
+  for _ in 0..300 { hands.advance(edit voyage) }
+  expect voyage.sea.swells.size >= 6 and voyage.sea.swells.all(swell => swell.rhythm == rhythm)
+  expect hands.gloves.is_empty()
+}
+
+test "one finger carries the island while another, which came down on it too, taps the water" {
+  var voyage = new_voyage(), hands = Hands()
+  start = voyage.island
+  hands.press(1, start + xy(30.0, 0.0), voyage)
+  hands.press(2, start, voyage)
+  hands.move(1, xy(-400.0, 200.0), edit voyage)
+  hands.move(2, start + xy(1.0, 0.0), edit voyage)
+  hands.lift(2, edit voyage)
+  expect voyage.island.distance_to(xy(-430.0, 200.0)) < 1e-9 and hands.is_carrying()
+
+  hands.lift(1, edit voyage)
+  expect voyage.sea.swells.map(swell => swell.rhythm) == [:knock] and not hands.is_carrying()
+}
+
+test "a touch that's canceled raises nothing" {
+  var voyage = new_voyage(), hands = Hands()
+  hands.press(1, xy(300.0, 300.0), voyage)
+  hands.cancel(1)
+  hands.lift(1, edit voyage)
+  expect voyage.sea.swells.is_empty()
+}
+
+test "a landfall takes the island out of the hand that holds it" {
+  var voyage = new_voyage(), hands = Hands()
+  hands.press(1, voyage.island, voyage)
+  while voyage.landfalls == 0 { voyage.advance() }
+  hands.advance(edit voyage)
+  expect not hands.is_carrying()
+}
