@@ -5,6 +5,9 @@ import ../rules/vector { Vector, xy }
 
 pub const slant = 0.66
 
+// Waves are drawn at this much of their height.
+pub const relief = 0.8
+
 // The sky takes this much of the canvas's height, and style.css fits the title into it.
 const sky_share = 0.2
 

@@ -62,6 +62,13 @@ pub fn limb(pen: Pen, path: Str, color: Str, width: F64) {
   line(pen, path, color: color, width: width)
 }
 
+// A row of overlapping bubbles along a path.
+pub fn foam(pen: Pen, path: Str, width: F64) {
+  pen.set_line_dash([0.1, 14.0])
+  line(pen, path, color: paper, width: width)
+  pen.set_line_dash(List<F64>())
+}
+
 pub fn dot(pen: Pen, x: F64, y: F64, radius: F64, color: Str) {
   pen.fill_style = color
   pen.begin_path()
@@ -76,6 +83,10 @@ pub fn oval(x: F64, y: F64, across: F64, down: F64) -> Text {
 
 pub fn through(points: [Vector]) -> Text {
   "M" + points.map(point => "{point.x} {point.y}").join("L")
+}
+
+pub fn curve(from: Vector, bend: Vector, to: Vector) -> Text {
+  "M{from.x} {from.y}Q{bend.x} {bend.y} {to.x} {to.y}"
 }
 
 pub fn around(points: [Vector]) -> Text { through(points) + "Z" }

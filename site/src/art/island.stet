@@ -22,9 +22,7 @@ pub fn draw(pen: Pen, place: Vector, size: F64, time: F64) {
 
 fn draw_reef(pen: Pen, time: F64) {
   reef = ink.oval(0.0, 4.0, 106.0, 50.0)
-  pen.set_line_dash([0.1, 15.3])
-  ink.line(pen, reef, color: ink.paper, width: 15.0 + 3.0 * (time * 5.2).sin())
-  pen.set_line_dash(List<F64>())
+  ink.foam(pen, reef, 16.0 + 3.0 * (time * 5.2).sin())
   ink.fill(pen, reef, ink.pale_blue)
 }
 

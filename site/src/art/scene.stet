@@ -7,6 +7,7 @@ import ./camera { Camera }
 import ./ink { Pen, eased }
 import ./island
 import ./sky
+import ./vessel
 import ./wakes
 import ./water
 
@@ -17,7 +18,10 @@ pub fn draw(pen: Pen, camera: Camera, voyage: Voyage, hands: Hands) {
     sky.draw(pen, camera.sea_corner(), time)
     water.draw(pen, voyage.sea, camera.sea_corner())
     wakes.draw(pen, hands)
-    island.draw(pen, voyage.island, island_size(voyage), time)
+    is_island_behind = voyage.island.y < voyage.canoe.position.y
+    if is_island_behind { island.draw(pen, voyage.island, island_size(voyage), time) }
+    vessel.draw(pen, voyage)
+    if not is_island_behind { island.draw(pen, voyage.island, island_size(voyage), time) }
     wakes.draw_gloves(pen, hands)
   })
 }

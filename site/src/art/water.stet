@@ -6,7 +6,7 @@ import ../rules/sea { Sea }
 import ../rules/ticks { seconds }
 import ../rules/vector { Vector, toward, xy }
 import ../rules/waves { echo_interval, echo_life, echo_speed }
-import ./camera { project, slant }
+import ./camera { project, relief, slant }
 import ./ink { Pen }
 
 const row_gap = 29.0
@@ -44,7 +44,7 @@ fn marks_of(row: Int, sea: Sea, corner: Vector) -> List<Mark> {
     glow = sunset_glow(point, corner, sea.time()) + peak * 0.3
     Mark {
       x: point.x,
-      y: y * slant - height * 0.8 - peak,
+      y: y * slant - height * relief - peak,
       red: (glow + height.abs() * 0.8).clamp(0.0, 13.0 + peak * 0.5),
       gold: (glow * 0.7 - 2.5 + height * 0.7).clamp(0.0, 10.0 + peak * 0.3),
       foam: (min(height * 0.3, 8.0) + peak * 0.6 - 8.0).clamp(0.0, 6.0),
@@ -102,7 +102,7 @@ fn draw_echoes(pen: Pen, sea: Sea, corner: Vector) {
     for dot in 0..dots {
       point = echo.origin + toward(tau * F64(dot) / F64(dots)) * radius
       if not point.is_within(corner) { continue }
-      foam = project(point, sea.height_at(point) * 0.8)
+      foam = project(point, sea.height_at(point) * relief)
       pen.move_to(foam.x, foam.y)
       pen.arc(foam.x, foam.y, 1.6 + radius / 700.0, 0, tau)
     }
