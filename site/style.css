@@ -66,3 +66,35 @@ main > footer {
 .ticket b { display: block; font-size: 0.9rem; font-weight: 800; letter-spacing: 0.06em; text-transform: uppercase; }
 .ticket small { display: block; color: inherit; font-size: 0.75rem; font-style: italic; }
 .gestures svg { width: 28px; height: 24px; fill: none; stroke: currentColor; stroke-width: 2.4; stroke-linecap: round; stroke-linejoin: round; }
+
+.navigator {
+  display: grid;
+  flex: 1;
+  grid-template-columns: auto minmax(0, 1fr);
+  gap: 4px 10px;
+  min-width: 0;
+}
+
+.navigator canvas {
+  grid-row: span 2;
+  width: 56px;
+  height: 56px;
+  border: 2px solid var(--navy);
+  border-radius: 50%;
+  background: var(--blue);
+}
+
+.navigator p { align-self: end; margin: 0; font-size: 0.95rem; font-weight: 700; line-height: 1.15; }
+
+.navigator progress {
+  width: min(100%, 22rem);
+  height: 12px;
+  border: 2px solid var(--navy);
+  border-radius: 6px;
+  background: var(--paper);
+  appearance: none;
+}
+
+.navigator progress::-webkit-progress-bar { height: 8px; background: var(--paper); }
+.navigator progress::-webkit-progress-value { background: var(--red); transition: none; }
+.navigator progress::-moz-progress-bar { background: var(--red); }

@@ -1,5 +1,6 @@
 import browser
 import ./controls
+import ./log
 import ./show
 
 view Page() {
@@ -8,6 +9,7 @@ view Page() {
       <Sea/>
     </div>
     <footer>
+      <log.Navigator/>
       <controls.Gestures/>
     </footer>
   </main>
@@ -19,7 +21,7 @@ view Sea() {
     class.can-lift={show.is_over_island}
     class.carrying={show.hands.is_carrying()}
     role="img"
-    aria-label="The sea"
+    aria-label={log.description}
     on.mount={await show.run(element)}
     on.pointerdown={show.press(event)}
     on.pointermove={show.move(event)}

@@ -10,6 +10,7 @@ import ./sky
 import ./vessel
 import ./wakes
 import ./water
+import ./wayfinder
 
 pub fn draw(pen: Pen, camera: Camera, voyage: Voyage, hands: Hands) {
   time = voyage.sea.time()
@@ -18,6 +19,10 @@ pub fn draw(pen: Pen, camera: Camera, voyage: Voyage, hands: Hands) {
     sky.draw(pen, camera.sea_corner(), time)
     water.draw(pen, voyage.sea, camera.sea_corner())
     wakes.draw(pen, hands)
+    if voyage.leg is :at_sea(_) {
+      wayfinder.draw_course(pen, voyage.canoe.position, voyage.arm, time)
+    }
+
     is_island_behind = voyage.island.y < voyage.canoe.position.y
     if is_island_behind { island.draw(pen, voyage.island, island_size(voyage), time) }
     vessel.draw(pen, voyage)

@@ -1,5 +1,6 @@
 // The whole scene, a tick at a time.
 import random { Rng }
+import ./arm { Arm }
 import ./canoe { Canoe }
 import ./chart { Chart, landing_distance }
 import ./feeling { feel }
@@ -19,6 +20,7 @@ pub type Voyage {
   pub readonly canoe: Canoe,
   pub readonly sea: Sea = Sea(),
   pub readonly navigator: Navigator = Navigator(),
+  pub readonly arm: Arm = Arm {},
   pub readonly leg: Leg = :at_sea(0),
   pub readonly landfalls: Int = 0,
   rng: Rng,
@@ -59,6 +61,7 @@ pub fn Voyage.advance(edit self) {
   @sea.advance(@island)
   @canoe.float_on(@sea)
   @navigator = @navigator.after(feel(@canoe.motion))
+  @arm.follow(@navigator.answer())
   match @leg {
     :at_sea(_) => @sail()
     :landed(since) => if @sea.tick - since >= shore_leave { @put_to_sea() }

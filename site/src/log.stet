@@ -1,0 +1,43 @@
+// Says in words what the navigator is doing, and what the picture shows.
+import browser
+import ./art/ink
+import ./art/wayfinder
+import ./rules/bearing
+import ./rules/navigator { sure }
+import ./rules/voyage { Voyage }
+import ./show
+
+live status = status_of(show.voyage)
+live percent_sure = show.voyage.navigator.certainty * 100 / sure
+pub live description = description_of(show.voyage)
+
+fn status_of(voyage: Voyage) -> Text {
+  if voyage.leg is :landed(_) {
+    return "Landfall! {voyage.landfalls.with_noun("island", "islands")} found, eyes shut."
+  }
+
+  if voyage.navigator.answer() is some(answer) {
+    return "The navigator points {bearing.name(answer)}."
+  }
+
+  if voyage.sea.swells.is_empty() { return "The navigator feels for the island's echo." }
+  "The navigator waits out your uproar."
+}
+
+fn description_of(voyage: Voyage) -> Text {
+  heading = bearing.name(bearing.of_angle(voyage.canoe.heading))
+  land = bearing.name(bearing.of_angle((voyage.island - voyage.canoe.position).angle()))
+  "A crowded double canoe heads {heading}. The island lies {land}."
+}
+
+fn paint_portrait(canvas: HTMLCanvasElement) {
+  if ink.pen_for(canvas, 64.0, 64.0, 3.0) is some(pen) { wayfinder.draw_portrait(pen) }
+}
+
+pub view Navigator() {
+  <div class="navigator">
+    <canvas aria-hidden="true" on.mount={paint_portrait(element)}></canvas>
+    <p role="status">{@status}</p>
+    <progress aria-label="How sure the navigator is" max="100" value={@percent_sure}></progress>
+  </div>
+}
