@@ -5,6 +5,6 @@ import ./vector { xy }
 pub const rail = xy(150.0, 76.0)
 
 // The corner of the whole canoe, beyond which is open water.
-pub const side = xy(215.0, 172.0)
+pub const side = xy(240.0, 172.0)
 
 pub const height = 32.0

@@ -7,6 +7,7 @@ import ./feeling { feel }
 import ./navigator { Navigator }
 import ./sea { Sea }
 import ./ticks { ticks_per_second }
+import ./troupe { Troupe, are_looked_after }
 import ./vector { Vector, turn_between, xy }
 import ./waves { Rhythm }
 
@@ -21,6 +22,7 @@ pub type Voyage {
   pub readonly sea: Sea = Sea(),
   pub readonly navigator: Navigator = Navigator(),
   pub readonly arm: Arm = Arm {},
+  pub readonly troupe: Troupe = Troupe(),
   pub readonly leg: Leg = :at_sea(0),
   pub readonly landfalls: Int = 0,
   rng: Rng,
@@ -58,10 +60,14 @@ pub fn Voyage.advance(edit self) {
   claim @navigator == (old @navigator).after(feel(@canoe.motion))
     or (old @leg is :landed(_) and @navigator == Navigator())
 
+  // Rescues go on at every tick, at sea or ashore.
+  claim are_looked_after(old @troupe, @troupe)
+
   @sea.advance(@island)
   @canoe.float_on(@sea)
   @navigator = @navigator.after(feel(@canoe.motion))
   @arm.follow(@navigator.answer())
+  @troupe.advance(@sea, @canoe, edit @rng)
   match @leg {
     :at_sea(_) => @sail()
     :landed(since) => if @sea.tick - since >= shore_leave { @put_to_sea() }

@@ -1,0 +1,101 @@
+import random { Rng }
+import ./body { Body }
+import ./deck
+import ./dunking { Dunking }
+import ./species { Species }
+import ./ticks { tick_seconds }
+import ./vector { Vector }
+
+// A rhythm that's weaker than this goes unnoticed.
+const rousing_strength = 0.2
+const seconds_to_calm = 4.0
+
+pub type Place = on_deck | overboard(Dunking)
+
+pub data Passenger {
+  species: Species,
+  berth: Vector,
+  body: Body,
+  place: Place = :on_deck,
+  is_roused: Bool = false,
+  // This builds from 0 to 1 while its rhythm lasts.
+  frenzy: F64 = 0.0,
+}
+
+// What the sea is doing to one passenger. The strength is that of its own rhythm.
+pub data Jolt { strength: F64, tilt: Vector }
+
+pub fn Passenger.new(species: Species, berth: Vector) -> Passenger {
+  Passenger { species, berth, body: Body { spot: berth, gaze: -berth } }
+}
+
+pub fn Passenger.is_wet(self) -> Bool { @place is :overboard(dunking) and dunking.is_wet() }
+
+// From one tick to the next, it's the same passenger. If it was overboard, it's now a tick nearer
+// to the end of its 300, or else standing at its berth.
+pub spec fn is_looked_after(before: Passenger, after: Passenger) -> Bool {
+  if after.species != before.species or not identical(after.berth, before.berth) { return false }
+  :overboard(was) = before.place else return true
+  if after.place is :overboard(now) { return now.elapsed == was.elapsed + 1 }
+  after.place is :on_deck and identical(after.body.spot, before.berth)
+}
+
+pub fn Passenger.advance(edit self, jolt: Jolt, company: [Passenger], edit rng: Rng) {
+  claim is_looked_after(old self, self)
+
+  @is_roused = jolt.strength > rousing_strength
+  change = if @is_roused { 1.0 / @species.temper } else { -1.0 / seconds_to_calm }
+  @frenzy = (@frenzy + change * tick_seconds).clamp(0.0, 1.0)
+  match @place {
+    :on_deck => @tumble(jolt.tilt, company, edit rng)
+    :overboard(dunking) => @be_rescued(dunking)
+  }
+}
+
+fn Passenger.tumble(edit self, tilt: Vector, company: [Passenger], edit rng: Rng) {
+  if not @body.is_airborne() {
+    @make_room(company)
+    if @is_roused {
+      @body.perform(@species, @frenzy, tilt, edit rng)
+    } else {
+      @body.amble_to(@berth)
+    }
+  }
+
+  @body.move()
+  if @body.spot.is_within(deck.rail) { return }
+  if @frenzy > 0.8 and @body.velocity.length() > 40.0 and rng.chance(0.35) {
+    @place = :overboard(Dunking { exit: @body.spot, exit_height: @body.height })
+  }
+
+  @body.bounce_off_rail()
+}
+
+// The smaller of two gives way more. The company includes this passenger, which does no harm, since
+// there's no way to step away from itself.
+fn Passenger.make_room(edit self, company: [Passenger]) {
+  var step = Vector {}
+  for other in company {
+    if other.place is not :on_deck or other.body.is_airborne() { continue }
+    away = @body.spot - other.body.spot
+    reach = @species.radius + other.species.radius
+    overlap = reach - away.length()
+    if overlap > 0.0 {
+      step += away.with_length(0.4 * overlap * (other.species.radius / reach).powi(2))
+    }
+  }
+
+  @body.spot += step
+}
+
+fn Passenger.be_rescued(edit self, trip: Dunking) {
+  if dunking.Elapsed.of(trip.elapsed + 1) is some(elapsed) {
+    next = Dunking { ..trip, elapsed }
+    @body = next.body(@berth)
+    @place = :overboard(next)
+  } else {
+    @body = Body { spot: @berth, gaze: @body.gaze }
+    @place = :on_deck
+    @frenzy = 0.0
+  }
+}

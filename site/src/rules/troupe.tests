@@ -1,0 +1,46 @@
+import ./chart { Chart }
+import ./deck
+import ./hands { Hands }
+import ./voyage { Voyage }
+import ./waves { Rhythm }
+
+fn new_voyage(seed: Int) -> Voyage { Voyage(Chart(xy(630.0, 430.0)), seed) }
+
+// Keeps some rhythms going, and shows each passenger to `watch` at each tick.
+fn play(edit voyage: Voyage, rhythms: [Rhythm], seconds: Int, watch: fn(Passenger)) {
+  var hands = Hands()
+  for _ in 0..seconds * 60 {
+    for rhythm in rhythms { hands.demonstrate(rhythm, voyage) }
+    hands.advance(edit voyage)
+    voyage.advance()
+    for passenger in voyage.troupe.passengers { watch(passenger) }
+  }
+}
+
+expect Troupe().passengers.all(passenger => passenger.berth.is_within(deck.rail))
+
+test "each rhythm throws its own kind about and overboard, and no other" {
+  (rhythm, species) =
+    each((Rhythm.chop, Species.hen), (:roll, :pig), (:whirl, :dog), (:knock, :coconut))
+  var voyage = new_voyage(each(0..5)), thrown = Set<Species>(), soaked = Set<Species>()
+  play(edit voyage, [rhythm], 20, it => {
+    if it.body.height > 0.0 or it.body.velocity.length() > 50.0 { thrown.add(it.species) }
+    if it.is_wet() { soaked.add(it.species) }
+  })
+
+  expect thrown == Set.of([species]) and soaked == Set.of([species])
+}
+
+test "after any storm, all 21 are standing on deck again" (seed: u8, rhythms: List<Rhythm>) {
+  set_time_limit(120s)
+  var voyage = new_voyage(seed), strays = 0
+  play(edit voyage, rhythms, 10, it => {
+    if it.place is not :overboard(_) and not it.body.spot.is_within(deck.rail) { strays += 1 }
+    if it.is_wet() and it.body.spot.is_within(deck.side) { strays += 1 }
+  })
+
+  expect strays == 0
+
+  for _ in 0..15 * 60 { voyage.advance() }
+  expect voyage.troupe.passengers.count(it => it.place is :on_deck and it.body.height == 0.0) == 21
+}
