@@ -17,6 +17,7 @@ pub const pale_blue = "#5fa3cf"
 pub const pale_gold = "#fad577"
 pub const orange = "#e9782a"
 pub const deep_red = "#95201c"
+pub const white = "#fffaf0"
 pub const pink = "#f7a79a"
 pub const deep_pink = "#e7746c"
 pub const green = "#3f8f6b"

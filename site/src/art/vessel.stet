@@ -1,38 +1,55 @@
 // The canoe with everything that's on it, from back to front.
 import browser
+import ../rules/deck
 import ../rules/vector { Vector }
 import ../rules/voyage { Voyage }
 import ./crew { Sailor }
 import ./hulls
 import ./ink { Pen }
 import ./pose { Pose }
+import ./pratfalls
 import ./sail
 import ./wayfinder
 
-type Figure = sail | sailor(Sailor)
-
-fn Figure.spot(self) -> Vector {
-  match self {
-    :sail => sail.spot
-    :sailor(sailor) => sailor.spot
-  }
-}
+type Figure = sail | sailor(Sailor) | passenger(Int)
 
 pub fn draw(pen: Pen, voyage: Voyage) {
-  (pose, time) = (Pose(voyage.canoe), voyage.sea.time())
+  pose = Pose(voyage.canoe)
+  figures = figures_of(voyage).sorted_by(((_, spot)) => pose.nearness(spot).to_int_clamped())
+  for (figure, spot) in figures {
+    if is_behind_hulls(spot, pose) { figure.draw(pen, pose, voyage) }
+  }
+
   hulls.draw_hull(pen, pose, -hulls.offset * pose.facing())
   hulls.draw_hull(pen, pose, hulls.offset * pose.facing())
   hulls.draw_deck(pen, pose)
   wayfinder.draw(pen, pose, voyage.arm)
-
-  var figures = crew.all.map(sailor => Figure.sailor(sailor))
-  figures.push(:sail)
-  for figure in figures.sorted_by(it => pose.nearness(it.spot()).to_int_clamped()) {
-    match figure {
-      :sail => sail.draw(pen, pose, time)
-      :sailor(sailor) => sailor.draw(pen, pose, voyage.canoe, time)
-    }
+  for passenger in voyage.troupe.passengers { pratfalls.draw_shadow(pen, pose, passenger) }
+  for (figure, spot) in figures {
+    if not is_behind_hulls(spot, pose) { figure.draw(pen, pose, voyage) }
   }
 
-  wayfinder.draw_arm(pen, pose, voyage.arm, time)
+  wayfinder.draw_arm(pen, pose, voyage.arm, voyage.sea.time())
+}
+
+// Everything that stands up, with where it stands.
+fn figures_of(voyage: Voyage) -> List<(Figure, Vector)> {
+  var figures: List<(Figure, Vector)> = [(:sail, sail.spot)]
+  for sailor in crew.all { figures.push((:sailor(sailor), sailor.spot)) }
+  for index, it in voyage.troupe.passengers { figures.push((:passenger(index), it.body.spot)) }
+  figures
+}
+
+fn is_behind_hulls(spot: Vector, pose: Pose) -> Bool {
+  (spot.y.abs() > deck.side.y and spot.y * pose.heading.x < 0.0)
+    or (spot.x.abs() > deck.side.x and spot.x * pose.heading.y < 100.0)
+}
+
+fn Figure.draw(self, pen: Pen, pose: Pose, voyage: Voyage) {
+  time = voyage.sea.time()
+  match self {
+    :sail => sail.draw(pen, pose, time)
+    :sailor(sailor) => sailor.draw(pen, pose, voyage.canoe, time)
+    :passenger(index) => pratfalls.draw(pen, pose, voyage.troupe.passengers[index], index, time)
+  }
 }
