@@ -44,11 +44,12 @@ pub fn draw_shadow(pen: Pen, pose: Pose, passenger: Passenger) {
 // The angle by which it has gone head over heels.
 fn tumble_of(passenger: Passenger, time: F64) -> F64 {
   if passenger.place is :overboard(dunking) { return tau * dunking.progress() }
+  if passenger.place is :perched(_) { return 0.2 * (time * 5.0).sin() }
   is_airborne = passenger.body.is_airborne()
   match passenger.species {
     :hen if is_airborne and passenger.frenzy > 0.6 => time * 8.0
     :coconut if is_airborne => time * 11.0
-    :pig => -max(passenger.body.velocity.length() - 40.0, 0.0) / 450.0
+    :pig => -max(passenger.body.velocity.length() - 40.0, 0.0) / 650.0
     else => -passenger.body.climb / 800.0
   }
 }

@@ -36,7 +36,13 @@ pub fn draw(pen: Pen, voyage: Voyage) {
 fn figures_of(voyage: Voyage) -> List<(Figure, Vector)> {
   var figures: List<(Figure, Vector)> = [(:sail, sail.spot)]
   for sailor in crew.all { figures.push((:sailor(sailor), sailor.spot)) }
-  for index, it in voyage.troupe.passengers { figures.push((:passenger(index), it.body.spot)) }
+  passengers = voyage.troupe.passengers
+  for index in List.filled_by(passengers.size, it => it).sorted_by(it => passengers[it].tier()) {
+    // A rider is drawn just after whoever it's standing on.
+    base = if passengers[index].place is :perched(perch) { perch.carrier } else { index }
+    figures.push((:passenger(index), passengers[base].body.spot))
+  }
+
   figures
 }
 

@@ -3,6 +3,7 @@ import ./body { Body }
 import ./deck
 import ./dunking { Dunking }
 import ./species { Species }
+import ./stacking { Perch }
 import ./ticks { tick_seconds }
 import ./vector { Vector }
 
@@ -10,7 +11,7 @@ import ./vector { Vector }
 const rousing_strength = 0.2
 const seconds_to_calm = 4.0
 
-pub type Place = on_deck | overboard(Dunking)
+pub type Place = on_deck | perched(Perch) | overboard(Dunking)
 
 pub data Passenger {
   species: Species,
@@ -27,6 +28,10 @@ pub data Jolt { strength: F64, tilt: Vector }
 
 pub fn Passenger.new(species: Species, berth: Vector) -> Passenger {
   Passenger { species, berth, body: Body { spot: berth, gaze: -berth } }
+}
+
+pub fn Passenger.tier(self) -> Int {
+  if @place is :perched(perch) { perch.tier } else { 0 }
 }
 
 pub fn Passenger.is_wet(self) -> Bool { @place is :overboard(dunking) and dunking.is_wet() }
@@ -48,6 +53,7 @@ pub fn Passenger.advance(edit self, jolt: Jolt, company: [Passenger], edit rng: 
   @frenzy = (@frenzy + change * tick_seconds).clamp(0.0, 1.0)
   match @place {
     :on_deck => @tumble(jolt.tilt, company, edit rng)
+    :perched(perch) => @ride(company[perch.carrier], perch, edit rng)
     :overboard(dunking) => @be_rescued(dunking)
   }
 }
@@ -63,12 +69,40 @@ fn Passenger.tumble(edit self, tilt: Vector, company: [Passenger], edit rng: Rng
   }
 
   @body.move()
-  if @body.spot.is_within(deck.rail) { return }
+  if not @body.spot.is_within(deck.rail) {
+    @hit_rail(edit rng)
+  } else if @frenzy > 0.0 and @body.is_airborne() {
+    @aim_for_a_back(company)
+  }
+}
+
+fn Passenger.hit_rail(edit self, edit rng: Rng) {
   if @frenzy > 0.8 and @body.velocity.length() > 40.0 and rng.chance(0.35) {
     @place = :overboard(Dunking { exit: @body.spot, exit_height: @body.height })
   }
 
   @body.bounce_off_rail()
+}
+
+fn Passenger.aim_for_a_back(edit self, company: [Passenger]) {
+  perch = stacking.nearest_perch(self, company) else return
+  way = company[perch.carrier].body.spot - @body.spot
+  @body.velocity += (way * 7.0 - @body.velocity) * 0.15
+  if @body.climb < 0.0 and way.length() < 30.0 and @body.height.is_near(perch.height, 12.0) {
+    @place = :perched(perch)
+  }
+}
+
+fn Passenger.ride(edit self, carrier: Passenger, perch: Perch, edit rng: Rng) {
+  if not stacking.can_carry(carrier) {
+    @place = :on_deck
+    @body.leap(120.0, edit rng)
+    return
+  }
+
+  // The higher tiers lag further behind, so that a tower leans as it travels.
+  spot = @body.spot + (carrier.body.spot - @body.spot) / (1.0 + 1.6 * F64(perch.tier))
+  @body = Body { spot, height: carrier.body.height + perch.height, gaze: carrier.body.gaze }
 }
 
 // The smaller of two gives way more. The company includes this passenger, which does no harm, since

@@ -31,6 +31,24 @@ test "each rhythm throws its own kind about and overboard, and no other" {
   expect thrown == Set.of([species]) and soaked == Set.of([species])
 }
 
+// Who stood on whom while these rhythms ran.
+fn stacks_from(rhythms: [Rhythm], seed: Int) -> Set<(Species, Species)> {
+  var voyage = new_voyage(seed), stacks = Set<(Species, Species)>()
+  play(edit voyage, rhythms, 12, it => {
+    if it.place is :perched(perch) { stacks.add((it.species, berths[perch.carrier].0)) }
+  })
+
+  stacks
+}
+
+test "it takes both of their rhythms to stack one kind on another" {
+  seed = each(0..5)
+  expect stacks_from([:chop, :roll], seed) == Set.of([(Species.hen, Species.pig)])
+  expect stacks_from([:whirl, :roll], seed) == Set.of([(Species.dog, Species.pig)])
+  expect stacks_from([:knock, :whirl], seed) == Set.of([(Species.coconut, Species.dog)])
+  expect Rhythm.all.all(rhythm => stacks_from([rhythm], seed).is_empty())
+}
+
 test "after any storm, all 21 are standing on deck again" (seed: u8, rhythms: List<Rhythm>) {
   set_time_limit(120s)
   var voyage = new_voyage(seed), strays = 0
