@@ -1,10 +1,12 @@
 import browser
+import ./art/masthead
 import ./controls
 import ./log
 import ./show
 
 view Page() {
   <main on.keydown={controls.press_key(event)}>
+    <h1 class="sr-only">{masthead.title}</h1>
     <div class="stage">
       <Sea/>
     </div>

@@ -2,6 +2,7 @@
 import browser
 import ./art/camera { Camera }
 import ./art/ink
+import ./art/masthead { Masthead }
 import ./art/scene
 import ./rules/hands { Hands }
 import ./rules/ticks { tick_seconds }
@@ -39,9 +40,10 @@ fn point_of(event: PointerEvent) -> Vector { @camera.to_sea(xy(event.x, event.y)
 pub fn run(canvas: HTMLCanvasElement) {
   @camera = camera_of(canvas)
   @voyage = Voyage(@camera.chart(), Random.below(1_000_000))
+  masthead = Masthead()
   var last_frame = await Window.next_frame(), seconds_owed = 0.0
   loop {
-    paint(canvas)
+    paint(canvas, masthead)
     now = await Window.next_frame()
     seconds_owed += min((now - last_frame) / 1000.0, longest_frame_seconds)
     last_frame = now
@@ -63,7 +65,7 @@ fn camera_of(canvas: HTMLCanvasElement) -> Camera {
   Camera { width: F64(canvas.client_width), height: F64(canvas.client_height) }
 }
 
-fn paint(canvas: HTMLCanvasElement) {
+fn paint(canvas: HTMLCanvasElement, masthead: Masthead) {
   if camera_of(canvas) != @camera {
     @camera = camera_of(canvas)
     @voyage.resize(@camera.chart())
@@ -71,5 +73,5 @@ fn paint(canvas: HTMLCanvasElement) {
 
   pen = ink.pen_for(canvas, @camera.width, @camera.height, min(window.device_pixel_ratio, 2.0))
     else return
-  scene.draw(pen, @camera, @voyage, @hands)
+  scene.draw(pen, @camera, masthead, @voyage, @hands)
 }

@@ -8,7 +8,7 @@ pub const slant = 0.66
 // Waves are drawn at this much of their height.
 pub const relief = 0.8
 
-// The sky takes this much of the canvas's height, and style.css fits the title into it.
+// The sky takes this much of the canvas's height.
 const sky_share = 0.2
 
 pub fn project(point: Vector, height: F64) -> Vector { xy(point.x, point.y * slant - height) }

@@ -6,17 +6,19 @@ import ../rules/voyage { Voyage, shore_leave }
 import ./camera { Camera }
 import ./ink { Pen, eased }
 import ./island
+import ./masthead { Masthead }
 import ./sky
 import ./vessel
 import ./wakes
 import ./water
 import ./wayfinder
 
-pub fn draw(pen: Pen, camera: Camera, voyage: Voyage, hands: Hands) {
+pub fn draw(pen: Pen, camera: Camera, masthead: Masthead, voyage: Voyage, hands: Hands) {
   time = voyage.sea.time()
   ink.at(pen, camera.origin(), () => {
     pen.scale(camera.zoom(), camera.zoom())
     sky.draw(pen, camera.sea_corner(), time)
+    masthead.draw(pen, camera)
     water.draw(pen, voyage.sea, camera.sea_corner())
     wakes.draw(pen, hands)
     if voyage.leg is :at_sea(_) {
