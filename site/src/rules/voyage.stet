@@ -1,6 +1,8 @@
 // The whole scene, a tick at a time.
 import random { Rng }
+import ./acts
 import ./arm { Arm }
+import ./billing { Billing }
 import ./canoe { Canoe }
 import ./chart { Chart, landing_distance }
 import ./feeling { feel }
@@ -23,6 +25,7 @@ pub type Voyage {
   pub readonly navigator: Navigator = Navigator(),
   pub readonly arm: Arm = Arm {},
   pub readonly troupe: Troupe = Troupe(),
+  pub readonly billing: Billing = Billing(),
   pub readonly leg: Leg = :at_sea(0),
   pub readonly landfalls: Int = 0,
   rng: Rng,
@@ -68,6 +71,8 @@ pub fn Voyage.advance(edit self) {
   @navigator = @navigator.after(feel(@canoe.motion))
   @arm.follow(@navigator.answer())
   @troupe.advance(@sea, @canoe, edit @rng)
+  for act in acts.happening(@troupe.passengers) { @billing.notice(act, @sea.tick) }
+  @billing.advance()
   match @leg {
     :at_sea(_) => @sail()
     :landed(since) => if @sea.tick - since >= shore_leave { @put_to_sea() }

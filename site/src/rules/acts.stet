@@ -1,0 +1,59 @@
+// Every accident is an act. This file spots them, and playbill.stet has their names.
+import ./passenger { Passenger }
+import ./species { Species }
+
+pub type Act =
+  | flying_hens
+  | sliding_pigs
+  | spinning_dogs
+  | jumping_coconuts
+  | hen_overboard
+  | pig_overboard
+  | dog_overboard
+  | coconut_overboard
+  | hen_on_pig
+  | dog_on_pig
+  | coconut_on_dog
+  | tower
+  | pandemonium
+
+table solo(species: Species) -> Act {
+  :hen     => :flying_hens
+  :pig     => :sliding_pigs
+  :dog     => :spinning_dogs
+  :coconut => :jumping_coconuts
+}
+
+table dive(species: Species) -> Act {
+  :hen     => :hen_overboard
+  :pig     => :pig_overboard
+  :dog     => :dog_overboard
+  :coconut => :coconut_overboard
+}
+
+table balance(rider: Species, tier: Int) -> Act {
+  :coconut | _     => :coconut_on_dog
+  :dog     | _     => :dog_on_pig
+  _        | 1..=2 => :hen_on_pig
+  _        | _     => :tower
+}
+
+fn act_of(passenger: Passenger) -> Act? {
+  is_thrown = passenger.body.height > 20.0 or passenger.body.velocity.length() > 90.0
+  match passenger.place {
+    :on_deck if passenger.is_roused and is_thrown => solo(passenger.species)
+    :perched(perch) => balance(passenger.species, perch.tier)
+    :overboard(dunking) if dunking.is_wet() => dive(passenger.species)
+    else => none
+  }
+}
+
+// The acts that are going on at this moment. One that has several performers is listed for each.
+pub fn happening(company: [Passenger]) -> List<Act> {
+  var acts = company.filter_map(act_of)
+  if Species.all.all(kind => company.any(it => it.species == kind and it.frenzy > 0.0)) {
+    acts.push(:pandemonium)
+  }
+
+  acts
+}

@@ -1,0 +1,47 @@
+import math { tau }
+import ./chart { Chart }
+import ./hands { Hands }
+import ./vector { xy }
+import ./voyage { Voyage }
+import ./waves { Rhythm }
+
+fn acts_from(rhythms: [Rhythm], seed: Int) -> Set<Act> {
+  var voyage = Voyage(Chart(xy(630.0, 430.0)), seed), hands = Hands()
+  for _ in 0..20 * 60 {
+    for rhythm in rhythms { hands.demonstrate(rhythm, voyage) }
+    hands.advance(edit voyage)
+    voyage.advance()
+  }
+
+  Set.of(Act.all.filter(act => voyage.billing.has_seen(act)))
+}
+
+test "every act can be brought about, and none happens in a calm" {
+  set_time_limit(120s)
+  seed = each(0..3)
+  expect acts_from([], seed).size == 0
+  expect acts_from([:chop], seed) == Set.of([Act.flying_hens, :hen_overboard])
+  expect acts_from([:roll], seed) == Set.of([Act.sliding_pigs, :pig_overboard])
+  expect acts_from([:whirl], seed) == Set.of([Act.spinning_dogs, :dog_overboard])
+  expect acts_from([:knock], seed) == Set.of([Act.jumping_coconuts, :coconut_overboard])
+  expect acts_from([:whirl, :roll], seed).has(:dog_on_pig)
+  expect acts_from([:whirl, :knock], seed).has(:coconut_on_dog)
+  expect acts_from(Rhythm.all, seed).has(:pandemonium)
+
+  both = acts_from([:chop, :roll], seed)
+  expect both.has(:hen_on_pig) and both.has(:tower) and not both.has(:pandemonium)
+}
+
+test "one hand can stack hens on pigs, with a slow drag and then a scribble" {
+  var voyage = Voyage(Chart(xy(630.0, 430.0)), each(0..5)), hands = Hands()
+  hands.press(1, xy(-300.0, 300.0), voyage)
+  for tick in 0..300 {
+    time = F64(tick) / 60.0
+    x = if time < 2.0 { 150.0 * time - 300.0 } else { 60.0 * (tau * 4.0 * time).sin() }
+    hands.move(1, xy(x, 300.0), edit voyage)
+    hands.advance(edit voyage)
+    voyage.advance()
+  }
+
+  expect voyage.billing.has_seen(:hen_on_pig)
+}
