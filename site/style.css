@@ -98,3 +98,59 @@ main > footer {
 .navigator progress::-webkit-progress-bar { height: 8px; background: var(--paper); }
 .navigator progress::-webkit-progress-value { background: var(--red); transition: none; }
 .navigator progress::-moz-progress-bar { background: var(--red); }
+
+.lettering { display: block; width: 100%; object-fit: contain; }
+
+.banner {
+  position: absolute;
+  inset: 0 0 81%;
+  display: grid;
+  place-items: center;
+  font-size: clamp(11px, min(2.2cqh, 3.3cqw), 26px);
+  pointer-events: none;
+}
+
+.banner.low { inset: auto 0 0.8em; }
+.banner.low .placard { width: min(33em, 88cqw); }
+.banner.low .lettering { height: 3.4em; }
+
+.placard {
+  position: relative;
+  isolation: isolate;
+  width: min(46em, 88cqw);
+  padding: 0.65em 1em 0.7em;
+  color: var(--paper);
+  line-height: 1.15;
+  text-align: center;
+  animation: unfurl 0.35s cubic-bezier(0.3, 1.6, 0.6, 1);
+}
+
+/* A swallow-tailed ribbon lies behind the paper. */
+.placard::before, .placard::after { content: ""; position: absolute; z-index: -1; }
+
+.placard::before {
+  inset: 1.3em -14% 0.9em;
+  border-block: 3px solid var(--navy);
+  background: linear-gradient(var(--red) 36%, var(--paper) 0 64%, var(--red) 0);
+  clip-path: polygon(0 0, 100% 0, calc(100% - 1.8em) 50%, 100% 100%, 0 100%, 1.8em 50%);
+}
+
+.placard::after {
+  inset: 0;
+  border: 3px solid var(--navy);
+  outline: 2px solid var(--gold);
+  outline-offset: -5px;
+  background: var(--navy);
+}
+
+.placard :is(p, h2) { margin: 0; font-size: inherit; }
+.placard .lettering { height: 4em; }
+.placard .lead { color: var(--gold); font-size: 0.85em; font-weight: 800; letter-spacing: 0.16em; text-transform: uppercase; }
+.lead::before, .lead::after { content: "★" / ""; margin-inline: 0.6em; color: var(--red); }
+.boast { font-style: italic; }
+
+@keyframes unfurl { from { scale: 0.5 0.8; rotate: -4deg; } }
+
+@media (prefers-reduced-motion: reduce) {
+  .placard { animation: none; }
+}

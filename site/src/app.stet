@@ -1,5 +1,6 @@
 import browser
 import ./art/masthead
+import ./banner { Banner }
 import ./controls
 import ./log
 import ./show
@@ -9,6 +10,7 @@ view Page() {
     <h1 class="sr-only">{masthead.title}</h1>
     <div class="stage">
       <Sea/>
+      <Banner/>
     </div>
     <footer>
       <log.Navigator/>

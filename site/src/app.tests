@@ -14,6 +14,22 @@ fn open_show() -> BrowserTab {
 
 fn status(tab: BrowserTab) -> Text { tab.texts(css(".navigator p")).join("") }
 
+fn billed(tab: BrowserTab) -> Text { tab.texts(css(".banner h2")).join("") }
+
+// Drags the pointer along a path through the water for a second and a half.
+fn trace_path(tab: BrowserTab, path: fn(F64) -> (F64, F64)) {
+  tab.set_frame_rate(20)
+  for step in 0..=30 {
+    (x, y) = path(F64(step) / 20.0)
+    tab.point_at(sea(), x, y)
+    if step == 0 { tab.pointer_down() }
+    wait(50ms)
+  }
+
+  tab.pointer_up()
+  tab.set_frame_rate(4)
+}
+
 fn is_sand(tab: BrowserTab, x: F64, y: F64) -> Bool {
   color = tab.color_at(sea(), x, y)
   (color.r, color.g, color.b) == (0xfa, 0xd5, 0x77)
@@ -31,7 +47,9 @@ test "left alone, the navigator points at the island, and the canoe comes round 
   expect tab.name_of(sea()) == "A crowded double canoe heads east. The island lies north-west."
   expect status(tab) == "The navigator feels for the island's echo."
   expect becomes_true(12s, () => status(tab) == "The navigator points north-west.")
+  expect becomes_true(2s, () => billed(tab) == "One Calm Arm")
   expect becomes_true(25s, () => status(tab) == "Landfall! 1 island found, eyes shut.")
+  expect billed(tab) == "Landfall!"
   expect tab.name_of(sea())
     == "A crowded double canoe heads north-west. The island lies north-west."
 }
@@ -55,4 +73,43 @@ test "the arrow keys move the island" {
   tab = open_show()
   for _ in 0..6 { tab.press("down") }
   expect tab.name_of(sea()).ends_with("The island lies west.")
+}
+
+test "a quick scribble bounces the hens" {
+  tab = open_show()
+  expect billed(tab) == "Stir the Sea"
+  trace_path(tab, t => (250.0 + 60.0 * (t * 22.0).sin(), 480.0))
+  expect becomes_true(2s, () => billed(tab) == "The Flying Hendinis")
+}
+
+test "a slow drag, even through the banner, sends the pigs sliding" {
+  tab = open_show()
+  trace_path(tab, t => (500.0 + 150.0 * t, 620.0))
+  expect becomes_true(3s, () => billed(tab) == "The Gliding Hams")
+}
+
+test "circles set the dogs spinning" {
+  tab = open_show()
+  trace_path(tab, t => (250.0 + 60.0 * (t * 8.0).cos(), 480.0 + 60.0 * (t * 8.0).sin()))
+  expect becomes_true(2s, () => billed(tab) == "The Endless Tail")
+}
+
+test "a tap makes the coconuts jump, and the banner goes when they've done" {
+  tab = open_show()
+  tab.finger_down(sea(), 300.0, 480.0)
+  tab.finger_up()
+  expect becomes_true(2s, () => billed(tab) == "The Juggling Nuts")
+  expect becomes_true(5s, () => billed(tab) == "")
+}
+
+test "mischief delays the answer, which is right once the sea has settled" {
+  set_time_limit(120s)
+  tab = open_show()
+  tab.click("Chop")
+  tab.press("2")
+  expect becomes_true(8s, () => billed(tab) == "Ham and Eggs")
+  tab.click("Roll")
+  wait(8s)
+  expect status(tab) == "The navigator waits out your uproar."
+  expect becomes_true(15s, () => status(tab) == "The navigator points north-west.")
 }

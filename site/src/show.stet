@@ -4,6 +4,7 @@ import ./art/camera { Camera }
 import ./art/ink
 import ./art/masthead { Masthead }
 import ./art/scene
+import ./playbill
 import ./rules/hands { Hands }
 import ./rules/ticks { tick_seconds }
 import ./rules/vector { Vector, xy }
@@ -16,12 +17,16 @@ const longest_frame_seconds = 0.3
 var camera = Camera { width: 1280.0, height: 720.0 }
 pub var voyage = Voyage(@camera.chart(), 0)
 pub var hands = Hands()
+pub var has_played = false
 var pointer: Vector? = none
 
+pub live bill = playbill.for_voyage(@voyage)
 pub live is_over_island = @pointer is some(point) and @voyage.can_lift_island_at(point)
 
 pub fn press(event: PointerEvent) {
-  if event.button == 0 { @hands.press(event.id, point_of(event), @voyage) }
+  if event.button != 0 { return }
+  @has_played = true
+  @hands.press(event.id, point_of(event), @voyage)
 }
 
 pub fn move(event: PointerEvent) {
@@ -32,8 +37,16 @@ pub fn move(event: PointerEvent) {
 
 pub fn lift(event: PointerEvent) { @hands.lift(event.id, edit @voyage) }
 pub fn cancel(event: PointerEvent) { @hands.cancel(event.id) }
-pub fn demonstrate(rhythm: Rhythm) { @hands.demonstrate(rhythm, @voyage) }
-pub fn push_island(step: Vector) { @voyage.move_island(@voyage.island + step) }
+
+pub fn demonstrate(rhythm: Rhythm) {
+  @has_played = true
+  @hands.demonstrate(rhythm, @voyage)
+}
+
+pub fn push_island(step: Vector) {
+  @has_played = true
+  @voyage.move_island(@voyage.island + step)
+}
 
 fn point_of(event: PointerEvent) -> Vector { @camera.to_sea(xy(event.x, event.y)) }
 
@@ -73,5 +86,5 @@ fn paint(canvas: HTMLCanvasElement, masthead: Masthead) {
 
   pen = ink.pen_for(canvas, @camera.width, @camera.height, min(window.device_pixel_ratio, 2.0))
     else return
-  scene.draw(pen, @camera, masthead, @voyage, @hands)
+  scene.draw(pen, @camera, if @bill is none { masthead } else { none }, @voyage, @hands)
 }

@@ -13,10 +13,10 @@ const nib_ratio = 1.55
 const nib_height = 13.0
 
 // The arch is how far the middle of the line rises above its ends.
-pub table Style | face: Str | lower_face: Str | rim: Str  | bulbs: Str    | arch: F64 {
-  masthead      | ink.red   | ink.red         | ink.white | ink.pale_gold | 56.0
-  headline      | ink.red   | ink.deep_red    | ink.gold  | ink.white     | 0.0
-  triumph       | ink.blue  | ink.deep_blue   | ink.gold  | ink.white     | 0.0
+pub table Style | face: Str     | rim: Str  | shadow: Str | bulbs: Str    | arch: F64 {
+  masthead      | ink.red       | ink.white | ink.navy    | ink.pale_gold | 56.0
+  headline      | ink.pale_gold | ink.navy  | ink.red     | ink.orange    | 0.0
+  triumph       | ink.white     | ink.navy  | ink.blue    | ink.gold      | 0.0
 }
 
 // Sizes the canvas to fit the words. Anything that the alphabet lacks is left out.
@@ -35,7 +35,7 @@ pub fn paint(canvas: HTMLCanvasElement, words: Str, style: Style) {
 
   for (letter, place) in placed {
     for depth in [0.0, 4.0, 8.0] {
-      ink.at(pen, place + depth, () => trace_letter(pen, letter, ink.navy, 11.0))
+      ink.at(pen, place + depth, () => trace_letter(pen, letter, style.shadow, 11.0))
     }
   }
 
@@ -45,10 +45,6 @@ pub fn paint(canvas: HTMLCanvasElement, words: Str, style: Style) {
 fn draw_face(pen: Pen, letter: Letter, style: Style) {
   trace_letter(pen, letter, style.rim, 4.5)
   trace_letter(pen, letter, style.face, 0.0)
-  pen.save()
-  pen.clip(Path2D("M-40 78H120V160H-40Z"))
-  trace_letter(pen, letter, style.lower_face, 0.0)
-  pen.restore()
   pen.set_line_dash([0.01, 14.98])
   ink.line(pen, letter.skeleton, color: style.bulbs, width: 5.0)
 }

@@ -13,12 +13,12 @@ import ./wakes
 import ./water
 import ./wayfinder
 
-pub fn draw(pen: Pen, camera: Camera, masthead: Masthead, voyage: Voyage, hands: Hands) {
+pub fn draw(pen: Pen, camera: Camera, masthead: Masthead?, voyage: Voyage, hands: Hands) {
   time = voyage.sea.time()
   ink.at(pen, camera.origin(), () => {
     pen.scale(camera.zoom(), camera.zoom())
     sky.draw(pen, camera.sea_corner(), time)
-    masthead.draw(pen, camera)
+    if masthead is some(title) { title.draw(pen, camera) }
     water.draw(pen, voyage.sea, camera.sea_corner())
     wakes.draw(pen, hands)
     if voyage.leg is :at_sea(_) {

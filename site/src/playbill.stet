@@ -1,0 +1,77 @@
+// What the ringmaster calls things.
+import ./art/alphabet
+import ./rules/acts { Act }
+import ./rules/voyage { Voyage }
+
+// The title is set in circus lettering, between the other two lines.
+pub data Bill { lead: Text, title: Text, boast: Text, is_triumph: Bool = false }
+
+fn bill(lead: Str, title: Str, boast: Str) -> Bill { Bill { lead, title, boast } }
+
+pub const invitation = bill(
+  "Step right up and",
+  "Stir the Sea",
+  "Drag through the water, fast or slow. The island moves, too.",
+)
+
+const answer = Bill {
+  ..bill("Silence, please, for", "One Calm Arm", "No chart. No compass. No peeking."),
+  is_triumph: true,
+}
+
+const landfall = Bill {
+  ..bill("Exactly as indicated", "Landfall!", "Found by feel, and without getting up."),
+  is_triumph: true,
+}
+
+pub fn for_voyage(voyage: Voyage) -> Bill? {
+  if voyage.billing.on_banner() is some(act) { return for_act(act) }
+  if voyage.leg is :landed(_) { return landfall }
+  if voyage.arm.lift == 1.0 and voyage.arm.seconds_up < 5.0 { answer } else { none }
+}
+
+pub fn for_act(act: Act) -> Bill {
+  match act {
+    :flying_hens =>
+      bill("Without a net or a plan", "The Flying Hendinis", "Seven sisters. Not one can fly.")
+    :sliding_pigs => bill(
+      "Direct from the other rail",
+      "The Gliding Hams",
+      "All of the grace. None of the brakes.",
+    )
+    :spinning_dogs =>
+      bill("The chase of the century", "The Endless Tail", "They very nearly have it this time.")
+    :jumping_coconuts =>
+      bill("Untouched by human hand", "The Juggling Nuts", "No juggler was available.")
+    :hen_overboard => bill(
+      "Madame discovers that she is",
+      "Not a Duck",
+      "She would like a word with the management.",
+    )
+    :pig_overboard => bill(
+      "The front rows may get wet",
+      "The Salt Pork Plunge",
+      "Two hundred pounds of pure surprise.",
+    )
+    :dog_overboard =>
+      bill("By popular demand (his own)", "The Old Sea Dog", "He thinks that it was his idea.")
+    :coconut_overboard => bill(
+      "It sinks! No, it doesn't!",
+      "Bob the Unsinkable",
+      "The one passenger who never needed a boat.",
+    )
+    :hen_on_pig =>
+      bill("Together at last", "Ham and Eggs", "Neither has been told the name of the act.")
+    :dog_on_pig => bill("No saddle! No reins!", "The Bareback Barker", "The pig was not consulted.")
+    :coconut_on_dog => bill("Balance and obedience", "The Very Good Boy", "Stay. Stay. Staaay.")
+    :tower => bill("The leaning", "Tower of Poultry", "The pecking order, made visible.")
+    :pandemonium =>
+      bill("The entire company in", "Grand Pandemonium", "The navigator has not opened an eye.")
+  }
+}
+
+test "the alphabet has every letter of every title" {
+  for it in Act.all.map(for_act) + [invitation, answer, landfall] {
+    expect it.title.upper_ascii().bytes.all(letter => alphabet.letter_for(letter) is not none)
+  }
+}
