@@ -41,7 +41,7 @@ main {
 main > footer {
   display: flex;
   align-items: center;
-  gap: 8px 20px;
+  gap: 8px 12px;
   padding: 12px 0 8px;
 }
 
@@ -117,7 +117,7 @@ main > footer {
 .placard {
   position: relative;
   isolation: isolate;
-  width: min(46em, 88cqw);
+  width: min(42em, 88cqw);
   padding: 0.65em 1em 0.7em;
   color: var(--paper);
   line-height: 1.15;
@@ -149,8 +149,80 @@ main > footer {
 .lead::before, .lead::after { content: "★" / ""; margin-inline: 0.6em; color: var(--red); }
 .boast { font-style: italic; }
 
+@container (max-height: 420px) {
+  .placard .lettering { height: 2.2em; }
+}
+
 @keyframes unfurl { from { scale: 0.5 0.8; rotate: -4deg; } }
 
 @media (prefers-reduced-motion: reduce) {
   .placard { animation: none; }
+}
+
+.ticket.programme-button { background: var(--blue); color: white; }
+.ticket.pause { background: var(--paper); }
+
+dialog.programme {
+  width: min(68rem, 94vw);
+  max-width: none;
+  padding: 1.4rem 1.6rem;
+  border: 6px double var(--gold);
+  background: var(--navy);
+  color: var(--paper);
+  text-align: center;
+}
+
+.programme :is(h2, h3, p) { margin: 0; color: inherit; }
+.programme h2 .lettering { height: 4rem; padding-inline: 2.2rem; }
+.programme .close { position: absolute; inset: 10px 10px auto auto; height: 40px; margin: 0; }
+
+.programme ol {
+  display: flex;
+  flex-wrap: wrap;
+  justify-content: center;
+  gap: 1rem;
+  margin: 1.2rem 0 0;
+  padding: 0;
+}
+
+.programme li {
+  display: grid;
+  grid-template-columns: 5.4rem minmax(0, 1fr);
+  align-items: center;
+  gap: 0.7rem;
+  width: 20rem;
+  margin: 0;
+  font-size: 0.85rem;
+  line-height: 1.3;
+  text-align: left;
+}
+
+.programme h3 { font-size: 0.8rem; letter-spacing: 0.14em; text-transform: uppercase; }
+.programme h3 .lettering { height: 2.1rem; object-position: left; }
+.programme .unseen { color: #a9cbe6; }
+.vignette { overflow: hidden; border-radius: 50%; background: var(--gold); }
+.vignette canvas { display: block; width: 100%; }
+.unseen .vignette { background: var(--blue); }
+.unseen canvas { filter: brightness(0); opacity: 0.55; }
+
+@media (max-width: 1100px) {
+  .gestures small { display: none; }
+}
+
+@media (max-width: 960px) {
+  main > footer { gap: 6px; }
+  .gestures .ticket { flex: 1; flex-direction: column; gap: 0; padding: 0 6px; }
+  .ticket b { font-size: 0.72rem; }
+  .navigator p { font-size: 0.8rem; }
+  .programme-button svg { display: none; }
+}
+
+@media (max-width: 620px) {
+  main > footer { flex-wrap: wrap; }
+  .navigator { flex-basis: 100%; }
+  .navigator canvas { width: 44px; height: 44px; }
+  .gestures { flex: 1; gap: 5px; }
+  .gestures .ticket, footer > .ticket { padding: 0 4px; }
+  .ticket b { font-size: min(0.72rem, 2.6vw); letter-spacing: 0; }
+  .ticket small { font-size: min(0.75rem, 2.9vw); }
 }

@@ -3,6 +3,7 @@ import ./art/masthead
 import ./banner { Banner }
 import ./controls
 import ./log
+import ./programme { Programme }
 import ./show
 
 view Page() {
@@ -15,6 +16,8 @@ view Page() {
     <footer>
       <log.Navigator/>
       <controls.Gestures/>
+      <Programme/>
+      <controls.Pause/>
     </footer>
   </main>
 }

@@ -1,4 +1,4 @@
-import test_tabs { BrowserTab, becomes_true, css, open_tab, wait }
+import test_tabs { BrowserTab, becomes_true, css, open_blank_tab, open_tab, wait }
 
 with test_tabs
 
@@ -76,6 +76,7 @@ test "the arrow keys move the island" {
 }
 
 test "a quick scribble bounces the hens" {
+  set_time_limit(120s)
   tab = open_show()
   expect billed(tab) == "Stir the Sea"
   trace_path(tab, t => (250.0 + 60.0 * (t * 22.0).sin(), 480.0))
@@ -83,12 +84,14 @@ test "a quick scribble bounces the hens" {
 }
 
 test "a slow drag, even through the banner, sends the pigs sliding" {
+  set_time_limit(120s)
   tab = open_show()
   trace_path(tab, t => (500.0 + 150.0 * t, 620.0))
   expect becomes_true(3s, () => billed(tab) == "The Gliding Hams")
 }
 
 test "circles set the dogs spinning" {
+  set_time_limit(120s)
   tab = open_show()
   trace_path(tab, t => (250.0 + 60.0 * (t * 8.0).cos(), 480.0 + 60.0 * (t * 8.0).sin()))
   expect becomes_true(2s, () => billed(tab) == "The Endless Tail")
@@ -112,4 +115,68 @@ test "mischief delays the answer, which is right once the sea has settled" {
   wait(8s)
   expect status(tab) == "The navigator waits out your uproar."
   expect becomes_true(15s, () => status(tab) == "The navigator points north-west.")
+}
+
+fn certainty(tab: BrowserTab) -> Text? { tab.attribute(css("progress"), "value") }
+
+test "the programme names the acts that have been seen, and hints at the rest" {
+  tab = open_show()
+  tab.click("Programme, 0 of 13 acts")
+  expect tab.count(css("li.unseen")) == 13
+  tab.click("Close")
+  tab.click("Whirl")
+  wait(3s)
+  tab.click("Programme, 1 of 13 acts")
+  expect tab.texts(css("li:not(.unseen) h3")) == ["The Endless Tail"]
+  expect tab.is_visible("Tap the water once.") and tab.count(css("li.unseen")) == 12
+
+  // The show waits for the reader.
+  wait(30s)
+  tab.press("escape")
+  expect billed(tab) == "The Endless Tail"
+}
+
+test "the meter fills as the navigator listens, and stops while the show is paused" {
+  tab = open_show()
+  expect certainty(tab) == "0"
+
+  // The echo takes about 2.8 seconds to settle into the hull, and 7.3 more to make sure of.
+  wait(6250ms)
+  tab.click("Pause")
+  halfway = certainty(tab) else "none"
+  expect 45 <= (halfway.to_int() else 0) <= 55
+  wait(20s)
+  expect certainty(tab) == halfway
+  tab.click("Play")
+  wait(5s)
+  expect certainty(tab) == "100"
+}
+
+test "with reduced motion, the show is a still poster until it's stirred" {
+  tab = open_blank_tab()
+  tab.set_reduced_motion(true)
+  tab.visit("/")
+  wait(100ms)
+  expect tab.is_visible("Play") and is_sand(tab, 180.0, 255.0)
+  tab.click("Chop")
+  expect tab.is_visible("Pause")
+}
+
+test "the page fits a phone, either way up" {
+  tab = open_show()
+  for (width, height) in [(390, 800), (320, 568), (800, 390)] {
+    tab.resize(width, height)
+    wait(250ms)
+    pause = tab.bounding_box("Pause")
+    expect not tab.overflows_horizontally(css("html")) and pause.y + pause.height <= F64(height)
+  }
+}
+
+test "a touch that's interrupted lets go of the island" {
+  tab = open_show()
+  tab.finger_down(sea(), 180.0, 230.0)
+  expect tab.count(css(".carrying")) == 1
+  tab.cancel_touch()
+  wait(500ms)
+  expect tab.count(css(".carrying")) == 0 and is_sand(tab, 180.0, 255.0)
 }

@@ -24,11 +24,13 @@ view Placard(bill: Bill) {
   </div>
 }
 
-pub view Lettering(words: Str, style: Style = :headline) {
+// A canvas that the browser has to shrink a long way looks ragged, so small lettering is painted
+// small.
+pub view Lettering(words: Str, style: Style = :headline, size: F64 = 0.6) {
   <span class="sr-only">{words}</span>
   <canvas
     class="lettering"
     aria-hidden="true"
-    on.mount={lettering.paint(element, words, style)}
+    on.mount={lettering.paint(element, words, style, size * window.device_pixel_ratio)}
   ></canvas>
 }

@@ -1,4 +1,5 @@
 // The buttons and keys that do what a hand in the water would.
+import icons { Icon }
 import widgets/shortcuts { Command }
 import ./rules/vector { Vector, xy }
 import ./rules/waves { Rhythm }
@@ -56,4 +57,14 @@ pub view Gestures() {
       </button>
     }
   </div>
+}
+
+pub view Pause() {
+  <button
+    class="ticket pause"
+    aria-label={if show.is_paused { "Play" } else { "Pause" }}
+    on.click={show.toggle_pause()}
+  >
+    <Icon name={if show.is_paused { icons.play } else { icons.pause }}/>
+  </button>
 }

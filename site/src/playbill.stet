@@ -8,11 +8,8 @@ pub data Bill { lead: Text, title: Text, boast: Text, is_triumph: Bool = false }
 
 fn bill(lead: Str, title: Str, boast: Str) -> Bill { Bill { lead, title, boast } }
 
-pub const invitation = bill(
-  "Step right up and",
-  "Stir the Sea",
-  "Drag through the water, fast or slow. The island moves, too.",
-)
+pub const invitation =
+  bill("Step right up and", "Stir the Sea", "Drag the water, fast or slow. Drag the island, too.")
 
 const answer = Bill {
   ..bill("Silence, please, for", "One Calm Arm", "No chart. No compass. No peeking."),
@@ -68,6 +65,22 @@ pub fn for_act(act: Act) -> Bill {
     :pandemonium =>
       bill("The entire company in", "Grand Pandemonium", "The navigator has not opened an eye.")
   }
+}
+
+pub table hint(act: Act) -> Str {
+  :flying_hens       => "Scribble quickly in the water."
+  :sliding_pigs      => "Drag slowly, and keep going."
+  :spinning_dogs     => "Stir the sea in circles."
+  :jumping_coconuts  => "Tap the water once."
+  :hen_overboard     => "Keep a chop going for too long."
+  :pig_overboard     => "Roll on, until the rail isn't enough."
+  :dog_overboard     => "Whirl until somebody is dizzy."
+  :coconut_overboard => "Knock, and keep on knocking."
+  :hen_on_pig        => "Start a roll, and then add a chop."
+  :dog_on_pig        => "Start a roll, and then add a whirl."
+  :coconut_on_dog    => "Knock in the middle of a whirl."
+  :tower             => "One hen on a pig is only a start."
+  :pandemonium       => "Get all four rhythms going at once."
 }
 
 test "the alphabet has every letter of every title" {

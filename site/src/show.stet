@@ -6,7 +6,7 @@ import ./art/masthead { Masthead }
 import ./art/scene
 import ./playbill
 import ./rules/hands { Hands }
-import ./rules/ticks { tick_seconds }
+import ./rules/ticks { seconds, tick_seconds }
 import ./rules/vector { Vector, xy }
 import ./rules/voyage { Voyage }
 import ./rules/waves { Rhythm }
@@ -18,6 +18,11 @@ var camera = Camera { width: 1280.0, height: 720.0 }
 pub var voyage = Voyage(@camera.chart(), 0)
 pub var hands = Hands()
 pub var has_played = false
+
+// The show stands still while it's paused, and while the programme is being read.
+pub var is_paused = false
+pub var is_reading = false
+
 var pointer: Vector? = none
 
 pub live bill = playbill.for_voyage(@voyage)
@@ -25,7 +30,7 @@ pub live is_over_island = @pointer is some(point) and @voyage.can_lift_island_at
 
 pub fn press(event: PointerEvent) {
   if event.button != 0 { return }
-  @has_played = true
+  join_in()
   @hands.press(event.id, point_of(event), @voyage)
 }
 
@@ -39,13 +44,22 @@ pub fn lift(event: PointerEvent) { @hands.lift(event.id, edit @voyage) }
 pub fn cancel(event: PointerEvent) { @hands.cancel(event.id) }
 
 pub fn demonstrate(rhythm: Rhythm) {
-  @has_played = true
+  join_in()
   @hands.demonstrate(rhythm, @voyage)
 }
 
 pub fn push_island(step: Vector) {
-  @has_played = true
+  join_in()
   @voyage.move_island(@voyage.island + step)
+}
+
+pub fn toggle_pause() { @is_paused = not @is_paused }
+pub fn set_reading(is_open: Bool) { @is_reading = is_open }
+
+// Any mischief starts a paused show, so that it's never ignored.
+fn join_in() {
+  @has_played = true
+  @is_paused = false
 }
 
 fn point_of(event: PointerEvent) -> Vector { @camera.to_sea(xy(event.x, event.y)) }
@@ -53,19 +67,24 @@ fn point_of(event: PointerEvent) -> Vector { @camera.to_sea(xy(event.x, event.y)
 pub fn run(canvas: HTMLCanvasElement) {
   @camera = camera_of(canvas)
   @voyage = Voyage(@camera.chart(), Random.below(1_000_000))
+  @is_paused = Window.matches_media("(prefers-reduced-motion: reduce)")
   masthead = Masthead()
+  paint(canvas, masthead)
   var last_frame = await Window.next_frame(), seconds_owed = 0.0
   loop {
-    paint(canvas, masthead)
     now = await Window.next_frame()
-    seconds_owed += min((now - last_frame) / 1000.0, longest_frame_seconds)
+    is_still = @is_paused or @is_reading
+    if not is_still {
+      seconds_owed += min((now - last_frame) / 1000.0, longest_frame_seconds)
+    }
+
     last_frame = now
 
     // Rounding to the nearest tick keeps a 60 Hz screen at one tick to a frame.
-    while seconds_owed > tick_seconds / 2.0 {
-      seconds_owed -= tick_seconds
-      advance()
-    }
+    due = (seconds_owed / tick_seconds).round().to_int_clamped(0, 60)
+    seconds_owed -= seconds(due)
+    for _ in 0..due { advance() }
+    if due > 0 or camera_of(canvas) != @camera { paint(canvas, masthead) }
   }
 }
 

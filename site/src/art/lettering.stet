@@ -20,11 +20,11 @@ pub table Style | face: Str     | rim: Str  | shadow: Str | bulbs: Str    | arch
 }
 
 // Sizes the canvas to fit the words. Anything that the alphabet lacks is left out.
-pub fn paint(canvas: HTMLCanvasElement, words: Str, style: Style) {
+pub fn paint(canvas: HTMLCanvasElement, words: Str, style: Style, density: F64) {
   letters = words.upper_ascii().bytes.filter_map(alphabet.letter_for)
   width = letters.sum(letter => letter.width + spacing) + 2.0 * margin
   height = letter_height + style.arch + 2.0 * margin + 8.0
-  pen = ink.pen_for(canvas, width, height, 1.0) else return
+  pen = ink.pen_for(canvas, width, height, density) else return
 
   var placed = List<(Letter, Vector)>(), x = margin + spacing / 2.0 - 4.0
   for letter in letters {

@@ -20,7 +20,7 @@ pub fn Masthead.new() -> Masthead {
 
 fn lettered(words: Str) -> HTMLCanvasElement {
   canvas = document.create_element("canvas")
-  lettering.paint(canvas, words, :masthead)
+  lettering.paint(canvas, words, :masthead, 1.0)
   canvas
 }
 

@@ -1,0 +1,58 @@
+// The list of acts, with a hint for each that hasn't been seen.
+import browser
+import icons { Icon }
+import widgets/dialog
+import ./art/vignettes
+import ./banner { Lettering }
+import ./playbill
+import ./rules/acts { Act }
+import ./show
+
+live seen = Act.all.filter(act => show.voyage.billing.has_seen(act))
+live tally = "{@seen.size} of {Act.all.size} acts"
+
+pub view Programme() {
+  <button
+    class="ticket programme-button"
+    aria-label="Programme, {@tally}"
+    on.click={show.set_reading(true)}
+  >
+    <Icon name={icons.star}/>
+    <span><b>"Programme"</b><small>{@tally}</small></span>
+  </button>
+  if show.is_reading {
+    <dialog.Dialog class="programme" aria-label="The Programme" on.close={show.set_reading(false)}>
+      <h2><Lettering words="The Programme"/></h2>
+      <p class="boast">
+        if @seen.size == Act.all.size {
+          "You have seen the whole show. The company would like a lie-down too."
+        } else {
+          "You have brought about {@tally}. Each kind of passenger has its own rhythm."
+        }
+      </p>
+      <button class="ticket close" aria-label="Close" on.click={show.set_reading(false)}>
+        <Icon name={icons.x}/>
+      </button>
+      <ol>
+        for act in Act.all { <Entry act={act}/> }
+      </ol>
+    </dialog.Dialog>
+  }
+}
+
+view Entry(act: Act) {
+  <li class.unseen={not @seen.has(act)}>
+    <div class="vignette">
+      <canvas aria-hidden="true" on.mount={vignettes.paint(element, act)}></canvas>
+    </div>
+    <div>
+      if @seen.has(act) {
+        <h3><Lettering words={playbill.for_act(act).title} size={0.28}/></h3>
+        <p class="boast">{playbill.for_act(act).boast}</p>
+      } else {
+        <h3>"Still to come"</h3>
+        <p class="boast">{playbill.hint(act)}</p>
+      }
+    </div>
+  </li>
+}
