@@ -4,6 +4,7 @@ import ../rules/hands { Hands }
 import ../rules/ticks { seconds }
 import ../rules/voyage { Voyage, shore_leave }
 import ./camera { Camera }
+import ./fireworks
 import ./ink { Pen, eased }
 import ./island
 import ./masthead { Masthead }
@@ -29,6 +30,7 @@ pub fn draw(pen: Pen, camera: Camera, masthead: Masthead?, voyage: Voyage, hands
     if is_island_behind { island.draw(pen, voyage.island, island_size(voyage), time) }
     vessel.draw(pen, voyage)
     if not is_island_behind { island.draw(pen, voyage.island, island_size(voyage), time) }
+    if voyage.leg is :landed(since) { fireworks.draw(pen, voyage.island, time - seconds(since)) }
     wakes.draw_gloves(pen, hands)
   })
 }
