@@ -1,4 +1,6 @@
 import test_tabs { BrowserTab, becomes_true, css, open_blank_tab, open_tab, wait }
+import ./art/ink
+import ./rules/vector { Vector, xy }
 
 with test_tabs
 
@@ -30,9 +32,18 @@ fn trace_path(tab: BrowserTab, path: fn(F64) -> (F64, F64)) {
   tab.set_frame_rate(4)
 }
 
-fn is_sand(tab: BrowserTab, x: F64, y: F64) -> Bool {
+fn ink_at(tab: BrowserTab, x: F64, y: F64) -> Text {
   color = tab.color_at(sea(), x, y)
-  (color.r, color.g, color.b) == (0xfa, 0xd5, 0x77)
+  "#{color.r.hex(2)}{color.g.hex(2)}{color.b.hex(2)}"
+}
+
+fn is_sand(tab: BrowserTab, x: F64, y: F64) -> Bool { ink_at(tab, x, y) == ink.pale_gold }
+
+// Whether an ink shows anywhere along a line of pixels.
+fn has_ink(tab: BrowserTab, color: Str, from: Vector, to: Vector) -> Bool {
+  List
+    .filled_by(25, step => from + (to - from) * (F64(step) / 24.0))
+    .any(it => ink_at(tab, it.x, it.y) == color)
 }
 
 test "the sky is gold and the sea is blue" {
@@ -179,4 +190,41 @@ test "a touch that's interrupted lets go of the island" {
   tab.cancel_touch()
   wait(500ms)
   expect tab.count(css(".carrying")) == 0 and is_sand(tab, 180.0, 255.0)
+}
+
+test "a click with Ctrl doesn't pick the island up" {
+  tab = open_show()
+  tab.key_down("ctrl")
+  tab.point_at(sea(), 180.0, 230.0)
+  tab.pointer_down()
+  expect tab.count(css(".carrying")) == 0
+}
+
+// The canoe is at about (735, 432) by then, and the island at (185, 231).
+test "the course is drawn from the canoe toward the island, once the arm is up" {
+  set_time_limit(120s)
+  tab = open_show()
+  (from, to) = (xy(430.0, 320.0), xy(330.0, 284.0))
+  wait(9s)
+  expect not has_ink(tab, ink.paper, from, to)
+  wait(3s)
+  expect has_ink(tab, ink.paper, from, to)
+}
+
+test "the pigs are drawn on deck, and a roll inks the open water gold" {
+  set_time_limit(120s)
+  tab = open_show()
+  (from, to) = (xy(1100.0, 500.0), xy(1100.0, 690.0))
+  expect has_ink(tab, ink.pink, xy(650.0, 400.0), xy(730.0, 400.0))
+  expect not has_ink(tab, ink.gold, from, to)
+  tab.click("Roll")
+  wait(2500ms)
+  expect has_ink(tab, ink.gold, from, to)
+}
+
+test "random use never breaks the page" {
+  set_time_limit(240s)
+  tab = open_show()
+  tab.resize(480, 480)
+  tab.run_random_steps(25)
 }

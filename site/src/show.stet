@@ -29,7 +29,8 @@ pub live bill = playbill.for_voyage(@voyage)
 pub live is_over_island = @pointer is some(point) and @voyage.can_lift_island_at(point)
 
 pub fn press(event: PointerEvent) {
-  if event.button != 0 { return }
+  // On a Mac, Ctrl and a click opens a menu, and the button is never heard to lift.
+  if event.button != 0 or event.ctrl { return }
   join_in()
   @hands.press(event.id, point_of(event), @voyage)
 }

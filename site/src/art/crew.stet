@@ -21,8 +21,8 @@ const line_tender = Sailor {
 
 pub const all: List<Sailor> = [
   line_tender,
-  Sailor { duty: :steer, spot: xy(-184.0, 8.0), cloth: ink.blue },
-  Sailor { duty: :trim, spot: xy(184.0, 56.0), cloth: ink.blue, has_long_hair: true },
+  Sailor { duty: :steer, spot: xy(-184.0, 8.0), cloth: ink.pale_blue },
+  Sailor { duty: :trim, spot: xy(184.0, 56.0), cloth: ink.pale_blue, has_long_hair: true },
   Sailor { duty: :paddle, spot: xy(-140.0, -hulls.offset - 8.0), cloth: ink.paper },
   Sailor {
     duty: :paddle,
@@ -50,7 +50,7 @@ pub fn Sailor.draw(self, pen: Pen, pose: Pose, canoe: Canoe, time: F64) {
   ink.at(pen, feet, () => {
     pen.scale(facing, 1)
     match @duty {
-      :steer => @steer(pen, crouch, canoe.turning)
+      :steer => @steer(pen, crouch, 0.92 + 0.4 * canoe.turning + max(pose.heading.y - 0.2, 0.0))
       :trim => @stand(pen, crouch, xy(24.0, -66.0), xy(12.0, -56.0))
       :tend_lines => @tend_lines(pen, crouch)
       :paddle => {
@@ -62,9 +62,8 @@ pub fn Sailor.draw(self, pen: Pen, pose: Pose, canoe: Canoe, time: F64) {
   })
 }
 
-fn Sailor.steer(self, pen: Pen, crouch: F64, turning: F64) {
+fn Sailor.steer(self, pen: Pen, crouch: F64, angle: F64) {
   grip = xy(22.0, -60.0)
-  angle = 0.92 + 0.4 * turning
   @draw_legs(pen, crouch)
   @draw_body(pen, crouch - 36.0)
   draw_oar(pen, grip, angle, 1.9)

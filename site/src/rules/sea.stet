@@ -4,7 +4,8 @@ import ./ticks { seconds }
 import ./vector { Vector, xy }
 import ./waves { Echo, Rhythm, Swell, echo_interval, echo_life, swell_life }
 
-const max_swells = 64
+// This is room for all four gloves and a hand to stir at once.
+const max_swells = 96
 const tallest_swell = 60.0
 
 pub type Sea {

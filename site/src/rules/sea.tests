@@ -19,7 +19,7 @@ test "a swell takes time to arrive, and then passes" {
 test "a storm has a limit, and dies away" {
   var sea = Sea(), tallest = 0.0
   for _ in 0..500 { sea.stir(:roll, Vector {}) }
-  expect sea.swells.size == 64
+  expect sea.swells.size == 96
   for _ in 0..360 {
     run(edit sea, 1)
     tallest = max(tallest, sea.height_at(xy(50.0, 0.0)).abs())

@@ -101,3 +101,21 @@ test "the navigator learns that the island has moved only when its echo arrives"
   expect moved.navigator == unmoved.navigator and moved.error() is not none
   expect moved.run_until(2, it => it.error() is none) is not none
 }
+
+// Stray swells leave long faint tails, which are the hardest to tell from the echo.
+test "an occasional swell never turns the arm far from the island" {
+  set_time_limit(120s)
+  seed = each(0..10)
+  var voyage = new_voyage(seed: seed), rng = random.new(seed), ticks_pointing = 0
+  for _ in 0..90 * 60 {
+    at = (u8(rng.below(256)), u8(rng.below(256)))
+    if rng.chance(0.002) { voyage.stir(Rhythm.all[rng.below(4)], voyage.point(at)) }
+    voyage.advance()
+    if voyage.error() is some(degrees) {
+      expect degrees < 6.0
+      ticks_pointing += 1
+    }
+  }
+
+  expect ticks_pointing > 0
+}
