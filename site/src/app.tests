@@ -18,6 +18,8 @@ fn status(tab: BrowserTab) -> Text { tab.texts(css(".navigator p")).join("") }
 
 fn billed(tab: BrowserTab) -> Text { tab.texts(css(".banner h2")).join("") }
 
+fn has_landed(tab: BrowserTab) -> Bool { status(tab) == "Landfall! 1 island found, eyes shut." }
+
 // Drags the pointer along a path through the water for a second and a half.
 fn trace_path(tab: BrowserTab, path: fn(F64) -> (F64, F64)) {
   tab.set_frame_rate(20)
@@ -78,6 +80,19 @@ test "the island goes where it's dragged, raising no swell, and is found there" 
   expect is_sand(tab, 180.0, 655.0) and not is_sand(tab, 180.0, 255.0)
   expect status(tab) == "The navigator feels for the island's echo."
   expect becomes_true(15s, () => status(tab) == "The navigator points south-west.")
+}
+
+test "an island dropped off the bows is no landfall until the navigator points at it" {
+  set_time_limit(120s)
+  tab = open_show()
+  wait(10750ms)
+  tab.point_at(sea(), 180.0, 230.0)
+  tab.pointer_down()
+  tab.point_at(sea(), 1000.0, 430.0)
+  tab.pointer_up()
+  expect not becomes_true(5s, () => has_landed(tab) or billed(tab) == "Landfall!")
+  expect becomes_true(14s, () => status(tab) == "The navigator points east.")
+  expect becomes_true(15s, () => has_landed(tab) and billed(tab) == "Landfall!")
 }
 
 test "the arrow keys move the island" {
