@@ -30,6 +30,24 @@ pub type Voyage {
   pub readonly landfalls: Int = 0,
   rng: Rng,
 }
+  // However the island got where it is, the navigator is only applauded for pointing at it.
+  claim every method {
+    if makes_landfall(old self, self) { is_as_indicated(self) }
+  }
+
+// The fireworks and the bill go by the leg, and the count goes by `landfalls`.
+pub spec fn makes_landfall(before: Voyage, after: Voyage) -> Bool {
+  after.landfalls != before.landfalls or (after.leg != before.leg and after.leg is :landed(_))
+}
+
+// The bows are at the beach, and the arm is right up and within six degrees of the island.
+spec fn is_as_indicated(voyage: Voyage) -> Bool {
+  offset = voyage.island - voyage.canoe.position
+  offset.length() < 372.0
+    and turn_between(voyage.canoe.heading, offset.angle()).abs() < 0.2
+    and voyage.arm.lift == 1.0
+    and turn_between(voyage.arm.angle, offset.angle()).abs().to_degrees() <= 6.0
+}
 
 // The canoe starts with its stern to the island, so that it has to come round.
 pub fn Voyage.new(chart: Chart, seed: Int) -> Voyage {

@@ -1,4 +1,5 @@
 import ./bearing
+import ./vector { toward }
 
 pub fn new_voyage(seed: Int = 1) -> Voyage { Voyage(Chart(xy(630.0, 430.0)), seed) }
 
@@ -39,7 +40,7 @@ test "left alone, the navigator points, the canoe comes round and lands, and a n
 
 test "the canoe reaches any island on any chart" (size: (u8, u8), island: (u8, u8)) {
   set_time_limit(120s)
-  var voyage = Voyage(Chart(xy(F64(size.0), F64(size.1)) * 5.0), 1)
+  var voyage = Voyage(chart_of(size), 1)
   voyage.move_island(voyage.point(island))
   expect voyage.run_until(120, it => it.landfalls == 1 or (it.error() else 0.0) > 2.0) is not none
   expect voyage.landfalls == 1
@@ -60,6 +61,48 @@ test "after any mischief, a settled sea gives the right answer" (pranks: List<Pr
 
   for _ in 0..6 * 60 { voyage.advance() }
   expect voyage.run_until(15, it => (it.error() else 180.0) < 1.0) is not none
+}
+
+// The cosine of the angle between the arm, as it's drawn, and the way to the island.
+fn Voyage.aim(self) -> F64 {
+  toward(@arm.angle).dot((@island - @canoe.position).with_length(1.0))
+}
+
+// Two bytes pick any shape of screen.
+fn chart_of(size: (u8, u8)) -> Chart { Chart(xy(F64(size.0), F64(size.1)) * 5.0) }
+
+// A drop alongside is so many degrees to starboard of the bows.
+type Shift = drop((u8, u8)) | drop_alongside(i8) | resize((u8, u8))
+
+fn Voyage.shift(edit self, shift: Shift) {
+  match shift {
+    :drop(to) => @move_island(@point(to))
+    :drop_alongside(degrees) =>
+      @move_island(@canoe.to_sea(toward(F64(degrees).to_radians()) * 300.0))
+    :resize(size) => @resize(chart_of(size))
+  }
+}
+
+type Shifts = List<(Shift, u8)> where it.size <= 6
+
+test "however the island is moved under a raised arm, a landfall comes, with the arm on it" (
+  size: (u8, u8),
+  shifts: Shifts,
+) {
+  set_time_limit(120s)
+  var voyage = Voyage(chart_of(size), 1)
+  expect voyage.run_until(30, it => it.arm.lift == 1.0) is not none
+  for (shift, pause) in shifts {
+    if voyage.landfalls == 0 { voyage.shift(shift) }
+    for _ in 0..2 * Int(pause) {
+      if voyage.landfalls == 0 { voyage.advance() }
+    }
+  }
+
+  expect voyage.landfalls == 1 or voyage.run_until(150, it => it.landfalls == 1) is not none
+  expect voyage.error() is some(degrees) and degrees <= 6.0
+  expect voyage.arm.lift == 1.0 and voyage.aim() >= 6.0.to_radians().cos()
+  expect 369.99 < voyage.island.distance_to(voyage.canoe.position) < 372.0
 }
 
 test "stirring never makes the navigator point the wrong way" (
