@@ -39,6 +39,10 @@ The island sends out faint rings. While one is lifting the hull, the high side i
 - Proved: six seconds after the last stir, no swell is left. Whatever the navigator believed, 360 readings of one bearing, with no confusion between them, leave the arm pointing exactly along it.
 - Tested: that the hull in a settled sea gives the island's true bearing, that the arm comes within a degree of it after any mischief, and that the canoe gets there on any shape of screen. Those depend on floating-point trigonometry, and aren't proved.
 
+**A landfall has to be earned.** It counts only when the bows are at the beach, and the arm has finished rising and points within six degrees of where the island now lies. Until then there are no fireworks, no bill and no count, and the island can still be moved.
+- Proved: nothing declares or counts a landfall at any other time, however the island got where it is.
+- Tested: that the angles and the distance in that proof are measured rightly, and that a settled sea does bring a landfall, wherever the island is left.
+
 **Everyone who goes overboard gets back on.**
 - Proved: no tick loses a passenger or changes its kind, and one that's overboard is back at its berth within five seconds of play, whatever the sea does.
 - Tested: the berths are on the deck, and all 21 are standing there again after a storm. The crew have no way to fall.

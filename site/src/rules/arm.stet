@@ -1,5 +1,6 @@
 import ./bearing { Bearing }
 import ./ticks { tick_seconds }
+import ./vector { turn_between }
 
 // The navigator's arm, which is never in a hurry. Its lift goes from 0 at rest to 1.
 pub data Arm { lift: F64 = 0.0, angle: F64 = 0.0, seconds_up: F64 = 0.0 }
@@ -12,4 +13,16 @@ pub fn Arm.follow(edit self, answer: Bearing?) {
   } else {
     @lift = max(@lift - tick_seconds, 0.0)
   }
+}
+
+// To within six degrees. An arm that's still rising hasn't yet tipped toward anything.
+pub fn Arm.points_along(self, angle: F64) -> Bool {
+  @lift == 1.0 and turn_between(@angle, angle).abs().to_degrees() <= 6.0
+}
+
+test "an arm points along an angle once it's right up, and within six degrees on either side" {
+  arm = Arm { lift: 1.0, angle: 358.0.to_radians() }
+  expect arm.points_along(3.9.to_radians()) and not arm.points_along(4.1.to_radians())
+  expect arm.points_along((-7.9).to_radians()) and not arm.points_along((-8.1).to_radians())
+  expect not Arm { ..arm, lift: 0.9 }.points_along(arm.angle)
 }

@@ -112,7 +112,7 @@ fn Voyage.sail(edit self) {
 // Drifting up to the island doesn't count. The navigator has to have brought the canoe in.
 fn Voyage.has_arrived(self) -> Bool {
   offset = @island - @canoe.position
-  @navigator.answer() is not none
+  @arm.points_along(offset.angle())
     and offset.length() < landing_distance + 2.0
     and turn_between(@canoe.heading, offset.angle()).abs() < 0.2
 }
