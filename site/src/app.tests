@@ -95,6 +95,41 @@ test "an island dropped off the bows is no landfall until the navigator points a
   expect becomes_true(15s, () => has_landed(tab) and billed(tab) == "Landfall!")
 }
 
+test "an island dragged past the bows stays in the hand" {
+  set_time_limit(120s)
+  tab = open_show()
+  wait(19750ms)
+  tab.set_frame_rate(20)
+  tab.point_at(sea(), 180.0, 230.0)
+  tab.pointer_down()
+  for step in 1..=20 {
+    tab.point_at(sea(), 180.0 + 46.0 * F64(step), 230.0 + 18.5 * F64(step))
+    wait(50ms)
+  }
+
+  tab.pointer_up()
+  tab.set_frame_rate(4)
+  wait(250ms)
+  expect not has_landed(tab) and is_sand(tab, 1100.0, 625.0)
+  expect tab.name_of(sea()).ends_with("The island lies south-east.")
+  expect becomes_true(18s, () => status(tab) == "The navigator points south-east.")
+}
+
+type Hold = mouse | interrupted_touch
+
+test "the canoe waits off a held island, and lands when it's let go" {
+  set_time_limit(120s)
+  hold = each(Hold.all)
+  tab = open_show()
+  wait(750ms)
+  tab.point_at(sea(), 180.0, 230.0)
+  if hold == :mouse { tab.pointer_down() } else { tab.finger_down(sea(), 180.0, 230.0) }
+  expect not becomes_true(44s, () => has_landed(tab))
+  expect status(tab) == "The navigator points north-west." and tab.count(css(".carrying")) == 1
+  if hold == :mouse { tab.pointer_up() } else { tab.cancel_touch() }
+  expect becomes_true(2s, () => has_landed(tab))
+}
+
 test "the arrow keys move the island" {
   tab = open_show()
   for _ in 0..6 { tab.press("down") }
