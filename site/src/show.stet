@@ -84,14 +84,9 @@ pub fn run(canvas: HTMLCanvasElement) {
     // Rounding to the nearest tick keeps a 60 Hz screen at one tick to a frame.
     due = (seconds_owed / tick_seconds).round().to_int_clamped(0, 60)
     seconds_owed -= seconds(due)
-    for _ in 0..due { advance() }
+    for _ in 0..due { @hands.play_tick(edit @voyage) }
     if due > 0 or camera_of(canvas) != @camera { paint(canvas, masthead) }
   }
-}
-
-fn advance() {
-  @hands.advance(edit @voyage)
-  @voyage.advance()
 }
 
 fn camera_of(canvas: HTMLCanvasElement) -> Camera {

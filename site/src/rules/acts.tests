@@ -9,8 +9,7 @@ fn acts_from(rhythms: [Rhythm], seed: Int) -> Set<Act> {
   var voyage = Voyage(Chart(xy(630.0, 430.0)), seed), hands = Hands()
   for _ in 0..20 * 60 {
     for rhythm in rhythms { hands.demonstrate(rhythm, voyage) }
-    hands.advance(edit voyage)
-    voyage.advance()
+    hands.play_tick(edit voyage)
   }
 
   Set.of(Act.all.filter(act => voyage.billing.has_seen(act)))
@@ -39,8 +38,7 @@ test "one hand can stack hens on pigs, with a slow drag and then a scribble" {
     time = F64(tick) / 60.0
     x = if time < 2.0 { 150.0 * time - 300.0 } else { 60.0 * (tau * 4.0 * time).sin() }
     hands.move(1, xy(x, 300.0), edit voyage)
-    hands.advance(edit voyage)
-    voyage.advance()
+    hands.play_tick(edit voyage)
   }
 
   expect voyage.billing.has_seen(:hen_on_pig)

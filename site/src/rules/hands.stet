@@ -3,7 +3,7 @@ import math { tau }
 import ./stroke { Stroke }
 import ./ticks { seconds, ticks_per_second }
 import ./vector { Vector, toward, xy }
-import ./voyage { Voyage }
+import ./voyage { Voyage, makes_landfall }
 import ./waves { Rhythm }
 
 const demonstration_ticks = 5 * ticks_per_second
@@ -60,7 +60,19 @@ pub fn Hands.demonstrate(edit self, rhythm: Rhythm, voyage: Voyage) {
   @gloves.get_or_insert(rhythm, fresh).ticks_left = demonstration_ticks
 }
 
-pub fn Hands.advance(edit self, edit voyage: Voyage) {
+// One tick of the whole show: the hands stir, and then the voyage goes on.
+pub fn Hands.play_tick(edit self, edit voyage: Voyage) {
+  // Whoever holds the island keeps it, and there's no landfall until they let go.
+  claim identical(@carrier, old @carrier)
+  claim if old @is_carrying() { not makes_landfall(old voyage, voyage) }
+
+  @advance(edit voyage)
+  voyage.advance()
+}
+
+fn Hands.advance(edit self, edit voyage: Voyage) {
+  claim voyage.leg == old voyage.leg and voyage.landfalls == old voyage.landfalls
+
   if voyage.leg is :landed(_) { @carrier = none }
   for _, edit stroke in @strokes { stir_with(edit stroke, edit voyage) }
   for rhythm, edit glove in @gloves { glove.perform(rhythm, edit voyage) }

@@ -40,3 +40,26 @@ test "a landfall takes the island out of the hand that holds it" {
   hands.advance(edit voyage)
   expect not hands.is_carrying()
 }
+
+type Route = List<(i8, i8, u8)> where it.size <= 6
+
+test "wherever the island is carried, the canoe waits off it until it's let go" (route: Route) {
+  set_time_limit(120s)
+  var voyage = new_voyage(), hands = Hands()
+  for _ in 0..20 * 60 { hands.play_tick(edit voyage) }
+  hands.press(1, voyage.island, voyage)
+  for (x, y, pause) in route {
+    point = xy(4.0 * F64(x), 2.7 * F64(y))
+    hands.move(1, point, edit voyage)
+    expect voyage.island == point or point.distance_to(voyage.canoe.position) < 370.0
+    for _ in 0..pause { hands.play_tick(edit voyage) }
+  }
+
+  for _ in 0..70 * 60 { hands.play_tick(edit voyage) }
+  expect hands.is_carrying() and voyage.landfalls == 0
+  expect 369.99 < voyage.island.distance_to(voyage.canoe.position) < 372.0
+
+  hands.lift(1, edit voyage)
+  hands.play_tick(edit voyage)
+  expect voyage.landfalls == 1
+}

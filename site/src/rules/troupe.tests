@@ -11,8 +11,7 @@ fn play(edit voyage: Voyage, rhythms: [Rhythm], seconds: Int, watch: fn(Passenge
   var hands = Hands()
   for _ in 0..seconds * 60 {
     for rhythm in rhythms { hands.demonstrate(rhythm, voyage) }
-    hands.advance(edit voyage)
-    voyage.advance()
+    hands.play_tick(edit voyage)
     for passenger in voyage.troupe.passengers { watch(passenger) }
   }
 }
