@@ -28,7 +28,7 @@ The island sends out faint rings. While one is lifting the hull, the high side i
 ## The rules, and how they're kept
 
 **The navigator works only from the motion of the hull.**
-- Proved: at each tick, what the navigator believes follows from the earlier belief and the hull's motion alone, unless it starts afresh after a landfall. Moving the island changes nothing but the island.
+- Proved: at each tick, what the navigator believes follows from the earlier belief and the hull's motion alone, whether or not the island is held, unless it starts afresh after a landfall. Moving the island changes nothing but the island.
 - Tested: the navigator learns of a move only when the new echo arrives.
 
 **Mischief delays the answer.**
@@ -39,9 +39,9 @@ The island sends out faint rings. While one is lifting the hull, the high side i
 - Proved: six seconds after the last stir, no swell is left. Whatever the navigator believed, 360 readings of one bearing, with no confusion between them, leave the arm pointing exactly along it.
 - Tested: that the hull in a settled sea gives the island's true bearing, that the arm comes within a degree of it after any mischief, and that the canoe gets there on any shape of screen. Those depend on floating-point trigonometry, and aren't proved.
 
-**A landfall has to be earned.** It counts only when the bows are at the beach, and the arm has finished rising and points within six degrees of where the island now lies. Until then there are no fireworks, no bill and no count, and the island can still be moved.
-- Proved: nothing declares or counts a landfall at any other time, however the island got where it is.
-- Tested: that the angles and the distance in that proof are measured rightly, and that a settled sea does bring a landfall, wherever the island is left.
+**A landfall has to be earned.** It counts only when the bows are at the beach, the arm has finished rising and points within six degrees of where the island now lies, and nobody is holding the island. Until then there are no fireworks, no bill and no count, and the island can still be moved. A canoe that reaches a held island waits off the beach, and may land as soon as it's let go or the touch is interrupted.
+- Proved: nothing declares or counts a landfall at any other time, however the island got where it is. No tick takes the island out of a hand.
+- Tested: that the angles and the distance in that proof are measured rightly, that the island follows the hand until it's let go, and that a settled sea does bring a landfall, wherever the island is left.
 
 **Everyone who goes overboard gets back on.**
 - Proved: no tick loses a passenger or changes its kind, and one that's overboard is back at its berth within five seconds of play, whatever the sea does.

@@ -67,13 +67,12 @@ pub fn Hands.play_tick(edit self, edit voyage: Voyage) {
   claim if old @is_carrying() { not makes_landfall(old voyage, voyage) }
 
   @advance(edit voyage)
-  voyage.advance()
+  voyage.advance(is_island_held: @is_carrying())
 }
 
 fn Hands.advance(edit self, edit voyage: Voyage) {
   claim voyage.leg == old voyage.leg and voyage.landfalls == old voyage.landfalls
 
-  if voyage.leg is :landed(_) { @carrier = none }
   for _, edit stroke in @strokes { stir_with(edit stroke, edit voyage) }
   for rhythm, edit glove in @gloves { glove.perform(rhythm, edit voyage) }
   @gloves.retain((_, glove) => glove.ticks_left > 0)

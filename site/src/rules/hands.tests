@@ -33,14 +33,6 @@ test "a touch that's canceled raises nothing" {
   expect voyage.sea.swells.is_empty()
 }
 
-test "a landfall takes the island out of the hand that holds it" {
-  var voyage = new_voyage(), hands = Hands()
-  hands.press(1, voyage.island, voyage)
-  while voyage.landfalls == 0 { voyage.advance() }
-  hands.advance(edit voyage)
-  expect not hands.is_carrying()
-}
-
 type Route = List<(i8, i8, u8)> where it.size <= 6
 
 test "wherever the island is carried, the canoe waits off it until it's let go" (route: Route) {

@@ -76,13 +76,15 @@ pub fn Voyage.resize(edit self, chart: Chart) {
   @island = chart.place_island(@island, @canoe.position)
 }
 
-pub fn Voyage.advance(edit self) {
+pub fn Voyage.advance(edit self, is_island_held: Bool = false) {
   // The navigator goes only by the hull's motion, and forgets the old island after a landfall.
   claim @navigator == (old @navigator).after(feel(@canoe.motion))
     or (old @leg is :landed(_) and @navigator == Navigator())
 
   // Rescues go on at every tick, at sea or ashore.
   claim are_looked_after(old @troupe, @troupe)
+
+  claim if is_island_held { not makes_landfall(old self, self) }
 
   @sea.advance(@island)
   @canoe.float_on(@sea)
@@ -92,21 +94,24 @@ pub fn Voyage.advance(edit self) {
   for act in acts.happening(@troupe.passengers) { @billing.notice(act, @sea.tick) }
   @billing.advance()
   match @leg {
-    :at_sea(_) => @sail()
+    :at_sea(_) => @sail(is_island_held)
     :landed(since) => if @sea.tick - since >= shore_leave { @put_to_sea() }
   }
 }
 
-fn Voyage.sail(edit self) {
+fn Voyage.sail(edit self, is_island_held: Bool) {
   @canoe.steer(@navigator.answer())
   next = @canoe.next_position().kept_within(@chart.canoe_room())
   if next.distance_to(@island) >= landing_distance { @canoe.position = next }
-  if @has_arrived() {
-    @leg = :landed(@sea.tick)
-    @landfalls += 1
-    @canoe.speed = 0.0
-    @canoe.turning = 0.0
-  }
+  if not @has_arrived() { return }
+
+  // The crew rest their paddles off the beach until the island is let go.
+  @canoe.speed = 0.0
+  if is_island_held { return }
+
+  @leg = :landed(@sea.tick)
+  @landfalls += 1
+  @canoe.turning = 0.0
 }
 
 // Drifting up to the island doesn't count. The navigator has to have brought the canoe in.
