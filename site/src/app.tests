@@ -136,6 +136,31 @@ test "the arrow keys move the island" {
   expect tab.name_of(sea()).ends_with("The island lies west.")
 }
 
+fn press_often(tab: BrowserTab, key: Str, times: Int) {
+  for _ in 0..times { tab.press(key) }
+  wait(250ms)
+}
+
+// The beach only comes this near to the side of the picture when the island is at the sea's edge.
+fn is_at_edge(tab: BrowserTab, x: F64) -> Bool {
+  has_ink(tab, ink.pale_gold, xy(x, 180.0), xy(x, 690.0))
+}
+
+const west = 36.0
+const east = 1218.0
+
+test "the arrow keys take the island past the canoe, to one edge of the sea and back" {
+  set_time_limit(120s)
+  tab = open_show()
+  wait(500ms)
+  press_often(tab, "down", each(0, 7))
+  expect not is_at_edge(tab, east) and not is_at_edge(tab, west)
+  press_often(tab, "right", 40)
+  expect is_at_edge(tab, east)
+  press_often(tab, "left", 40)
+  expect is_at_edge(tab, west)
+}
+
 test "a quick scribble bounces the hens" {
   set_time_limit(120s)
   tab = open_show()
