@@ -51,7 +51,7 @@ pub fn demonstrate(rhythm: Rhythm) {
 
 pub fn push_island(step: Vector) {
   join_in()
-  @voyage.move_island(@voyage.island + step)
+  @voyage.push_island(step)
 }
 
 pub fn toggle_pause() { @is_paused = not @is_paused }

@@ -36,6 +36,11 @@ pub fn Chart.place_island(self, wanted: Vector, canoe: Vector) -> Vector {
   best
 }
 
+// Where one step north, south, east or west takes the island.
+pub fn Chart.push_island(self, island: Vector, step: Vector, canoe: Vector) -> Vector {
+  @place_island(island + step, canoe)
+}
+
 // Somewhere on the edge of the chart that makes for a good long crossing.
 pub fn Chart.far_shore(self, canoe: Vector, edit rng: Rng) -> Vector {
   var best = canoe

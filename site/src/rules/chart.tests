@@ -17,3 +17,42 @@ test "an island that's dropped on the canoe goes to the nearest side" {
   expect chart.place_island(xy(-90.0, 0.0), Vector {}).distance_to(xy(-370.0, 0.0)) < 0.01
   expect chart.place_island(xy(400.0, 50.0), Vector {}) == xy(400.0, 50.0)
 }
+
+// Two bytes pick any point in the box that reaches from -corner to corner.
+fn within(corner: Vector, bytes: (u8, u8)) -> Vector {
+  xy((F64(bytes.0) / 127.5 - 1.0) * corner.x, (F64(bytes.1) / 127.5 - 1.0) * corner.y)
+}
+
+// How far there's room for the island in one direction, by trying a grid of places.
+fn furthest_room(chart: Chart, canoe: Vector, way: Vector) -> F64 {
+  var furthest = -1e9
+  for across in 0..=255 {
+    for down in 0..=255 {
+      spot = within(chart.island_room(), (u8(across), u8(down)))
+      if spot.distance_to(canoe) >= 370.0 { furthest = max(furthest, spot.dot(way)) }
+    }
+  }
+
+  furthest
+}
+
+test "each push gains a whole step, or all the room that's left, and keeps clear of the canoe" (
+  size: (u8, u8),
+  canoe_at: (u8, u8),
+  island_at: (u8, u8),
+) {
+  set_time_limit(120s)
+  chart = Chart(xy(330.0 + 3.1 * F64(size.0), 420.0 + 1.9 * F64(size.1)))
+  canoe = within(chart.canoe_room(), canoe_at)
+  for way in [xy(1.0, 0.0), xy(-1.0, 0.0), xy(0.0, 1.0), xy(0.0, -1.0)] {
+    furthest = furthest_room(chart, canoe, way)
+    var island = chart.place_island(within(chart.corner, island_at), canoe)
+    for _ in 0..50 {
+      ahead = (island + way * 45.0).kept_within(chart.island_room())
+      island = chart.push_island(island, way * 45.0, canoe)
+      expect island.is_within(chart.island_room()) and island.distance_to(canoe) > 369.99
+      expect island.dot(way) > min(ahead.dot(way), furthest) - 0.01
+      if ahead.distance_to(canoe) >= 370.0 { expect island == ahead }
+    }
+  }
+}

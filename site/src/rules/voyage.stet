@@ -70,6 +70,12 @@ pub fn Voyage.move_island(edit self, wanted: Vector) {
   if @leg is :at_sea(_) { @island = @chart.place_island(wanted, @canoe.position) }
 }
 
+pub fn Voyage.push_island(edit self, step: Vector) {
+  claim identical(self, Voyage { ..old self, island: @island })
+
+  if @leg is :at_sea(_) { @island = @chart.push_island(@island, step, @canoe.position) }
+}
+
 pub fn Voyage.resize(edit self, chart: Chart) {
   @chart = chart
   @canoe.position = @canoe.position.kept_within(chart.canoe_room())
