@@ -43,6 +43,8 @@ The island sends out faint rings. While one is lifting the hull, the high side i
 - Proved: nothing declares or counts a landfall at any other time, however the island got where it is. No tick takes the island out of a hand.
 - Tested: that the angles and the distance in that proof are measured rightly, that the island follows the hand until it's let go, and that a settled sea does bring a landfall, wherever the island is left.
 
+**The arrow keys take the island round or past the canoe,** until there's no room for it any further that way. This is only tested, for all four keys on any shape of screen, as is that the island keeps clear of the canoe.
+
 **Everyone who goes overboard gets back on.**
 - Proved: no tick loses a passenger or changes its kind, and one that's overboard is back at its berth within five seconds of play, whatever the sea does.
 - Tested: the berths are on the deck, and all 21 are standing there again after a storm. The crew have no way to fall.

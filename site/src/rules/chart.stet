@@ -36,9 +36,38 @@ pub fn Chart.place_island(self, wanted: Vector, canoe: Vector) -> Vector {
   best
 }
 
-// Where one step north, south, east or west takes the island.
+// Where one step north, south, east or west takes the island. If the canoe is in the way, the
+// nearest clear place may be no further on, so gaining ground comes before staying near.
 pub fn Chart.push_island(self, island: Vector, step: Vector, canoe: Vector) -> Vector {
-  @place_island(island + step, canoe)
+  room = @island_room()
+  wanted = (island + step).kept_within(room)
+  if wanted.distance_to(canoe) >= landing_distance { return wanted }
+
+  // It can go round the canoe or straight past it, or else past it along an edge of the chart.
+  var best = island
+  for spot in [wanted, room, -room].flat_map(point => just_clear_of(canoe, point)) {
+    if spot.is_within(room) and miss(spot, wanted, step) < miss(best, wanted, step) { best = spot }
+  }
+
+  best
+}
+
+// How far short of the wanted place a push falls, and then how far from it.
+fn miss(spot: Vector, wanted: Vector, step: Vector) -> (F64, F64) {
+  (max((wanted - spot).dot(step), 0.0), spot.distance_to(wanted))
+}
+
+// The places at landing distance from the canoe that are due north, south, east or west of a point.
+fn just_clear_of(canoe: Vector, point: Vector) -> List<Vector> {
+  offsets_across(point.x - canoe.x).map(y => xy(point.x, canoe.y + y))
+    + offsets_across(point.y - canoe.y).map(x => xy(canoe.x + x, point.y))
+}
+
+// The offsets that make up the landing distance, at right angles to this one.
+fn offsets_across(offset: F64) -> List<F64> {
+  if offset.abs() > landing_distance { return [] }
+  across = (landing_distance * landing_distance - offset * offset).sqrt()
+  [-across, across]
 }
 
 // Somewhere on the edge of the chart that makes for a good long crossing.

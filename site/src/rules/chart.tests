@@ -56,3 +56,16 @@ test "each push gains a whole step, or all the room that's left, and keeps clear
     }
   }
 }
+
+test "a push goes round the canoe, or past it where the sea is too narrow" {
+  chart = Chart(xy(640.0, 430.0))
+  (east, canoe) = (xy(45.0, 0.0), Vector {})
+  expect chart.push_island(xy(-341.0, 150.0), east, canoe) == xy(-296.0, 222.0)
+  expect chart.push_island(xy(-130.0, 350.0), east, canoe) == xy(120.0, 350.0)
+}
+
+test "a push stops short of a canoe that fills the end of a narrow sea" {
+  chart = Chart(xy(330.0, 730.0))
+  (south, canoe) = (xy(0.0, 45.0), xy(2.0, 400.0))
+  expect chart.push_island(xy(-220.0, each(80.0, 104.0)), south, canoe) == xy(-220.0, 104.0)
+}

@@ -33,6 +33,7 @@ test "left alone, the navigator points, the canoe comes round and lands, and a n
 
   beach = voyage.island
   voyage.move_island(xy(500.0, 300.0))
+  voyage.push_island(xy(45.0, 0.0))
   expect voyage.island == beach
   expect voyage.run_until(7, it => it.leg is :at_sea(_)) is not none
   expect voyage.island.distance_to(voyage.canoe.position) > 500.0 and voyage.error() is none
@@ -71,14 +72,22 @@ fn Voyage.aim(self) -> F64 {
 // Two bytes pick any shape of screen.
 fn chart_of(size: (u8, u8)) -> Chart { Chart(xy(F64(size.0), F64(size.1)) * 5.0) }
 
+table Arrow | x: F64 | y: F64 {
+  left      | -45.0  | 0.0
+  right     | 45.0   | 0.0
+  up        | 0.0    | -45.0
+  down      | 0.0    | 45.0
+}
+
 // A drop alongside is so many degrees to starboard of the bows.
-type Shift = drop((u8, u8)) | drop_alongside(i8) | resize((u8, u8))
+type Shift = drop((u8, u8)) | drop_alongside(i8) | press(Arrow, times: u8) | resize((u8, u8))
 
 fn Voyage.shift(edit self, shift: Shift) {
   match shift {
     :drop(to) => @move_island(@point(to))
     :drop_alongside(degrees) =>
       @move_island(@canoe.to_sea(toward(F64(degrees).to_radians()) * 300.0))
+    :press(arrow, times) => for _ in 0..times { @push_island(xy(arrow.x, arrow.y)) }
     :resize(size) => @resize(chart_of(size))
   }
 }
