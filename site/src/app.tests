@@ -297,6 +297,37 @@ test "the pigs are drawn on deck, and a roll inks the open water gold" {
   expect has_ink(tab, ink.gold, from, to)
 }
 
+// The red pixels of the title along one row, with their inks, while nothing is near it.
+fn title_marks(tab: BrowserTab, y: F64) -> List<(Vector, Text)> {
+  width = tab.bounding_box(sea()).width
+  List
+    .filled_by(200, step => xy(width * F64(step) / 200.0, y))
+    .filter(it => {
+      color = tab.color_at(sea(), it.x, it.y)
+      color.r > 200 and color.g < 100
+    })
+    .map(it => (it, ink_at(tab, it.x, it.y)))
+}
+
+fn hidden_marks(tab: BrowserTab, marks: [(Vector, Text)]) -> Int {
+  marks.count(((at, color)) => ink_at(tab, at.x, at.y) != color)
+}
+
+test "an undisturbed crossing keeps its time, and the sail doesn't hide the title" {
+  set_time_limit(120s)
+  tab = open_show()
+  marks = title_marks(tab, 70.0)
+  expect marks.size >= 40
+  wait(9250ms)
+  expect status(tab) == "The navigator feels for the island's echo."
+  wait(1500ms)
+  expect status(tab) == "The navigator points north-west."
+  wait(17s)
+  expect hidden_marks(tab, marks) == 0 and not has_landed(tab)
+  wait(2s)
+  expect has_landed(tab)
+}
+
 test "random use never breaks the page" {
   set_time_limit(240s)
   tab = open_show()
