@@ -328,6 +328,29 @@ test "an undisturbed crossing keeps its time, and the sail doesn't hide the titl
   expect has_landed(tab)
 }
 
+// On a narrower phone the status line wraps and unwraps, and the title moves with the picture.
+test "on a phone, the title stays whole as the canoe sails up to an island on the horizon" {
+  set_time_limit(120s)
+  (width, height) = each((390, 568), (800, 390))
+  tab = open_show()
+  tab.resize(width, height)
+  wait(250ms)
+  marks = title_marks(tab, 0.13 * tab.bounding_box(sea()).height)
+  expect marks.size >= 20
+  press_often(tab, "up", 10)
+  var looks = 0
+  while not has_landed(tab) {
+    if billed(tab) == "" {
+      expect hidden_marks(tab, marks) == 0
+      looks += 1
+    }
+
+    wait(3s)
+  }
+
+  expect looks >= 5
+}
+
 test "random use never breaks the page" {
   set_time_limit(240s)
   tab = open_show()

@@ -15,6 +15,11 @@ import ./water
 import ./wayfinder
 
 pub fn draw(pen: Pen, camera: Camera, masthead: Masthead?, voyage: Voyage, hands: Hands) {
+  // No ink goes on after the title, so nothing that reaches into the sky can hide it.
+  claim after Masthead.draw returned _ {
+    not (ink.fill called or ink.line called or ink.dot called or ink.rays called)
+  }
+
   time = voyage.sea.time()
   ink.at(pen, camera.origin(), () => {
     pen.scale(camera.zoom(), camera.zoom())
