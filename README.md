@@ -55,7 +55,11 @@ The island sends out faint rings. While one is lifting the hull, the high side i
 - Proved: an act that's newly spotted is put in the queue, and leaves it only from the front, after at least 100 ticks there.
 - Tested: spotting the accidents, that all 13 can be brought about, and what the banner and the Programme say.
 
-Nothing about the drawing is proved. Page tests read back the island, the course, the pigs and the water's ink. The rest was checked by eye.
+**Whenever the title is shown, all of it can be read.** The sail and the island pass behind it.
+- Proved: once the title is drawn, the scene calls none of the four functions in ink.stet that put ink down.
+- Tested: a row of its pixels stays as it was while the canoe sails under it, on three shapes of screen.
+
+Nothing else about the drawing is proved. Page tests read back the island, the course, the pigs and the water's ink. The rest was checked by eye.
 
 ## The code
 

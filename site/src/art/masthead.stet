@@ -1,4 +1,4 @@
-// The title hangs in the sky, so that the sail and anything that's flying pass in front of it.
+// The title hangs in the sky, and the sail and anything that's flying pass behind it.
 import browser
 import ../rules/vector { Vector, xy }
 import ./camera { Camera, slant }

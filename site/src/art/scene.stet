@@ -24,7 +24,6 @@ pub fn draw(pen: Pen, camera: Camera, masthead: Masthead?, voyage: Voyage, hands
   ink.at(pen, camera.origin(), () => {
     pen.scale(camera.zoom(), camera.zoom())
     sky.draw(pen, camera.sea_corner(), time)
-    if masthead is some(title) { title.draw(pen, camera) }
     water.draw(pen, voyage.sea, camera.sea_corner())
     wakes.draw(pen, hands)
     if voyage.leg is :at_sea(_) {
@@ -37,6 +36,7 @@ pub fn draw(pen: Pen, camera: Camera, masthead: Masthead?, voyage: Voyage, hands
     if not is_island_behind { island.draw(pen, voyage.island, island_size(voyage), time) }
     if voyage.leg is :landed(since) { fireworks.draw(pen, voyage.island, time - seconds(since)) }
     wakes.draw_gloves(pen, hands)
+    if masthead is some(title) { title.draw(pen, camera) }
   })
 }
 
