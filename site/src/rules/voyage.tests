@@ -128,6 +128,18 @@ test "stirring never makes the navigator point the wrong way" (
   }
 }
 
+test "the arm stays on the island when a roll catches the canoe at the edge of the chart" {
+  var voyage = new_voyage()
+  voyage.move_island(xy(-520.0, 350.0))
+  for _ in 0..1830 { voyage.advance() }
+  expect voyage.canoe.position.y == voyage.chart.canoe_room().y and voyage.error() is not none
+  for tick in 0..6 * 60 {
+    if tick % 20 == 0 { voyage.stir(:roll, xy(-630.0, 0.0)) }
+    voyage.advance()
+    expect (voyage.error() else 0.0) < 6.0
+  }
+}
+
 test "the answer waits for as long as the mischief lasts" {
   rhythm = each(Rhythm.all)
   var voyage = new_voyage()
