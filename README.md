@@ -23,7 +23,7 @@ Drag the island, or move it with the arrow keys. Leave the sea alone, and the na
 
 ## How the navigator does it
 
-The island sends out faint rings. While one is lifting the hull, the high side is the side that it came from. The navigator trusts that reading only when the hull's heave, rise and tilt all fit the echo's size and beat, and points once 300 readings agree. Your swells spoil the fit. If you move the island, the arm can go on pointing at the old place until the new rings arrive.
+The island sends out faint rings. While one is lifting the hull, the high side is the side that it came from. The navigator trusts that reading only when the hull's heave, rise and tilt all fit the echo's size and beat, and points once 300 readings agree. Your swells spoil the fit, and a canoe that's skirting the edge of the sea then slows, so as not to slide off the arm's line. If you move the island, the arm can go on pointing at the old place until the new rings arrive.
 
 ## The rules, and how they're kept
 

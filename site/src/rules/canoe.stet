@@ -39,6 +39,8 @@ pub fn Canoe.steer(edit self, arm: Bearing?) {
   @heading += @turning * tick_seconds
 }
 
+pub fn Canoe.ease_off(edit self) { @speed = min(@speed, idling_speed) }
+
 pub fn Canoe.next_position(self) -> Vector {
   @position + toward(@heading) * (@speed * tick_seconds)
 }

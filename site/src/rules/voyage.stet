@@ -6,7 +6,7 @@ import ./billing { Billing }
 import ./canoe { Canoe }
 import ./chart { Chart, landing_distance }
 import ./feeling { feel }
-import ./navigator { Navigator }
+import ./navigator { Navigator, sure }
 import ./sea { Sea }
 import ./ticks { ticks_per_second }
 import ./troupe { Troupe, are_looked_after }
@@ -107,7 +107,14 @@ pub fn Voyage.advance(edit self, is_island_held: Bool = false) {
 
 fn Voyage.sail(edit self, is_island_held: Bool) {
   @canoe.steer(@navigator.answer())
-  next = @canoe.next_position().kept_within(@chart.canoe_room())
+
+  // The edge of the chart sets the canoe sideways, which a navigator in doubt can't correct for.
+  room = @chart.canoe_room()
+  if @navigator.certainty < sure and not @canoe.next_position().is_within(room) {
+    @canoe.ease_off()
+  }
+
+  next = @canoe.next_position().kept_within(room)
   if next.distance_to(@island) >= landing_distance { @canoe.position = next }
   if not @has_arrived() { return }
 
