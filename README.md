@@ -40,8 +40,8 @@ The island sends out faint rings. While one is lifting the hull, the high side i
 - Tested: that the hull in a settled sea gives the island's true bearing, that the arm comes within a degree of it after any mischief, and that the canoe gets there on any shape of screen. Those depend on floating-point trigonometry, and aren't proved.
 
 **A landfall has to be earned.** It counts only when the bows are at the beach, the arm has finished rising and points within six degrees of where the island now lies, and nobody is holding the island. Until then there are no fireworks, no bill and no count, and the island can still be moved. A canoe that reaches a held island waits off the beach, and may land as soon as it's let go or the touch is interrupted.
-- Proved: nothing declares or counts a landfall at any other time, however the island got where it is. No tick takes the island out of a hand.
-- Tested: that the angles and the distance in that proof are measured rightly, that the island follows the hand until it's let go, and that a settled sea does bring a landfall, wherever the island is left.
+- Proved: nothing declares or counts a landfall unless the bows and the arm are like that, however the island got where it is. While a hand has the island, no tick makes a landfall or takes the island away.
+- Tested: that the angles and the distance in that proof are measured rightly, that the arm follows the navigator's answer, that the island follows the hand until it's let go, and that a settled sea does bring a landfall, wherever the island is left.
 
 **The arrow keys take the island round or past the canoe,** until there's no room for it any further that way. This is only tested, for all four keys on any shape of screen, as is that the island keeps clear of the canoe.
 
