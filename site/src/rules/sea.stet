@@ -35,11 +35,24 @@ pub fn Sea.stir(edit self, rhythm: Rhythm, origin: Vector) {
 pub fn Sea.advance(edit self, island: Vector) {
   claim @tick == old @tick + 1 and @last_stirred == old @last_stirred
 
+  // The island starts new rings, and has no hold on those that have left it.
+  claim every echo in @echoes {
+    identical(echo, Echo { origin: island, born: old @tick })
+      or any earlier in old @echoes { identical(echo, earlier) }
+  }
+
   if @tick % echo_interval == 0 { @echoes.push(Echo { origin: island, born: @tick }) }
   now = @tick + 1
   @swells.retain(swell => now - swell.born < swell_life)
   @echoes.retain(echo => now - echo.born < echo_life)
   @tick = now
+}
+
+// A claim can't make a call that edits, so it names this one.
+pub spec fn a_tick_later(sea: Sea, island: Vector) -> Sea {
+  var later = sea
+  later.advance(island)
+  later
 }
 
 // How strongly one rhythm is running at a point, where 1 is the middle of one fresh swell.
@@ -81,4 +94,12 @@ pub fn Sea.motion_at(self, point: Vector) -> Motion {
 
 fn Sea.climb_across(self, point: Vector, half_step: Vector) -> F64 {
   @height_at(point + half_step) - @height_at(point - half_step)
+}
+
+// A sea knows where each echo began, and its motion mustn't give that away. Two seas that have the
+// same surface, now and a millisecond ago, move alike.
+pub proof fn only_the_surface_is_felt(a: Sea, b: Sea, point: Vector) {
+  require every place: Vector { identical(a.height_at(place), b.height_at(place)) }
+  require identical(a.height_when(point, a.time() - 0.001), b.height_when(point, b.time() - 0.001))
+  claim identical(a.motion_at(point), b.motion_at(point))
 }

@@ -36,3 +36,22 @@ test "water that the echo is lifting slopes up toward the island" {
   expect motion.heave.is_near(3.0, 0.01) and motion.rise > 15.0
   expect motion.tilt.y < -0.06 and motion.tilt.x.abs() < 1e-9
 }
+
+test "the water's motion is that of the surface that's drawn" (x: i8, y: i8, ticks: u8) {
+  var sea = Sea()
+  island = xy(-400.0, 200.0)
+  run(edit sea, 200, island: island)
+  for rhythm in Rhythm.all { sea.stir(rhythm, xy(300.0, 100.0 * F64(Int(rhythm)))) }
+  run(edit sea, ticks, island: island)
+
+  point = xy(F64(x), F64(y))
+  motion = sea.motion_at(point)
+  expect motion.heave == sea.height_at(point)
+
+  soon = sea.height_when(point, sea.time() + 1e-6)
+  expect motion.rise.is_near((soon - motion.heave) / 1e-6, 6.0)
+  for way in [xy(1.0, 0.0), xy(0.6, -0.8)] {
+    slope = (sea.height_at(point + way * 1e-4) - motion.heave) / 1e-4
+    expect motion.tilt.dot(way).is_near(slope, 0.002)
+  }
+}

@@ -6,6 +6,7 @@ import ./billing { Billing }
 import ./canoe { Canoe }
 import ./chart { Chart, landing_distance }
 import ./feeling { feel }
+import ./hull
 import ./navigator { Navigator, sure }
 import ./sea { Sea }
 import ./ticks { ticks_per_second }
@@ -83,6 +84,13 @@ pub fn Voyage.resize(edit self, chart: Chart) {
 }
 
 pub fn Voyage.advance(edit self, is_island_held: Bool = false) {
+  // The hull is moved by the water that's under it, and by nothing else.
+  claim identical(@canoe.motion, hull.ride(old @canoe.motion, @sea.motion_at(old @canoe.position)))
+
+  // Time passes for the sea, and a tick never stirs it. The island only adds its echo.
+  claim identical(@sea, sea.a_tick_later(old @sea, old @island))
+  claim @sea.tick == old @sea.tick + 1 and @sea.last_stirred == old @sea.last_stirred
+
   // The navigator goes only by the hull's motion, and forgets the old island after a landfall.
   claim @navigator == (old @navigator).after(feel(@canoe.motion))
     or (old @leg is :landed(_) and @navigator == Navigator())
