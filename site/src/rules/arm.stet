@@ -2,10 +2,31 @@ import ./bearing { Bearing }
 import ./ticks { tick_seconds }
 import ./vector { turn_between }
 
-// The navigator's arm, which is never in a hurry. Its lift goes from 0 at rest to 1.
-pub data Arm { lift: F64 = 0.0, angle: F64 = 0.0, seconds_up: F64 = 0.0 }
+// From 0 at rest to 1 when it's right up.
+pub type Lift = F64 where 0.0 <= it <= 1.0
+
+// The navigator's arm, which is never in a hurry.
+pub data Arm { lift: Lift = 0.0, angle: F64 = 0.0, seconds_up: F64 = 0.0 }
+
+// With an answer, the arm lies along it and rises. With none, it sinks without turning.
+pub spec fn follows(before: Arm, after: Arm, answer: Bearing?) -> Bool {
+  if answer is some(course) {
+    identical(after.angle, bearing.to_angle(course))
+      and (after.lift == 1.0 or after.lift > before.lift + 0.01)
+  } else {
+    identical(after.angle, before.angle) and (after.lift == 0.0 or after.lift < before.lift - 0.01)
+  }
+}
+
+pub spec fn after_following(arm: Arm, answer: Bearing?) -> Arm {
+  var later = arm
+  later.follow(answer)
+  later
+}
 
 pub fn Arm.follow(edit self, answer: Bearing?) {
+  claim follows(old self, self, answer)
+
   @seconds_up = if @lift == 0.0 { 0.0 } else { @seconds_up + tick_seconds }
   if answer is some(course) {
     @angle = bearing.to_angle(course)

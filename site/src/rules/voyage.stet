@@ -2,6 +2,7 @@
 import random { Rng }
 import ./acts
 import ./arm { Arm }
+import ./bearing { Bearing }
 import ./billing { Billing }
 import ./canoe { Canoe }
 import ./chart { Chart, landing_distance }
@@ -41,12 +42,19 @@ pub spec fn makes_landfall(before: Voyage, after: Voyage) -> Bool {
   after.landfalls != before.landfalls or (after.leg != before.leg and after.leg is :landed(_))
 }
 
-// The bows are at the beach, and the arm is right up and within six degrees of the island.
+// The arm is right up, and what it shows is the navigator's own answer.
+spec fn shows_the_answer(voyage: Voyage) -> Bool {
+  voyage.arm.lift == 1.0
+    and voyage.navigator.answer() is some(answer)
+    and identical(voyage.arm.angle, bearing.to_angle(answer))
+}
+
+// The bows are at the beach, and the arm shows an answer that's within six degrees of the island.
 spec fn is_as_indicated(voyage: Voyage) -> Bool {
   offset = voyage.island - voyage.canoe.position
   offset.length() < 372.0
     and turn_between(voyage.canoe.heading, offset.angle()).abs() < 0.2
-    and voyage.arm.lift == 1.0
+    and shows_the_answer(voyage)
     and turn_between(voyage.arm.angle, offset.angle()).abs().to_degrees() <= 6.0
 }
 
@@ -83,6 +91,11 @@ pub fn Voyage.resize(edit self, chart: Chart) {
   @island = chart.place_island(@island, @canoe.position)
 }
 
+// The navigator's answer in the tick between two voyages.
+spec fn answer_after(before: Voyage, after: Voyage) -> Bearing? {
+  before.navigator.after(feel(after.canoe.motion)).answer()
+}
+
 pub fn Voyage.advance(edit self, is_island_held: Bool = false) {
   // The hull is moved by the water that's under it, and by nothing else.
   claim identical(@canoe.motion, hull.ride(old @canoe.motion, @sea.motion_at(old @canoe.position)))
@@ -94,6 +107,10 @@ pub fn Voyage.advance(edit self, is_island_held: Bool = false) {
   // The navigator goes only by the hull's motion, and forgets the old island after a landfall.
   claim @navigator == (old @navigator).after(feel(@canoe.motion))
     or (old @leg is :landed(_) and @navigator == Navigator())
+
+  // The arm goes only by the navigator's answer.
+  claim identical(@arm, arm.after_following(old @arm, answer_after(old self, self)))
+  claim arm.follows(old @arm, @arm, answer_after(old self, self))
 
   // Rescues go on at every tick, at sea or ashore.
   claim are_looked_after(old @troupe, @troupe)
@@ -114,6 +131,8 @@ pub fn Voyage.advance(edit self, is_island_held: Bool = false) {
 }
 
 fn Voyage.sail(edit self, is_island_held: Bool) {
+  proved require if @arm.lift == 1.0 { shows_the_answer(self) }
+
   @canoe.steer(@navigator.answer())
 
   // The edge of the chart sets the canoe sideways, which a navigator in doubt can't correct for.
