@@ -5,7 +5,7 @@ import ./sea { Sea }
 import ./ticks { tick_seconds }
 import ./vector { Vector, toward, turn_between }
 
-const idling_speed = 4.0
+pub const idling_speed = 4.0
 pub const sailing_speed = 20.0
 const fastest_turn = 0.6
 
@@ -37,6 +37,13 @@ pub fn Canoe.steer(edit self, arm: Bearing?) {
   @turning += (turning - @turning) * 0.04
   @speed += (speed - @speed) * 0.02
   @heading += @turning * tick_seconds
+}
+
+// What the helm does. The hull's motion is left out, since the crew mustn't steer by that either.
+pub spec fn after_steering(canoe: Canoe, arm: Bearing?) -> Canoe {
+  var later = Canoe { ..canoe, motion: Motion {} }
+  later.steer(arm)
+  later
 }
 
 pub fn Canoe.ease_off(edit self) { @speed = min(@speed, idling_speed) }

@@ -96,6 +96,21 @@ spec fn answer_after(before: Voyage, after: Voyage) -> Bearing? {
   before.navigator.after(feel(after.canoe.motion)).answer()
 }
 
+// The canoe turns just as the helm says. It stays put or goes the way that it's heading, as far as
+// the chart allows. Only the beach, or doubt at the chart's edge, takes anything off its speed.
+spec fn obeys(helm: Canoe, voyage: Voyage) -> Bool {
+  opaque
+  room = voyage.chart.canoe_room()
+  is_eased = voyage.navigator.certainty < sure and not helm.next_position().is_within(room)
+  speed = if is_eased { min(helm.speed, canoe.idling_speed) } else { helm.speed }
+  ahead = Canoe { ..helm, speed }.next_position().kept_within(room)
+  is_clear = ahead.distance_to(voyage.island) >= 370.0
+  identical(voyage.canoe.heading, helm.heading)
+    and identical(voyage.canoe.position, if is_clear { ahead } else { helm.position })
+    and (is_as_indicated(voyage)
+      or (identical(voyage.canoe.speed, speed) and identical(voyage.canoe.turning, helm.turning)))
+}
+
 pub fn Voyage.advance(edit self, is_island_held: Bool = false) {
   // The hull is moved by the water that's under it, and by nothing else.
   claim identical(@canoe.motion, hull.ride(old @canoe.motion, @sea.motion_at(old @canoe.position)))
@@ -105,12 +120,25 @@ pub fn Voyage.advance(edit self, is_island_held: Bool = false) {
   claim @sea.tick == old @sea.tick + 1 and @sea.last_stirred == old @sea.last_stirred
 
   // The navigator goes only by the hull's motion, and forgets the old island after a landfall.
-  claim @navigator == (old @navigator).after(feel(@canoe.motion))
-    or (old @leg is :landed(_) and @navigator == Navigator())
+  claim if old @leg is :landed(_) and @leg is :at_sea(_) {
+    @navigator == Navigator()
+  } else {
+    @navigator == (old @navigator).after(feel(@canoe.motion))
+  }
 
   // The arm goes only by the navigator's answer.
   claim identical(@arm, arm.after_following(old @arm, answer_after(old self, self)))
   claim arm.follows(old @arm, @arm, answer_after(old self, self))
+
+  // So does the helm. At the beach, the canoe lies still.
+  claim if old @leg is :at_sea(_) {
+    obeys(canoe.after_steering(old @canoe, answer_after(old self, self)), self)
+  } else {
+    identical(@canoe, Canoe { ..old @canoe, motion: @canoe.motion })
+  }
+
+  // The next crossing begins six seconds after a landfall.
+  claim if old @leg is :landed(since) { (@leg is :at_sea(_)) == (@sea.tick - since >= 360) }
 
   // Rescues go on at every tick, at sea or ashore.
   claim are_looked_after(old @troupe, @troupe)
@@ -132,6 +160,13 @@ pub fn Voyage.advance(edit self, is_island_held: Bool = false) {
 
 fn Voyage.sail(edit self, is_island_held: Bool) {
   proved require if @arm.lift == 1.0 { shows_the_answer(self) }
+  claim obeys(canoe.after_steering(old @canoe, @navigator.answer()), self) by {
+    unfold obeys(canoe.after_steering(old @canoe, @navigator.answer()), self)
+  }
+
+  claim identical(self, Voyage { ..old self, canoe: @canoe, leg: @leg, landfalls: @landfalls })
+  claim identical(@canoe.motion, old @canoe.motion)
+  claim if is_island_held { not makes_landfall(old self, self) }
 
   @canoe.steer(@navigator.answer())
 
@@ -166,4 +201,21 @@ fn Voyage.put_to_sea(edit self) {
   @island = @chart.far_shore(@canoe.position, edit @rng)
   @navigator = Navigator()
   @leg = :at_sea(@sea.tick)
+}
+
+// Put the island anywhere else, and hold it or not. Unless the hull then moves differently, a tick
+// leaves the navigator, the arm and the heading just as they would have been.
+pub fn nobody_peeks(voyage: Voyage, elsewhere: Vector, is_held: Bool) -> ProofOnly<Bool> {
+  claim result
+
+  var plain = copy voyage, teased = Voyage { ..voyage, island: elsewhere }
+  plain.advance()
+  teased.advance(is_island_held: is_held)
+  proof_only(
+    if identical(plain.canoe.motion, teased.canoe.motion) {
+      plain.navigator == teased.navigator
+        and identical(plain.arm, teased.arm)
+        and identical(plain.canoe.heading, teased.canoe.heading)
+    }
+  )
 }
