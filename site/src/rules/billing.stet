@@ -14,6 +14,8 @@ pub type Billing {
   ticks_on_banner: Int = 0,
   last_seen: Map<Act, Int> = Map(),
 }
+  claim @ticks_on_banner >= 0
+  claim if @queue.is_empty() { @ticks_on_banner == 0 }
 
 pub fn Billing.new() -> Billing { Billing {} }
 pub fn Billing.on_banner(self) -> Act? { @queue.first() }
@@ -24,15 +26,22 @@ fn Billing.is_new(self, act: Act, now: Int) -> Bool {
   now - then > encore_gap
 }
 
+// The act that's on the banner isn't waiting, since its turn may be all but over.
+fn Billing.is_waiting(self, act: Act) -> Bool { @queue.size > 1 and @queue[1..].has(act) }
+
+spec fn Billing.has_a_turn_coming(self, act: Act) -> Bool {
+  @is_waiting(act) or (@on_banner() == act and @ticks_on_banner <= 1)
+}
+
 pub fn Billing.notice(edit self, act: Act, now: Int) {
-  // A new accident joins the queue, and no act loses its place or is forgotten.
-  claim if old @is_new(act, now) { @queue.has(act) }
-  claim @queue == old @queue or (@queue == old @queue + [act] and not old @queue.has(act))
+  // A new accident gets a whole turn, and no act loses its place or is forgotten.
+  claim if old @is_new(act, now) { @has_a_turn_coming(act) }
+  claim @queue == old @queue or (@queue == old @queue + [act] and not old @is_waiting(act))
   claim every other: Act {
     @has_seen(other) == (other == act or (old self).has_seen(other))
   }
 
-  if @is_new(act, now) and not @queue.has(act) { @queue.push(act) }
+  if @is_new(act, now) and not @is_waiting(act) { @queue.push(act) }
   @last_seen[act] = now
 }
 
@@ -70,4 +79,16 @@ test "two accidents at once are billed in turn, and once each however long they 
 
   billing.notice(:tower, 800)
   expect billing.on_banner() == :tower
+}
+
+test "an accident that comes afresh, just as its last bill is ending, gets a turn of its own" {
+  var billing = Billing(), ticks_billed = 0
+  again = each(181, 200, 220, 221)
+  for now in 0..600 {
+    if now == 0 or now == again { billing.notice(:tower, now) }
+    billing.advance()
+    if now >= again and billing.on_banner() == :tower { ticks_billed += 1 }
+  }
+
+  expect ticks_billed >= 100
 }
