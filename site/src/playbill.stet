@@ -22,6 +22,11 @@ const landfall = Bill {
 }
 
 pub fn for_voyage(voyage: Voyage) -> Bill? {
+  // Nothing takes the banner from an act, and a triumph is billed only when there is one.
+  claim if voyage.billing.on_banner() is some(act) { result == for_act(act) }
+  claim (result == landfall) == (voyage.billing.on_banner() is none and voyage.leg is :landed(_))
+  claim if result == answer { voyage.arm.lift == 1.0 }
+
   if voyage.billing.on_banner() is some(act) { return for_act(act) }
   if voyage.leg is :landed(_) { return landfall }
   if voyage.arm.lift == 1.0 and voyage.arm.seconds_up < 5.0 { answer } else { none }

@@ -50,6 +50,15 @@ fn act_of(passenger: Passenger) -> Act? {
 
 // The acts that are going on at this moment. One that has several performers is listed for each.
 pub fn happening(company: [Passenger]) -> List<Act> {
+  // Nobody's accident is missed, and a dive is billed just when one of that kind is in the water.
+  claim every passenger in company {
+    if act_of(passenger) is some(act) { result.has(act) }
+  }
+
+  claim every kind: Species {
+    result.has(dive(kind)) == company.any(it => it.species == kind and it.is_wet())
+  }
+
   var acts = company.filter_map(act_of)
   if Species.all.all(kind => company.any(it => it.species == kind and it.frenzy > 0.0)) {
     acts.push(:pandemonium)

@@ -43,3 +43,21 @@ test "one hand can stack hens on pigs, with a slow drag and then a scribble" {
 
   expect voyage.billing.has_seen(:hen_on_pig)
 }
+
+test "in a storm of all four rhythms, every accident that's seen gets its time on the banner" {
+  set_time_limit(120s)
+  var voyage = Voyage(Chart(xy(630.0, 430.0)), each(0..3)), hands = Hands()
+  var seen = Set<Act>(), ticks_billed = Map<Act, Int>()
+  for tick in 0..60 * 60 {
+    if tick < 15 * 60 {
+      for rhythm in Rhythm.all { hands.demonstrate(rhythm, voyage) }
+    }
+
+    hands.play_tick(edit voyage)
+    for act in happening(voyage.troupe.passengers) { seen.add(act) }
+    if voyage.billing.on_banner() is some(act) { ticks_billed.get_or_insert(act, 0) += 1 }
+  }
+
+  expect seen.size >= 11 and Set.of(ticks_billed.keys()) == seen
+  expect ticks_billed.all((_, ticks) => ticks >= 100) and voyage.billing.on_banner() is none
+}

@@ -143,6 +143,10 @@ pub fn Voyage.advance(edit self, is_island_held: Bool = false) {
   // Rescues go on at every tick, at sea or ashore.
   claim are_looked_after(old @troupe, @troupe)
 
+  // So does the billing, which hears of every accident.
+  claim billing.takes_in(old @billing, @billing, acts.happening(@troupe.passengers), @sea.tick)
+  claim billing.moves_on(old @billing, @billing)
+
   claim if is_island_held { not makes_landfall(old self, self) }
 
   @sea.advance(@island)
@@ -150,8 +154,7 @@ pub fn Voyage.advance(edit self, is_island_held: Bool = false) {
   @navigator = @navigator.after(feel(@canoe.motion))
   @arm.follow(@navigator.answer())
   @troupe.advance(@sea, @canoe, edit @rng)
-  for act in acts.happening(@troupe.passengers) { @billing.notice(act, @sea.tick) }
-  @billing.advance()
+  @billing.play_tick(acts.happening(@troupe.passengers), @sea.tick)
   match @leg {
     :at_sea(_) => @sail(is_island_held)
     :landed(since) => if @sea.tick - since >= shore_leave { @put_to_sea() }
@@ -198,6 +201,14 @@ fn Voyage.has_arrived(self) -> Bool {
 }
 
 fn Voyage.put_to_sea(edit self) {
+  claim identical(self, Voyage {
+    ..old self,
+    navigator: Navigator(),
+    leg: :at_sea(@sea.tick),
+    island: @island,
+    rng: @rng,
+  })
+
   @island = @chart.far_shore(@canoe.position, edit @rng)
   @navigator = Navigator()
   @leg = :at_sea(@sea.tick)
