@@ -1,9 +1,10 @@
 // The hands that are in the sea. Each one either stirs the water or carries the island.
 import math { tau }
+import ./laws { makes_landfall }
 import ./stroke { Stroke }
 import ./ticks { seconds, ticks_per_second }
 import ./vector { Vector, toward, xy }
-import ./voyage { Voyage, makes_landfall }
+import ./voyage { Voyage }
 import ./waves { Rhythm }
 
 const demonstration_ticks = 5 * ticks_per_second

@@ -2,16 +2,15 @@
 import random { Rng }
 import ./acts
 import ./arm { Arm }
-import ./bearing { Bearing }
 import ./billing { Billing }
 import ./canoe { Canoe }
 import ./chart { Chart, landing_distance }
 import ./feeling { feel }
-import ./hull
+import ./laws { is_as_indicated, makes_landfall, obeys, shows_the_answer }
 import ./navigator { Navigator, sure }
 import ./sea { Sea }
 import ./ticks { ticks_per_second }
-import ./troupe { Troupe, are_looked_after }
+import ./troupe { Troupe }
 import ./vector { Vector, turn_between, xy }
 import ./waves { Rhythm }
 
@@ -36,27 +35,6 @@ pub type Voyage {
   claim every method {
     if makes_landfall(old self, self) { is_as_indicated(self) }
   }
-
-// The fireworks and the bill go by the leg, and the count goes by `landfalls`.
-pub spec fn makes_landfall(before: Voyage, after: Voyage) -> Bool {
-  after.landfalls != before.landfalls or (after.leg != before.leg and after.leg is :landed(_))
-}
-
-// The arm is right up, and what it shows is the navigator's own answer.
-spec fn shows_the_answer(voyage: Voyage) -> Bool {
-  voyage.arm.lift == 1.0
-    and voyage.navigator.answer() is some(answer)
-    and identical(voyage.arm.angle, bearing.to_angle(answer))
-}
-
-// The bows are at the beach, and the arm shows an answer that's within six degrees of the island.
-spec fn is_as_indicated(voyage: Voyage) -> Bool {
-  offset = voyage.island - voyage.canoe.position
-  offset.length() < 372.0
-    and turn_between(voyage.canoe.heading, offset.angle()).abs() < 0.2
-    and shows_the_answer(voyage)
-    and turn_between(voyage.arm.angle, offset.angle()).abs().to_degrees() <= 6.0
-}
 
 // The canoe starts with its stern to the island, so that it has to come round.
 pub fn Voyage.new(chart: Chart, seed: Int) -> Voyage {
@@ -91,62 +69,14 @@ pub fn Voyage.resize(edit self, chart: Chart) {
   @island = chart.place_island(@island, @canoe.position)
 }
 
-// The navigator's answer in the tick between two voyages.
-spec fn answer_after(before: Voyage, after: Voyage) -> Bearing? {
-  before.navigator.after(feel(after.canoe.motion)).answer()
-}
-
-// The canoe turns just as the helm says. It stays put or goes the way that it's heading, as far as
-// the chart allows. Only the beach, or doubt at the chart's edge, takes anything off its speed.
-spec fn obeys(helm: Canoe, voyage: Voyage) -> Bool {
-  opaque
-  room = voyage.chart.canoe_room()
-  is_eased = voyage.navigator.certainty < sure and not helm.next_position().is_within(room)
-  speed = if is_eased { min(helm.speed, canoe.idling_speed) } else { helm.speed }
-  ahead = Canoe { ..helm, speed }.next_position().kept_within(room)
-  is_clear = ahead.distance_to(voyage.island) >= 370.0
-  identical(voyage.canoe.heading, helm.heading)
-    and identical(voyage.canoe.position, if is_clear { ahead } else { helm.position })
-    and (is_as_indicated(voyage)
-      or (identical(voyage.canoe.speed, speed) and identical(voyage.canoe.turning, helm.turning)))
-}
-
 pub fn Voyage.advance(edit self, is_island_held: Bool = false) {
-  // The hull is moved by the water that's under it, and by nothing else.
-  claim identical(@canoe.motion, hull.ride(old @canoe.motion, @sea.motion_at(old @canoe.position)))
-
-  // Time passes for the sea, and a tick never stirs it. The island only adds its echo.
-  claim identical(@sea, sea.a_tick_later(old @sea, old @island))
-  claim @sea.tick == old @sea.tick + 1 and @sea.last_stirred == old @sea.last_stirred
-
-  // The navigator goes only by the hull's motion, and forgets the old island after a landfall.
-  claim if old @leg is :landed(_) and @leg is :at_sea(_) {
-    @navigator == Navigator()
-  } else {
-    @navigator == (old @navigator).after(feel(@canoe.motion))
-  }
-
-  // The arm goes only by the navigator's answer.
-  claim identical(@arm, arm.after_following(old @arm, answer_after(old self, self)))
-  claim arm.follows(old @arm, @arm, answer_after(old self, self))
-
-  // So does the helm. At the beach, the canoe lies still.
-  claim if old @leg is :at_sea(_) {
-    obeys(canoe.after_steering(old @canoe, answer_after(old self, self)), self)
-  } else {
-    identical(@canoe, Canoe { ..old @canoe, motion: @canoe.motion })
-  }
-
-  // The next crossing begins six seconds after a landfall.
-  claim if old @leg is :landed(since) { (@leg is :at_sea(_)) == (@sea.tick - since >= 360) }
-
-  // Rescues go on at every tick, at sea or ashore.
-  claim are_looked_after(old @troupe, @troupe)
-
-  // So does the billing, which hears of every accident.
-  claim billing.takes_in(old @billing, @billing, acts.happening(@troupe.passengers), @sea.tick)
-  claim billing.moves_on(old @billing, @billing)
-
+  claim laws.sea_runs_on(old self, self)
+  claim laws.hull_follows_water(old self, self)
+  claim laws.navigator_follows_hull(old self, self)
+  claim laws.arm_follows_navigator(old self, self)
+  claim laws.crew_follow_navigator(old self, self)
+  claim laws.show_goes_on(old self, self)
+  claim laws.shore_leave_ends(old self, self)
   claim if is_island_held { not makes_landfall(old self, self) }
 
   @sea.advance(@island)
