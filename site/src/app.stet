@@ -4,7 +4,13 @@ import ./banner { Banner }
 import ./controls
 import ./log
 import ./programme { Programme }
+import ./rules/hands { Hands }
+import ./rules/voyage { Voyage }
 import ./show
+
+// No handler can pass time, and no tick goes behind the hands' backs.
+claim never uses Hands.play_tick except [show.run]
+claim never uses Voyage.advance except [Hands.play_tick]
 
 view Page() {
   <main on.keydown={controls.press_key(event)}>

@@ -1,6 +1,6 @@
 // The hands that are in the sea. Each one either stirs the water or carries the island.
 import math { tau }
-import ./laws { makes_landfall }
+import ./laws { is_only_mischief, makes_landfall }
 import ./stroke { Stroke }
 import ./ticks { seconds, ticks_per_second }
 import ./vector { Vector, toward, xy }
@@ -26,6 +26,9 @@ pub fn Hands.new() -> Hands { Hands {} }
 pub fn Hands.is_carrying(self) -> Bool { @carrier is not none }
 
 pub fn Hands.press(edit self, pointer: Int, point: Vector, voyage: Voyage) {
+  // The island can't be taken from another hand, or from under a canoe that has landed.
+  claim if old @is_carrying() or voyage.leg is :landed(_) { identical(@carrier, old @carrier) }
+
   if @carrier is none and voyage.can_lift_island_at(point) {
     @carrier = Carrier { pointer, offset: voyage.island - point }
   } else {
@@ -34,13 +37,39 @@ pub fn Hands.press(edit self, pointer: Int, point: Vector, voyage: Voyage) {
 }
 
 pub fn Hands.move(edit self, pointer: Int, point: Vector, edit voyage: Voyage) {
+  claim is_only_mischief(old voyage, voyage)
+  claim identical(@carrier, old @carrier)
+
+  // The island goes with the hand that holds it, and with no other.
+  claim if @carrier is some(carrier) and carrier.pointer == pointer and voyage.leg is :at_sea(_) {
+    identical(
+      voyage.island,
+      voyage.chart.place_island(point + carrier.offset, voyage.canoe.position),
+    )
+  } else {
+    identical(voyage.island, old voyage.island)
+  }
+
   if edit @strokes.get(pointer) is some(stroke) { stroke.position = point }
   if @carrier is some(carrier) and carrier.pointer == pointer {
     voyage.move_island(point + carrier.offset)
   }
 }
 
+// That pointer is out of the water and off the island. Any other that holds the island keeps it.
+spec fn lets_go(before: Hands, after: Hands, pointer: Int) -> Bool {
+  not after.strokes.has(pointer)
+    and if before.carrier?.pointer == pointer {
+      after.carrier is none
+    } else {
+      identical(after.carrier, before.carrier)
+    }
+}
+
 pub fn Hands.lift(edit self, pointer: Int, edit voyage: Voyage) {
+  claim is_only_mischief(old voyage, voyage) and identical(voyage.island, old voyage.island)
+  claim lets_go(old self, self, pointer)
+
   if @strokes.get(pointer) is some(stroke) and stroke.parting_swell() is some(rhythm) {
     voyage.stir(rhythm, stroke.position)
   }
@@ -49,6 +78,8 @@ pub fn Hands.lift(edit self, pointer: Int, edit voyage: Voyage) {
 }
 
 pub fn Hands.cancel(edit self, pointer: Int) {
+  claim lets_go(old self, self, pointer)
+
   _ = @strokes.swap_remove(pointer)
   if @carrier?.pointer == pointer { @carrier = none }
 }
@@ -66,13 +97,30 @@ pub fn Hands.play_tick(edit self, edit voyage: Voyage) {
   // Whoever holds the island keeps it, and there's no landfall until they let go.
   claim identical(@carrier, old @carrier)
   claim if old @is_carrying() { not makes_landfall(old voyage, voyage) }
+  claim laws.island_stays_put(old voyage, voyage)
+  claim laws.lands_when_due(old voyage, voyage, @carrier is not none)
+
+  // Whatever the hands are doing, those on board go through just one ordinary tick.
+  claim laws.hull_follows_water(old voyage, voyage)
+  claim laws.navigator_follows_hull(old voyage, voyage)
+  claim laws.arm_follows_navigator(old voyage, voyage)
+  claim laws.crew_follow_navigator(old voyage, voyage)
+  claim laws.show_goes_on(old voyage, voyage)
+  claim laws.shore_leave_ends(old voyage, voyage)
+
+  // With no hand in it, the sea is left to settle.
+  claim voyage.sea.tick == old voyage.sea.tick + 1
+  claim if old @strokes.is_empty() and old @gloves.is_empty() {
+    voyage.sea.last_stirred == old voyage.sea.last_stirred
+  }
 
   @advance(edit voyage)
   voyage.advance(is_island_held: @is_carrying())
 }
 
 fn Hands.advance(edit self, edit voyage: Voyage) {
-  claim voyage.leg == old voyage.leg and voyage.landfalls == old voyage.landfalls
+  claim is_only_mischief(old voyage, voyage) and identical(voyage.island, old voyage.island)
+  claim if old @strokes.is_empty() and old @gloves.is_empty() { identical(voyage, old voyage) }
 
   for _, edit stroke in @strokes { stir_with(edit stroke, edit voyage) }
   for rhythm, edit glove in @gloves { glove.perform(rhythm, edit voyage) }

@@ -13,6 +13,27 @@ import ./troupe { are_looked_after }
 import ./vector { turn_between }
 import ./voyage { Voyage }
 
+// Between ticks, nobody on board is touched, no time passes, and the echo stays as it is. The canoe
+// may be somewhere else, since a window that shrinks has to keep it in view.
+pub spec fn leaves_everyone_alone(before: Voyage, after: Voyage) -> Bool {
+  after.navigator == before.navigator
+    and identical(after.arm, before.arm)
+    and identical(after.troupe, before.troupe)
+    and identical(after.billing, before.billing)
+    and identical(after.canoe, Canoe { ..before.canoe, position: after.canoe.position })
+    and after.leg == before.leg
+    and after.landfalls == before.landfalls
+    and after.sea.tick == before.sea.tick
+    and identical(after.sea.echoes, before.sea.echoes)
+}
+
+// A hand can raise swells and move the island, and that's all.
+pub spec fn is_only_mischief(before: Voyage, after: Voyage) -> Bool {
+  leaves_everyone_alone(before, after)
+    and identical(after.canoe, before.canoe)
+    and identical(after.chart, before.chart)
+}
+
 // Time passes for the sea, and a tick never stirs it. The island only adds its echo.
 pub spec fn sea_runs_on(before: Voyage, after: Voyage) -> Bool {
   identical(after.sea, sea.a_tick_later(before.sea, before.island))
@@ -28,7 +49,7 @@ pub spec fn hull_follows_water(before: Voyage, after: Voyage) -> Bool {
 
 // The navigator goes only by the hull's motion, and forgets the old island on leaving it.
 pub spec fn navigator_follows_hull(before: Voyage, after: Voyage) -> Bool {
-  if before.leg is :landed(_) and after.leg is :at_sea(_) { return after.navigator == Navigator() }
+  if puts_to_sea(before, after) { return after.navigator == Navigator() }
   after.navigator == before.navigator.after(feel(after.canoe.motion))
 }
 
@@ -76,6 +97,24 @@ pub spec fn show_goes_on(before: Voyage, after: Voyage) -> Bool {
     and billing.moves_on(before.billing, after.billing)
 }
 
+// No tick moves the island, until the canoe puts to sea for the next one.
+pub spec fn island_stays_put(before: Voyage, after: Voyage) -> Bool {
+  identical(after.island, before.island) or puts_to_sea(before, after)
+}
+
+spec fn puts_to_sea(before: Voyage, after: Voyage) -> Bool {
+  before.leg is :landed(_) and after.leg is :at_sea(_)
+}
+
+// A crossing ends as soon as it has earned a landfall and the island is free, and counts once.
+pub spec fn lands_when_due(before: Voyage, after: Voyage, is_island_held: Bool) -> Bool {
+  if before.leg is :at_sea(_) and is_as_indicated(after) and not is_island_held {
+    after.leg == :landed(after.sea.tick) and after.landfalls == before.landfalls + 1
+  } else {
+    not makes_landfall(before, after)
+  }
+}
+
 // The next crossing begins six seconds after a landfall.
 pub spec fn shore_leave_ends(before: Voyage, after: Voyage) -> Bool {
   :landed(since) = before.leg else return true
@@ -102,4 +141,3 @@ pub spec fn is_as_indicated(voyage: Voyage) -> Bool {
     and shows_the_answer(voyage)
     and turn_between(voyage.arm.angle, offset.angle()).abs().to_degrees() <= 6.0
 }
-

@@ -35,6 +35,8 @@ pub type Voyage {
   claim every method {
     if makes_landfall(old self, self) { is_as_indicated(self) }
   }
+  // Whatever is done from outside reaches those on board only through the ticks that follow.
+  claim every pub method except [advance] { laws.leaves_everyone_alone(old self, self) }
 
 // The canoe starts with its stern to the island, so that it has to come round.
 pub fn Voyage.new(chart: Chart, seed: Int) -> Voyage {
@@ -43,7 +45,11 @@ pub fn Voyage.new(chart: Chart, seed: Int) -> Voyage {
   Voyage { chart, island, canoe, rng: random.new(seed) }
 }
 
-pub fn Voyage.stir(edit self, rhythm: Rhythm, origin: Vector) { @sea.stir(rhythm, origin) }
+pub fn Voyage.stir(edit self, rhythm: Rhythm, origin: Vector) {
+  claim identical(self, Voyage { ..old self, sea: @sea })
+
+  @sea.stir(rhythm, origin)
+}
 
 // The island can be held by its peak too, which stands in front of the water to the north.
 pub fn Voyage.can_lift_island_at(self, point: Vector) -> Bool {
@@ -64,6 +70,10 @@ pub fn Voyage.push_island(edit self, step: Vector) {
 }
 
 pub fn Voyage.resize(edit self, chart: Chart) {
+  // The waves run on, and the canoe is only moved as far as it takes to stay on the chart.
+  claim identical(@sea, old @sea) and identical(@chart, chart)
+  claim identical(@canoe.position, (old @canoe.position).kept_within(chart.canoe_room()))
+
   @chart = chart
   @canoe.position = @canoe.position.kept_within(chart.canoe_room())
   @island = chart.place_island(@island, @canoe.position)
@@ -76,6 +86,8 @@ pub fn Voyage.advance(edit self, is_island_held: Bool = false) {
   claim laws.arm_follows_navigator(old self, self)
   claim laws.crew_follow_navigator(old self, self)
   claim laws.show_goes_on(old self, self)
+  claim laws.island_stays_put(old self, self)
+  claim laws.lands_when_due(old self, self, is_island_held)
   claim laws.shore_leave_ends(old self, self)
   claim if is_island_held { not makes_landfall(old self, self) }
 
@@ -92,6 +104,7 @@ pub fn Voyage.advance(edit self, is_island_held: Bool = false) {
 }
 
 fn Voyage.sail(edit self, is_island_held: Bool) {
+  proved require @leg is :at_sea(_)
   proved require if @arm.lift == 1.0 { shows_the_answer(self) }
   claim obeys(canoe.after_steering(old @canoe, @navigator.answer()), self) by {
     unfold obeys(canoe.after_steering(old @canoe, @navigator.answer()), self)
@@ -99,7 +112,7 @@ fn Voyage.sail(edit self, is_island_held: Bool) {
 
   claim identical(self, Voyage { ..old self, canoe: @canoe, leg: @leg, landfalls: @landfalls })
   claim identical(@canoe.motion, old @canoe.motion)
-  claim if is_island_held { not makes_landfall(old self, self) }
+  claim laws.lands_when_due(old self, self, is_island_held)
 
   @canoe.steer(@navigator.answer())
 
