@@ -1,6 +1,6 @@
 import test_tabs { BrowserTab, becomes_true, css, open_blank_tab, open_tab, wait }
 import ./art/ink
-import ./rules/vector { Vector, xy }
+import ./rules/vector { Vector, toward, xy }
 
 with test_tabs
 
@@ -286,6 +286,38 @@ test "the course is drawn from the canoe toward the island, once the arm is up" 
   expect has_ink(tab, ink.paper, from, to)
 }
 
+// How many degrees from `way` a finger is seen, going round a knuckle at a finger's length. Nothing
+// else there is the color of skin, since the hand has a halo behind it.
+fn finger_sightings(tab: BrowserTab, knuckle: Vector, way: Vector) -> List<Int> {
+  List.filled_by(61, step => 2 * step - 60).filter(degrees => {
+    tip = knuckle + toward(way.angle() + F64(degrees).to_radians()) * 17.0
+    ink_at(tab, tip.x, tip.y) == ink.tan
+  })
+}
+
+// The knuckles were read from screenshots. The canoe is at about (735, 432) in each.
+test "the navigator's finger is drawn pointing from the canoe to the island, wherever that is" {
+  set_time_limit(120s)
+  (island, knuckle) = each(
+    (xy(185.0, 231.0), xy(670.0, 424.0)),
+    (xy(1100.0, 210.0), xy(733.0, 422.0)),
+    (xy(1000.0, 630.0), xy(620.0, 361.0)),
+    (xy(400.0, 630.0), xy(543.0, 335.0)),
+  )
+  way = island - xy(735.0, 432.0)
+  tab = open_show()
+  tab.point_at(sea(), 185.0, 231.0)
+  tab.pointer_down()
+  tab.point_at(sea(), island.x, island.y)
+  tab.pointer_up()
+  wait(8s)
+  expect not finger_sightings(tab, knuckle, way).has(0)
+
+  expect becomes_true(7s, () => billed(tab) == "One Calm Arm")
+  sightings = finger_sightings(tab, knuckle, way)
+  expect sightings.has(0) and sightings.all(degrees => degrees.abs() <= 8)
+}
+
 test "the pigs are drawn on deck, and a roll inks the open water gold" {
   set_time_limit(120s)
   tab = open_show()
@@ -295,6 +327,42 @@ test "the pigs are drawn on deck, and a roll inks the open water gold" {
   tab.click("Roll")
   wait(2500ms)
   expect has_ink(tab, ink.gold, from, to)
+}
+
+// Whether a pig sits in a pool of pale water, somewhere in the band of sea that starts at this row.
+fn has_swimming_pig(tab: BrowserTab, top: F64) -> Bool {
+  List
+    .filled_by(20 * 5, cell => xy(520.0 + 20.0 * F64(cell % 20), top + 15.0 * F64(cell / 20)))
+    .any(it => {
+      ink_at(tab, it.x, it.y) == ink.pink and has_ink(tab, ink.pale_blue, it, it + xy(0.0, 48.0))
+    })
+}
+
+const water_to_port = 150.0
+const water_to_starboard = 560.0
+
+test "pigs are drawn in the water on both sides of the canoe, and then all three back on deck" {
+  set_time_limit(120s)
+  tab = open_show()
+  var unseen: List<F64> = [water_to_port, water_to_starboard]
+  expect not unseen.any(side => has_swimming_pig(tab, side))
+  tab.click("Roll")
+  wait(4s)
+  tab.click("Roll")
+  expect becomes_true(5s, () => billed(tab) == "The Salt Pork Plunge")
+  for _ in 0..6 {
+    wait(500ms)
+    unseen.retain(side => not has_swimming_pig(tab, side))
+  }
+
+  expect unseen.is_empty()
+
+  expect becomes_true(10s, () => status(tab) == "The navigator feels for the island's echo.")
+  wait(4s)
+  expect not has_swimming_pig(tab, water_to_port) and not has_swimming_pig(tab, water_to_starboard)
+  for berth in [xy(680.0, 350.0), xy(770.0, 392.0), xy(840.0, 358.0)] {
+    expect has_ink(tab, ink.pink, berth - xy(12.0, 0.0), berth + xy(12.0, 0.0))
+  }
 }
 
 // The red pixels of the title along one row, with their inks, while nothing is near it.
