@@ -258,6 +258,22 @@ test "the page fits a phone, either way up" {
   }
 }
 
+test "in a narrower window the island stays in view, and the meter and the programme are kept" {
+  set_time_limit(120s)
+  tab = open_show()
+  tab.finger_down(sea(), 300.0, 480.0)
+  tab.finger_up()
+  wait(7s)
+  tab.click("Pause")
+  before = certainty(tab)
+  expect before != "0" and tab.is_visible("Programme, 1 of 13 acts")
+
+  tab.resize(390, 800)
+  wait(250ms)
+  expect certainty(tab) == before and tab.is_visible("Programme, 1 of 13 acts")
+  expect has_ink(tab, ink.pale_gold, xy(22.0, 200.0), xy(22.0, 320.0))
+}
+
 test "a touch that's interrupted lets go of the island" {
   tab = open_show()
   tab.finger_down(sea(), 180.0, 230.0)

@@ -20,6 +20,11 @@ pub fn draw(pen: Pen, camera: Camera, masthead: Masthead?, voyage: Voyage, hands
     not (ink.fill called or ink.line called or ink.dot called or ink.rays called)
   }
 
+  // There are no fireworks without a landfall, and no arm or course but the navigator's.
+  claim if voyage.leg is :at_sea(_) { fireworks.draw never called }
+  claim before wayfinder.draw_arm(_, _, arm, _) { identical(arm, voyage.arm) }
+  claim before wayfinder.draw_course(_, _, arm, _) { identical(arm, voyage.arm) }
+
   time = voyage.sea.time()
   ink.at(pen, camera.origin(), () => {
     pen.scale(camera.zoom(), camera.zoom())
