@@ -105,6 +105,7 @@ pub fn Hands.play_tick(edit self, edit voyage: Voyage) {
   claim laws.navigator_follows_hull(old voyage, voyage)
   claim laws.arm_follows_navigator(old voyage, voyage)
   claim laws.crew_follow_navigator(old voyage, voyage)
+  claim laws.passengers_follow_swells(old voyage, voyage)
   claim laws.show_goes_on(old voyage, voyage)
   claim laws.shore_leave_ends(old voyage, voyage)
 

@@ -9,7 +9,7 @@ import ./feeling { feel }
 import ./hull
 import ./navigator { Navigator, sure }
 import ./sea
-import ./troupe { are_looked_after }
+import ./troupe { are_looked_after, keep_their_own_rhythms }
 import ./vector { turn_between }
 import ./voyage { Voyage }
 
@@ -87,6 +87,12 @@ pub spec fn obeys(helm: Canoe, voyage: Voyage) -> Bool {
     and identical(voyage.canoe.position, if is_clear { ahead } else { helm.position })
     and (is_as_indicated(voyage)
       or (identical(voyage.canoe.speed, speed) and identical(voyage.canoe.turning, helm.turning)))
+}
+
+// Each passenger answers to its own rhythm, as that runs under the place where it's standing.
+pub spec fn passengers_follow_swells(before: Voyage, after: Voyage) -> Bool {
+  afloat = Canoe { ..before.canoe, motion: after.canoe.motion }
+  keep_their_own_rhythms(before.troupe, after.troupe, after.sea, afloat)
 }
 
 // At sea or ashore, the rescues go on, and so does the billing, which hears of every accident.

@@ -45,8 +45,21 @@ pub spec fn is_looked_after(before: Passenger, after: Passenger) -> Bool {
   after.place is :on_deck and identical(after.body.spot, before.berth)
 }
 
+// It's on its own feet on the deck, with no frenzy left to work off.
+pub spec fn is_at_ease(passenger: Passenger) -> Bool {
+  passenger.place is :on_deck and passenger.frenzy == 0.0 and not passenger.body.is_airborne()
+}
+
+// Only the strength of its own rhythm rouses a passenger. Until then, one that's at ease can't be
+// thrown into the air, onto another's back or over the side.
+pub spec fn answers_to(strength: F64, before: Passenger, after: Passenger) -> Bool {
+  after.is_roused == (strength > 0.2)
+    and (after.is_roused or not is_at_ease(before) or is_at_ease(after))
+}
+
 pub fn Passenger.advance(edit self, jolt: Jolt, company: [Passenger], edit rng: Rng) {
   claim is_looked_after(old self, self)
+  claim answers_to(jolt.strength, old self, self)
 
   @is_roused = jolt.strength > rousing_strength
   change = if @is_roused { 1.0 / @species.temper } else { -1.0 / seconds_to_calm }

@@ -57,6 +57,8 @@ pub spec fn a_tick_later(sea: Sea, island: Vector) -> Sea {
 
 // How strongly one rhythm is running at a point, where 1 is the middle of one fresh swell.
 pub fn Sea.strength_of(self, rhythm: Rhythm, point: Vector) -> F64 {
+  claim if every swell in @swells { swell.rhythm != rhythm } { result == 0.0 }
+
   var total = 0.0
   for swell in @swells {
     if swell.rhythm == rhythm {

@@ -8,3 +8,10 @@ pub table Species | rhythm: Rhythm | radius: F64 | back: F64 | temper: F64 {
   dog             | :whirl         | 21.0        | 33.0      | 3.4
   coconut         | :knock         | 10.0        | 19.0      | 0.9
 }
+
+// No two kinds share a rhythm.
+claim every a: Species {
+  every b: Species { a == b or a.rhythm != b.rhythm }
+}
+
+claim Species.hen.rhythm == :chop and Species.pig.rhythm == :roll

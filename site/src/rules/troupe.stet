@@ -1,7 +1,7 @@
 // All of the animals and the coconuts.
 import random { Rng }
 import ./canoe { Canoe }
-import ./passenger { Jolt, Passenger, is_looked_after }
+import ./passenger { Jolt, Passenger, answers_to, is_looked_after }
 import ./sea { Sea }
 import ./species { Species }
 import ./vector { xy }
@@ -29,8 +29,18 @@ pub spec fn are_looked_after(before: Troupe, after: Troupe) -> Bool {
   }
 }
 
+pub spec fn keep_their_own_rhythms(before: Troupe, after: Troupe, sea: Sea, canoe: Canoe) -> Bool {
+  opaque
+  after.passengers.size == before.passengers.size and every i in 0..before.passengers.size {
+    was = before.passengers[i]
+    strength = sea.strength_of(was.species.rhythm, canoe.to_sea(was.body.spot))
+    answers_to(strength, was, after.passengers[i])
+  }
+}
+
 pub fn Troupe.advance(edit self, sea: Sea, canoe: Canoe, edit rng: Rng) {
   claim are_looked_after(old self, self)
+  claim keep_their_own_rhythms(old self, self, sea, canoe)
 
   tilt = canoe.deck_tilt()
   for index in 0..@passengers.size {

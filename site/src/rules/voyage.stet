@@ -85,6 +85,7 @@ pub fn Voyage.advance(edit self, is_island_held: Bool = false) {
   claim laws.navigator_follows_hull(old self, self)
   claim laws.arm_follows_navigator(old self, self)
   claim laws.crew_follow_navigator(old self, self)
+  claim laws.passengers_follow_swells(old self, self)
   claim laws.show_goes_on(old self, self)
   claim laws.island_stays_put(old self, self)
   claim laws.lands_when_due(old self, self, is_island_held)
