@@ -1,9 +1,34 @@
 import math { tau }
 import ./chart { Chart }
+import ./dunking { Dunking }
 import ./hands { Hands }
+import ./passenger { Place }
+import ./stacking { Perch }
 import ./vector { xy }
 import ./voyage { Voyage }
 import ./waves { Rhythm }
+
+fn performer(species: Species, place: Place) -> Passenger {
+  Passenger { ..Passenger(species, xy(0.0, 0.0)), place, frenzy: 0.5 }
+}
+
+test "two hens on a pig are no tower, and three are" {
+  (tier, act) = each((1, Act.hen_on_pig), (2, :hen_on_pig), (3, :tower), (4, :tower))
+  expect happening([performer(:hen, :perched(Perch { carrier: 0, tier, height: 0.0 }))]) == [act]
+}
+
+test "a dive is an act from the splash until the passenger is lifted out" {
+  (elapsed, is_act) = each((49, false), (50, true), (249, true), (250, false))
+  pig = performer(:pig, :overboard(Dunking { exit: xy(0.0, 76.0), exit_height: 0.0, elapsed }))
+  expect happening([pig]).has(:pig_overboard) == is_act
+}
+
+test "pandemonium takes all four kinds" {
+  var company = Species.all.map(kind => performer(kind, :on_deck))
+  expect happening(company) == [:pandemonium]
+  company[each(0..4)].frenzy = 0.0
+  expect happening(company).is_empty()
+}
 
 fn acts_from(rhythms: [Rhythm], seed: Int) -> Set<Act> {
   var voyage = Voyage(Chart(xy(630.0, 430.0)), seed), hands = Hands()

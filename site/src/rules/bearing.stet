@@ -12,7 +12,12 @@ pub fn of_angle(angle: F64) -> Bearing {
 
 pub fn to_angle(bearing: Bearing) -> F64 { F64(bearing) / F64(full_circle) * tau }
 
-pub fn gap(a: Bearing, b: Bearing) -> Int { min((a - b).abs(), full_circle - (a - b).abs()) }
+pub fn gap(a: Bearing, b: Bearing) -> Int {
+  // It's the shorter of the two turns that lead from one to the other.
+  claim 0 <= result <= 1800 and ((a + result) % 3600 == b or (b + result) % 3600 == a)
+
+  min((a - b).abs(), full_circle - (a - b).abs())
+}
 
 // One tenth of a degree nearer to the goal, by the shorter way round.
 pub fn nudged(from: Bearing, goal: Bearing) -> Bearing {
@@ -37,3 +42,11 @@ pub table name(bearing: Bearing) -> Str {
 
 expect of_angle(-tau / 4.0) == 2700 and name(2700) == "north"
 expect gap(3590, 10) == 20 and nudged(0, 3000) == 3599
+
+test "each bearing survives being an angle, and is named for the nearest point of the compass" {
+  points = ["east", "south-east", "south", "south-west", "west", "north-west", "north", "north-east"]
+  for bearing in 0..3600 {
+    expect of_angle(to_angle(bearing)) == bearing
+    expect name(bearing) == points[(bearing + 225) / 450 % 8]
+  }
+}

@@ -41,6 +41,10 @@ test "a hand at rest raises nothing until it lifts" {
   expect Stroke(Vector {}).parting_swell() == :knock
 }
 
+test "a hand that stops in the water lets the sea settle" {
+  expect swells_from(1, t => xy(200.0 * min(t, 0.6), 0.0)) == [:roll]
+}
+
 test "a flick between two ticks is a chop" {
   var stroke = Stroke(Vector {})
   stroke.position = xy(90.0, 0.0)

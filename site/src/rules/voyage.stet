@@ -40,6 +40,10 @@ pub type Voyage {
 
 // The canoe starts with its stern to the island, so that it has to come round.
 pub fn Voyage.new(chart: Chart, seed: Int) -> Voyage {
+  // The navigator gets no head start.
+  claim result.navigator == Navigator() and result.arm.lift == 0.0
+  claim result.leg == :at_sea(0) and result.landfalls == 0
+
   canoe = Canoe { position: xy(chart.canoe_room().x * 0.2, 0.0), heading: 0.2 }
   island = chart.place_island(chart.island_room() * -0.85, canoe.position)
   Voyage { chart, island, canoe, rng: random.new(seed) }
