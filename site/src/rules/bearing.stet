@@ -44,7 +44,9 @@ expect of_angle(-tau / 4.0) == 2700 and name(2700) == "north"
 expect gap(3590, 10) == 20 and nudged(0, 3000) == 3599
 
 test "each bearing survives being an angle, and is named for the nearest point of the compass" {
-  points = ["east", "south-east", "south", "south-west", "west", "north-west", "north", "north-east"]
+  points = [
+    "east", "south-east", "south", "south-west", "west", "north-west", "north", "north-east",
+  ]
   for bearing in 0..3600 {
     expect of_angle(to_angle(bearing)) == bearing
     expect name(bearing) == points[(bearing + 225) / 450 % 8]

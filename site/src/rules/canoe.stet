@@ -41,6 +41,7 @@ pub fn Canoe.steer(edit self, arm: Bearing?) {
 
 // What the helm does. The hull's motion is left out, since the crew mustn't steer by that either.
 pub spec fn after_steering(canoe: Canoe, arm: Bearing?) -> Canoe {
+  opaque
   var later = Canoe { ..canoe, motion: Motion {} }
   later.steer(arm)
   later

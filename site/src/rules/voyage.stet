@@ -111,15 +111,15 @@ pub fn Voyage.advance(edit self, is_island_held: Bool = false) {
 fn Voyage.sail(edit self, is_island_held: Bool) {
   proved require @leg is :at_sea(_)
   proved require if @arm.lift == 1.0 { shows_the_answer(self) }
-  claim obeys(canoe.after_steering(old @canoe, @navigator.answer()), self) by {
-    unfold obeys(canoe.after_steering(old @canoe, @navigator.answer()), self)
-  }
-
+  claim obeys(canoe.after_steering(old @canoe, @navigator.answer()), self)
   claim identical(self, Voyage { ..old self, canoe: @canoe, leg: @leg, landfalls: @landfalls })
   claim identical(@canoe.motion, old @canoe.motion)
   claim laws.lands_when_due(old self, self, is_island_held)
 
   @canoe.steer(@navigator.answer())
+  spec helm = canoe.after_steering(old @canoe, @navigator.answer())
+  prove identical(@canoe, Canoe { ..helm, motion: @canoe.motion })
+  prove identical(@canoe.next_position(), helm.next_position())
 
   // The edge of the chart sets the canoe sideways, which a navigator in doubt can't correct for.
   room = @chart.canoe_room()
