@@ -4,18 +4,11 @@ import ./chart { Chart }
 import ./deck
 import ./hands { Hands }
 import ./vector { Vector, toward, xy }
-import ./voyage { Voyage }
+import ./voyage { Arrow, Voyage }
 import ./waves { Rhythm }
 
 type Finger = first | second | third
 type Bytes = (u8, u8)
-
-table Arrow | x: F64 | y: F64 {
-  left      | -45.0  | 0.0
-  right     | 45.0   | 0.0
-  up        | 0.0    | -45.0
-  down      | 0.0    | 45.0
-}
 
 type Prank =
   | touch(Finger, at: Bytes)
@@ -130,9 +123,8 @@ fn Game.leave_alone(edit self) {
   found = @voyage.landfalls - (if @voyage.leg is :landed(_) { 1 } else { 0 })
 
   // The gloves go on for 5 seconds and their swells for 6, which is also time for a new echo to
-  // cross the largest chart. The navigator then needs 9.
-  @finish_crossing(21)
-  for _ in 0..2 { @finish_crossing(21) }
+  // cross the largest chart. The navigator then needs 9, and the arm about 1 to rise.
+  for _ in 0..3 { @finish_crossing(21) }
   expect @voyage.landfalls == found + 3
   expect @voyage.troupe.passengers.count(it => it.place is :on_deck and it.body.height == 0.0) == 21
   expect @voyage.sea.swells.is_empty() and @voyage.billing.on_banner() is none

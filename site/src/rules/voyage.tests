@@ -72,7 +72,7 @@ fn Voyage.aim(self) -> F64 {
 // Two bytes pick any shape of screen.
 fn chart_of(size: (u8, u8)) -> Chart { Chart(xy(F64(size.0), F64(size.1)) * 5.0) }
 
-table Arrow | x: F64 | y: F64 {
+pub table Arrow | x: F64 | y: F64 {
   left      | -45.0  | 0.0
   right     | 45.0   | 0.0
   up        | 0.0    | -45.0
