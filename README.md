@@ -27,43 +27,56 @@ The island sends out faint rings. While one is lifting the hull, the high side i
 
 ## The rules, and how they're kept
 
+The proofs are about the simulation, a tick at a time, with 60 ticks to a second. What a tick may do is set out in site/src/rules/laws.stet. The compiler checks that only the frame loop plays a tick, and only by way of the hands. That the page keeps time, passes on each touch, key and resize, and doesn't swap the voyage for another, is only tested. No rule rests on a check at run time, though some counters and indexes are checked then.
+
 **The navigator works only from the motion of the hull.**
-- Proved: at each tick, what the navigator believes follows from the earlier belief and the hull's motion alone, whether or not the island is held, unless it starts afresh after a landfall. Moving the island changes nothing but the island.
-- Tested: the navigator learns of a move only when the new echo arrives.
+- Proved, at each tick:
+  - The hull's motion follows from its earlier motion and the water's where it floats. The water's follows from the height of the surface alone. The island starts new rings, and has no hold on those that have left it.
+  - What the navigator believes follows from the earlier belief and the hull's motion alone. It starts blank, and is wiped only on leaving an island, six seconds after the landfall.
+  - The arm lies along the navigator's answer and rises, or sinks without turning when there's none.
+  - At sea, the canoe turns by that answer alone, and moves only the way that it's heading, as far as the chart allows. The island can stop it, by being in the way or by being reached.
+  - So if the hull moves the same, the belief, the arm and the heading are the same, wherever the island is and whether or not it's held.
+- Tested: the formulas in those steps, for the waves, the hull, the feeling and the helm, and that the navigator learns of a move only when the new echo arrives.
+
+**Mischief reaches those on board only through the water.**
+- Proved: no stir, touch, move of the island or change of size alters the navigator, the arm, the passengers, the bills, the echo or the time. A change of size moves the canoe only to keep it on the chart, and the others don't touch it. Whatever the hands are doing, the other rules of a tick still hold.
 
 **Mischief delays the answer.**
-- Proved: a feeling that isn't taken for the echo never raises the arm, turns it or makes the navigator surer. A first answer takes at least 300 readings.
-- Tested: each of the four rhythms is told apart from the echo, and holds the answer off while it's kept up. In generated runs, stirring never turns the arm six degrees from the island.
+- Proved: a feeling that isn't taken for the echo never brings an answer, changes its bearing or makes the navigator surer. A first answer takes at least 300 readings.
+- Tested: each of the four rhythms is told apart from the echo, and holds the answer off while it's kept up. In generated runs, on any shape of screen and over several crossings, stirring never turns the answer six degrees from the island.
 
 **A settled sea always yields the right answer.**
-- Proved: six seconds after the last stir, no swell is left. Whatever the navigator believed, 360 readings of one bearing, with no confusion between them, leave the arm pointing exactly along it.
-- Tested: that the hull in a settled sea gives the island's true bearing, that the arm comes within a degree of it after any mischief, and that the canoe gets there on any shape of screen. Those depend on floating-point trigonometry, and aren't proved.
+- Proved: a tick with no hand or glove in the sea doesn't stir it, and six seconds after the last stir, no swell is left. Whatever the navigator believed, 360 readings of one bearing, with no confusion between them, make that bearing the answer.
+- Tested: that the hull in a settled sea gives the island's true bearing. Generated games mix three fingers, the gloves, a held island, the arrow keys and changes of size, on any shape of screen. From 21 seconds after the mischief ends, or after a later crossing begins, the arm is up and within a degree of the island at every tick, and the game is followed through three landfalls. All of that depends on floating-point trigonometry, and isn't proved.
 
 **A landfall has to be earned.** It counts only when the bows are at the beach, the arm has finished rising and points within six degrees of where the island now lies, and nobody is holding the island. Until then there are no fireworks, no bill and no count, and the island can still be moved. A canoe that reaches a held island waits off the beach, and may land as soon as it's let go or the touch is interrupted.
-- Proved: nothing declares or counts a landfall unless the bows and the arm are like that, however the island got where it is. While a hand has the island, no tick makes a landfall or takes the island away.
-- Tested: that the angles and the distance in that proof are measured rightly, that the arm follows the navigator's answer, that the island follows the hand until it's let go, and that a settled sea does bring a landfall, wherever the island is left.
+- Proved: nothing declares or counts a landfall unless the bows and the arm are like that, and the arm shows the navigator's own answer, however the island got where it is. A tick that ends like that with the island free does land, and counts once. The fireworks and the landfall's bill never come at sea.
+- Proved: while a hand has the island, no tick makes a landfall or takes it from the hand, and no tick at sea moves it. No other pointer can take it or move it, and a lift or an interruption lets it go.
+- Tested: that the angles and the distance in those proofs are measured rightly, that the island ends up under the hand, and that a settled sea does bring a landfall, wherever the island is left.
 
-**The arrow keys take the island round or past the canoe,** until there's no room for it any further that way. This is only tested, for all four keys on any shape of screen, as is that the island keeps clear of the canoe.
+**The arrow keys take the island round or past the canoe,** until there's no room for it any further that way. This is only tested, for all four keys on any shape of screen, as is that the island stays on the chart and keeps clear of the canoe.
 
 **Everyone who goes overboard gets back on.**
-- Proved: no tick loses a passenger or changes its kind, and one that's overboard is back at its berth within five seconds of play, whatever the sea does.
+- Proved: nothing loses a passenger or changes its kind, and one that's overboard is back at its berth within five seconds of play, whatever the sea, the hands or the window do.
 - Tested: the berths are on the deck, and all 21 are standing there again after a storm. The crew have no way to fall.
 
-**Each kind has its own rhythm.** This is only tested: each gesture raises its own swell, each swell throws just its own kind, and it takes two rhythms to make a stack.
+**Each kind has its own rhythm.**
+- Proved: no two kinds share one. A passenger is roused just when its own is strong enough where it stands, and swells of the others can't do that. Until it's roused, one that's calm on deck doesn't leave it, for the air, another's back or the sea.
+- Tested: each gesture raises its own swell, each swell does throw its kind and sets no other sliding, and it takes two rhythms to make a stack.
 
-**Each accident is billed.** An accident that comes again within three seconds is part of the same act. When many happen at once they take turns, so the banner can run behind.
-- Proved: an act that's newly spotted is put in the queue, and leaves it only from the front, after at least 100 ticks there.
-- Tested: spotting the accidents, that all 13 can be brought about, and what the banner and the Programme say.
+**Each accident is billed.** An accident that comes again within three seconds is part of the same act, as is one whose act is still waiting for the banner. Any other gets a turn of its own, even if its last bill is still up. When many happen at once they take turns, so the banner can run behind.
+- Proved: each tick queues every new accident that's spotted, queues nothing else, and moves the queue on. An act reaches the banner within 101 ticks for each one in the queue, and stays for at least 100, during which no other bill takes its place. A passenger in the water is always spotted.
+- Tested: spotting the other accidents, that all 13 can be brought about, and what the banner and the Programme say.
 
 **Whenever the title is shown, all of it can be read.** The sail and the island pass behind it.
 - Proved: once the title is drawn, the scene calls none of the four functions in ink.stet that put ink down.
 - Tested: a row of its pixels stays as it was while the canoe sails under it, on three shapes of screen.
 
-Nothing else about the drawing is proved. Page tests read back the island, the course, the pigs and the water's ink. The rest was checked by eye.
+Of the rest of the drawing, it's only proved that the arm and the course are drawn from the voyage's own arm. Page tests read back the island, the course, the water's ink, the finger pointing at an island in each quarter, and pigs in the water on both sides of the canoe and then on deck again. No test reads back the other swimmers. The rest was checked by eye.
 
 ## The code
 
-- site/src/rules/ is the simulation, with no vars or views. Start at voyage.stet.
+- site/src/rules/ is the simulation, with no vars or views. Start at voyage.stet. mischief.tests plays whole games.
 - site/src/art/ draws it on a 2D canvas, and has the page's own alphabet. Start at scene.stet.
 - site/src/show.stet has the state and the frame loop, playbill.stet has the billing, and the other files there are views.
 
