@@ -73,10 +73,10 @@ fn Voyage.aim(self) -> F64 {
 fn chart_of(size: (u8, u8)) -> Chart { Chart(xy(F64(size.0), F64(size.1)) * 5.0) }
 
 pub table Arrow | x: F64 | y: F64 {
-  left      | -45.0  | 0.0
-  right     | 45.0   | 0.0
-  up        | 0.0    | -45.0
-  down      | 0.0    | 45.0
+  left          | -45.0  | 0.0
+  right         | 45.0   | 0.0
+  up            | 0.0    | -45.0
+  down          | 0.0    | 45.0
 }
 
 // A drop alongside is so many degrees to starboard of the bows.
