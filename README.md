@@ -27,7 +27,7 @@ The island sends out faint rings. While one is lifting the hull, the high side i
 
 ## The rules, and how they're kept
 
-The proofs are about the simulation, a tick at a time, with 60 ticks to a second. What a tick may do is set out in site/src/rules/laws.stet. The compiler checks that only the frame loop plays a tick, and only by way of the hands. That the page keeps time, passes on each touch, key and resize, and doesn't swap the voyage for another, is only tested. No rule rests on a check at run time, though some counters and indexes are checked then.
+The proofs are about the simulation, a tick at a time, with 60 ticks to a second. What a tick may do is set out in site/src/rules/laws.stet. The compiler checks that only the frame loop plays a tick, and only by way of the hands. That the page keeps time, passes on each touch, key and resize, and doesn't swap the voyage for another, is only tested. Some counters and indexes are checked at run time, as is that the arm's lift stays between 0 and 1.
 
 **The navigator works only from the motion of the hull.**
 - Proved, at each tick:
