@@ -1,4 +1,4 @@
-import test_tabs { BrowserTab, becomes_true, css, open_blank_tab, open_tab, wait }
+import test_tabs { BrowserTab, becomes_true, css, open_blank_tab, wait }
 import ./art/ink
 import ./rules/vector { Vector, toward, xy }
 
@@ -7,8 +7,10 @@ with test_tabs
 fn sea() -> Text { css(".sea") }
 
 // Every frame has to be painted, so these tests have few of them.
-fn open_show() -> BrowserTab {
-  tab = open_tab("/")
+fn open_show(width: Int = 1280, height: Int = 800) -> BrowserTab {
+  tab = open_blank_tab()
+  tab.resize(width, height)
+  tab.visit("/")
   tab.set_frame_rate(4)
   wait(250ms)
   tab
@@ -379,6 +381,25 @@ test "pigs are drawn in the water on both sides of the canoe, and then all three
   for berth in [xy(680.0, 350.0), xy(770.0, 392.0), xy(840.0, 358.0)] {
     expect has_ink(tab, ink.pink, berth - xy(12.0, 0.0), berth + xy(12.0, 0.0))
   }
+}
+
+test "on an upright phone, a coconut that goes over the bows bobs inside the picture" {
+  set_time_limit(120s)
+  tab = open_show(width: 390, height: 844)
+  edge = tab.bounding_box(sea()).width - 1.0
+  var sightings = 0
+  for look in 0..18 {
+    if look % 8 == 0 { tab.click("Knock") }
+    wait(500ms)
+    expect not has_pool_off_the_bows(tab, edge)
+    if has_pool_off_the_bows(tab, edge - 16.0) { sightings += 1 }
+  }
+
+  expect sightings > 0
+}
+
+fn has_pool_off_the_bows(tab: BrowserTab, x: F64) -> Bool {
+  has_ink(tab, ink.pale_blue, xy(x, 400.0), xy(x, 496.0))
 }
 
 // The red pixels of the title along one row, with their inks, while nothing is near it.
