@@ -1,12 +1,14 @@
-import ../rules/canoe { Canoe }
 import ../rules/deck
+import ../rules/passenger { Passenger }
 import ../rules/vector { Vector, toward, xy }
+import ../rules/voyage { Voyage }
 import ./camera { project, relief }
 
 // Where the canoe's deck is in the picture, as it heaves, pitches, rolls and turns.
 pub data Pose { middle: Vector, forward: Vector, starboard: Vector, heading: Vector }
 
-pub fn Pose.new(canoe: Canoe) -> Pose {
+pub fn Pose.new(voyage: Voyage) -> Pose {
+  canoe = voyage.canoe
   heading = toward(canoe.heading)
   abeam = xy(-heading.y, heading.x)
   tilt = (canoe.motion.tilt * 0.5).at_most(0.2)
@@ -21,6 +23,11 @@ pub fn Pose.new(canoe: Canoe) -> Pose {
 // A place on board, with its height measured from the deck.
 pub fn Pose.at(self, along: F64, across: F64, up: F64) -> Vector {
   @middle + @forward * along + @starboard * across - xy(0.0, up)
+}
+
+pub fn Pose.feet_of(self, passenger: Passenger) -> Vector {
+  body = passenger.body
+  @at(body.spot.x, body.spot.y, body.height)
 }
 
 // Things that are nearer to the viewer are drawn later.

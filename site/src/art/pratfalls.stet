@@ -11,7 +11,7 @@ import ./pose { Pose }
 
 pub fn draw(pen: Pen, pose: Pose, passenger: Passenger, index: Int, time: F64) {
   body = passenger.body
-  feet = pose.at(body.spot.x, body.spot.y, body.height)
+  feet = pose.feet_of(passenger)
   is_alarmed = passenger.is_roused or body.height != 0.0
   look = Look { coat: index, is_alarmed, time: time + F64(index) * 1.3 }
   facing = 1.0.copysign(pose.forward.x * body.gaze.x + pose.starboard.x * body.gaze.y)

@@ -14,7 +14,7 @@ import ./wayfinder
 type Figure = sail | sailor(Sailor) | passenger(Int)
 
 pub fn draw(pen: Pen, voyage: Voyage) {
-  pose = Pose(voyage.canoe)
+  pose = Pose(voyage)
   figures = figures_of(voyage).sorted_by(((_, spot)) => pose.nearness(spot).to_int_clamped())
   for (figure, spot) in figures {
     if is_behind_hulls(spot, pose) { figure.draw(pen, pose, voyage) }
