@@ -12,9 +12,23 @@ fn performer(species: Species, place: Place) -> Passenger {
   Passenger { ..Passenger(species, xy(0.0, 0.0)), place, frenzy: 0.5 }
 }
 
+// The acts of a pig that has these riders, from the bottom up.
+fn acts_of_stack(riders: [Species]) -> Set<Act> {
+  var company: List<Passenger> = [performer(:pig, :on_deck)]
+  for below, rider in riders {
+    company.push(performer(rider, :perched(Perch { carrier: 0, tier: below + 1, height: 0.0 })))
+  }
+
+  Set.of(happening(company))
+}
+
 test "two hens on a pig are no tower, and three are" {
-  (tier, act) = each((1, Act.hen_on_pig), (2, :hen_on_pig), (3, :tower), (4, :tower))
-  expect happening([performer(:hen, :perched(Perch { carrier: 0, tier, height: 0.0 }))]) == [act]
+  expect acts_of_stack(List.filled(each(1, 2), Species.hen)) == Set.of([Act.hen_on_pig])
+  expect acts_of_stack(List.filled(each(3, 4), Species.hen)) == Set.of([Act.hen_on_pig, :tower])
+}
+
+test "a hen on top of two dogs is no tower of poultry" {
+  expect acts_of_stack([:dog, :dog, :hen]) == Set.of([Act.dog_on_pig, :hen_on_pig])
 }
 
 test "a dive is an act from the splash until the passenger is lifted out" {
