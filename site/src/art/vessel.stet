@@ -39,7 +39,7 @@ fn figures_of(voyage: Voyage) -> List<(Figure, Vector)> {
   passengers = voyage.troupe.passengers
   for index in List.filled_by(passengers.size, it => it).sorted_by(it => passengers[it].tier()) {
     // A rider is drawn just after whoever it's standing on.
-    base = if passengers[index].place is :perched(perch) { perch.carrier } else { index }
+    base = passengers[index].carrier() else index
     figures.push((:passenger(index), passengers[base].body.spot))
   }
 

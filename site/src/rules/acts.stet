@@ -48,6 +48,10 @@ fn act_of(passenger: Passenger) -> Act? {
   }
 }
 
+spec fn has_rider(company: [Passenger], kind: Species) -> Bool {
+  company.any(it => it.species == kind and it.place is :perched(_))
+}
+
 // The acts that are going on at this moment. One that has several performers is listed for each.
 pub fn happening(company: [Passenger]) -> List<Act> {
   // Nobody's accident is missed, and a dive is billed just when one of that kind is in the water.
@@ -57,6 +61,14 @@ pub fn happening(company: [Passenger]) -> List<Act> {
 
   claim every kind: Species {
     result.has(dive(kind)) == company.any(it => it.species == kind and it.is_wet())
+  }
+
+  // A stack is billed for who's really in it. A tower is three hens on one back.
+  claim result.has(:hen_on_pig) == has_rider(company, :hen)
+  claim result.has(:dog_on_pig) == has_rider(company, :dog)
+  claim result.has(:coconut_on_dog) == has_rider(company, :coconut)
+  claim result.has(:tower) == any carrier: Int {
+    company.count(it => it.species == :hen and it.carrier() == carrier) >= 3
   }
 
   var acts = company.filter_map(act_of)

@@ -34,6 +34,11 @@ pub fn Passenger.tier(self) -> Int {
   if @place is :perched(perch) { perch.tier } else { 0 }
 }
 
+// Who's at the bottom of the stack that it's riding on, as an index into the troupe.
+pub fn Passenger.carrier(self) -> Int? {
+  if @place is :perched(perch) { perch.carrier } else { none }
+}
+
 pub fn Passenger.is_wet(self) -> Bool { @place is :overboard(dunking) and dunking.is_wet() }
 
 // From one tick to the next, it's the same passenger. If it was overboard, it's now a tick nearer
