@@ -31,21 +31,25 @@ table dive(species: Species) -> Act {
   :coconut => :coconut_overboard
 }
 
-table balance(rider: Species, tier: Int) -> Act {
-  :coconut | _     => :coconut_on_dog
-  :dog     | _     => :dog_on_pig
-  _        | 1..=2 => :hen_on_pig
-  _        | _     => :tower
+table balance(rider: Species) -> Act? {
+  :hen     => :hen_on_pig
+  :dog     => :dog_on_pig
+  :coconut => :coconut_on_dog
+  :pig     => none
 }
 
 fn act_of(passenger: Passenger) -> Act? {
   is_thrown = passenger.body.height > 20.0 or passenger.body.velocity.length() > 90.0
   match passenger.place {
     :on_deck if passenger.is_roused and is_thrown => solo(passenger.species)
-    :perched(perch) => balance(passenger.species, perch.tier)
+    :perched(_) => balance(passenger.species)
     :overboard(dunking) if dunking.is_wet() => dive(passenger.species)
     else => none
   }
+}
+
+fn hens_on(carrier: Int, company: [Passenger]) -> Int {
+  company.count(it => it.species == :hen and it.carrier() == carrier)
 }
 
 spec fn has_rider(company: [Passenger], kind: Species) -> Bool {
@@ -72,6 +76,10 @@ pub fn happening(company: [Passenger]) -> List<Act> {
   }
 
   var acts = company.filter_map(act_of)
+  if company.any(it => it.carrier() is some(carrier) and hens_on(carrier, company) >= 3) {
+    acts.push(:tower)
+  }
+
   if Species.all.all(kind => company.any(it => it.species == kind and it.frenzy > 0.0)) {
     acts.push(:pandemonium)
   }
