@@ -193,6 +193,24 @@ test "a tap makes the coconuts jump, and the banner goes when they've done" {
   expect becomes_true(5s, () => billed(tab) == "")
 }
 
+test "on a phone, a tap that slips a little still makes the coconuts jump" {
+  set_time_limit(120s)
+  tab = open_show(width: 390, height: 800)
+  tab.finger_down(sea(), 60.0, 530.0)
+  tab.finger_move(sea(), 60.0, 535.0)
+  tab.finger_up()
+  wait(2s)
+  expect billed(tab) == "The Juggling Nuts"
+}
+
+test "on a phone on its side, a slow drag down the sea sends the pigs sliding" {
+  set_time_limit(120s)
+  tab = open_show(width: 800, height: 340)
+  trace_path(tab, t => (300.0, 55.0 + 140.0 * t))
+  wait(1500ms)
+  expect billed(tab) == "The Gliding Hams"
+}
+
 test "mischief delays the answer, which is right once the sea has settled" {
   set_time_limit(120s)
   tab = open_show()
