@@ -32,7 +32,7 @@ pub fn press(event: PointerEvent) {
   // On a Mac, Ctrl and a click opens a menu, and the button is never heard to lift.
   if event.button != 0 or event.ctrl { return }
   join_in()
-  @hands.press(event.id, point_of(event), @voyage)
+  @hands.press(event.id, point_of(event), @voyage, scale: @camera.hand_scale())
 }
 
 pub fn move(event: PointerEvent) {

@@ -30,6 +30,10 @@ pub fn Camera.to_sea(self, pixel: Vector) -> Vector {
   xy(flat.x, flat.y / slant)
 }
 
+// How far a hand moves for each unit of sea. A gesture grows with a large screen, but a finger is
+// no steadier or slower on a small one.
+pub fn Camera.hand_scale(self) -> Vector { xy(1.0, slant) * min(@zoom(), 1.0) }
+
 pub fn Camera.sea_corner(self) -> Vector { @to_sea(xy(@width, @height)) }
 pub fn Camera.chart(self) -> Chart { Chart(@sea_corner()) }
 

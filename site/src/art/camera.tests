@@ -8,7 +8,7 @@ import ../rules/waves { Rhythm }
 // The rhythms that a pointer raises, on a path that's given in pixels from the middle of the sea.
 fn Camera.rhythms_from(self, ticks: Int, path: fn(F64) -> Vector) -> Set<Rhythm> {
   var voyage = Voyage(@chart(), 1), hands = Hands()
-  hands.press(1, @to_sea(@origin() + path(0.0)), voyage)
+  hands.press(1, @to_sea(@origin() + path(0.0)), voyage, scale: @hand_scale())
   for tick in 1..=ticks {
     hands.move(1, @to_sea(@origin() + path(F64(tick) / 60.0)), edit voyage)
     hands.play_tick(edit voyage)

@@ -25,14 +25,20 @@ pub type Hands {
 pub fn Hands.new() -> Hands { Hands {} }
 pub fn Hands.is_carrying(self) -> Bool { @carrier is not none }
 
-pub fn Hands.press(edit self, pointer: Int, point: Vector, voyage: Voyage) {
+pub fn Hands.press(
+  edit self,
+  pointer: Int,
+  point: Vector,
+  voyage: Voyage,
+  scale: Vector = xy(1.0, 1.0),
+) {
   // The island can't be taken from another hand, or from under a canoe that has landed.
   claim if old @is_carrying() or voyage.leg is :landed(_) { identical(@carrier, old @carrier) }
 
   if @carrier is none and voyage.can_lift_island_at(point) {
     @carrier = Carrier { pointer, offset: voyage.island - point }
   } else {
-    @strokes[pointer] = Stroke(point)
+    @strokes[pointer] = Stroke(point, scale: scale)
   }
 }
 

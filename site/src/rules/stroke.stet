@@ -1,6 +1,6 @@
 // Reads a rhythm from the way that a hand moves through the water.
 import ./ticks { seconds }
-import ./vector { Vector, turn_between }
+import ./vector { Vector, turn_between, xy }
 import ./waves { Rhythm }
 
 // The hand is measured in steps that are long enough to smooth out its tremble.
@@ -25,6 +25,8 @@ const wake_ticks = 26
 pub type Stroke {
   pub position: Vector,
   pub readonly wake: List<Vector> = [],
+  // How far the hand moves for each unit of sea, east and south.
+  scale: Vector,
   step_start: Vector,
   step_ticks: Int = 0,
   direction: F64? = none,
@@ -37,7 +39,9 @@ pub type Stroke {
   has_raised: Bool = false,
 }
 
-pub fn Stroke.new(position: Vector) -> Stroke { Stroke { position, step_start: position } }
+pub fn Stroke.new(position: Vector, scale: Vector = xy(1.0, 1.0)) -> Stroke {
+  Stroke { position, scale, step_start: position }
+}
 
 // How many ticks of a rhythm it takes to raise each swell.
 table effort(rhythm: Rhythm) -> Int {
@@ -72,10 +76,15 @@ pub fn Stroke.parting_swell(self) -> Rhythm? {
   if @direction is none and @has_stepped() { :chop } else { @rhythm }
 }
 
-fn Stroke.has_stepped(self) -> Bool { @position.distance_to(@step_start) >= shortest_step }
+fn Stroke.step(self) -> Vector {
+  way = @position - @step_start
+  xy(way.x * @scale.x, way.y * @scale.y)
+}
+
+fn Stroke.has_stepped(self) -> Bool { @step().length() >= shortest_step }
 
 fn Stroke.measure_step(edit self) {
-  step = @position - @step_start
+  step = @step()
   time = seconds(@step_ticks)
   if @direction is some(before) {
     @pace += (step.length() / time - @pace) * 0.35
