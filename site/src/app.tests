@@ -1,4 +1,4 @@
-import test_tabs { BrowserTab, becomes_true, css, open_blank_tab, wait }
+import test_tabs { BrowserTab, becomes_true, css, open_blank_tab, open_tab, wait }
 import ./art/ink
 import ./rules/vector { Vector, toward, xy }
 
@@ -7,13 +7,20 @@ with test_tabs
 fn sea() -> Text { css(".sea") }
 
 // Every frame has to be painted, so these tests have few of them.
-fn open_show(width: Int = 1280, height: Int = 800) -> BrowserTab {
-  tab = open_blank_tab()
-  tab.resize(width, height)
-  tab.visit("/")
+fn with_few_frames(tab: BrowserTab) -> BrowserTab {
   tab.set_frame_rate(4)
   wait(250ms)
   tab
+}
+
+fn open_show() -> BrowserTab { with_few_frames(open_tab("/")) }
+
+// The page draws a different seed this way, so the passengers fall differently.
+fn open_show_at(width: Int, height: Int) -> BrowserTab {
+  tab = open_blank_tab()
+  tab.resize(width, height)
+  tab.visit("/")
+  with_few_frames(tab)
 }
 
 fn status(tab: BrowserTab) -> Text { tab.texts(css(".navigator p")).join("") }
@@ -195,7 +202,7 @@ test "a tap makes the coconuts jump, and the banner goes when they've done" {
 
 test "on a phone, a tap that slips a little still makes the coconuts jump" {
   set_time_limit(120s)
-  tab = open_show(width: 390, height: 800)
+  tab = open_show_at(390, 800)
   tab.finger_down(sea(), 60.0, 530.0)
   tab.finger_move(sea(), 60.0, 535.0)
   tab.finger_up()
@@ -205,7 +212,7 @@ test "on a phone, a tap that slips a little still makes the coconuts jump" {
 
 test "on a phone on its side, a slow drag down the sea sends the pigs sliding" {
   set_time_limit(120s)
-  tab = open_show(width: 800, height: 340)
+  tab = open_show_at(800, 340)
   trace_path(tab, t => (300.0, 55.0 + 140.0 * t))
   wait(1500ms)
   expect billed(tab) == "The Gliding Hams"
@@ -403,7 +410,7 @@ test "pigs are drawn in the water on both sides of the canoe, and then all three
 
 test "on an upright phone, a coconut that goes over the bows bobs inside the picture" {
   set_time_limit(120s)
-  tab = open_show(width: 390, height: 844)
+  tab = open_show_at(390, 844)
   edge = tab.bounding_box(sea()).width - 1.0
   var sightings = 0
   for look in 0..18 {
