@@ -285,6 +285,15 @@ test "the page fits a phone, either way up" {
   }
 }
 
+test "the picture doesn't jump when the navigator's line gets shorter" {
+  tab = open_show_at(1000, 600)
+  before = tab.bounding_box(sea())
+  tab.click("Knock")
+  wait(500ms)
+  expect status(tab) == "The navigator waits out your uproar."
+  expect tab.bounding_box(sea()) == before
+}
+
 test "in a narrower window the island stays in view, and the meter and the programme are kept" {
   set_time_limit(120s)
   tab = open_show()
