@@ -4,7 +4,7 @@ import ./rules/vector { Vector, toward, xy }
 
 with test_tabs
 
-fn sea() -> Text { css(".sea") }
+pub fn sea() -> Text { css(".sea") }
 
 // Every frame has to be painted, so these tests have few of them.
 fn with_few_frames(tab: BrowserTab) -> BrowserTab {
@@ -16,14 +16,14 @@ fn with_few_frames(tab: BrowserTab) -> BrowserTab {
 fn open_show() -> BrowserTab { with_few_frames(open_tab("/")) }
 
 // The page draws a different seed this way, so the passengers fall differently.
-fn open_show_at(width: Int, height: Int) -> BrowserTab {
+pub fn open_show_at(width: Int, height: Int) -> BrowserTab {
   tab = open_blank_tab()
   tab.resize(width, height)
   tab.visit("/")
   with_few_frames(tab)
 }
 
-fn status(tab: BrowserTab) -> Text { tab.texts(css(".navigator p")).join("") }
+pub fn status(tab: BrowserTab) -> Text { tab.texts(css(".navigator p")).join("") }
 
 fn billed(tab: BrowserTab) -> Text { tab.texts(css(".banner h2")).join("") }
 

@@ -1,0 +1,47 @@
+// What the page's words do to the picture, on every size of screen.
+import test_tabs { BrowserTab, becomes_true, css }
+import ./app { open_show_at, sea, status }
+
+with test_tabs
+
+// Phones both ways up, desktops, and each side of every width at which the styles change.
+const screens: List<(Int, Int)> = [
+  (320, 480), (320, 568), (340, 600), (360, 560), (390, 844), (568, 320), (620, 400), (621, 320),
+  (667, 331), (700, 500), (844, 390), (960, 520), (961, 600), (1000, 600), (1100, 700), (1101, 700),
+  (1280, 800), (1920, 1080),
+]
+
+// No time passes here, so the voyage never hears of these sizes.
+fn on_every_screen(tab: BrowserTab, look: fn()) {
+  for (width, height) in screens {
+    tab.resize(width, height)
+    look()
+  }
+
+  tab.resize(390, 568)
+}
+
+fn picture_heights(tab: BrowserTab) -> List<F64> {
+  var heights = List<F64>()
+  on_every_screen(tab, () => {
+    (picture, line) = (tab.bounding_box(sea()), tab.bounding_box(css(".navigator p")))
+    meter = tab.bounding_box(css("progress"))
+    expect picture.y + picture.height + 7.0 <= line.y and line.y + line.height <= meter.y
+    expect meter.y + meter.height <= tab.bounding_box(css("main")).height
+    expect not tab.overflows_horizontally(css("html, .navigator p"))
+    heights.push(picture.height)
+  })
+
+  heights
+}
+
+test "whatever the navigator is doing, its line fits, and the picture keeps its size" {
+  set_time_limit(240s)
+  tab = open_show_at(390, 568)
+  heights = picture_heights(tab)
+  tab.click("Knock")
+  for words in ["uproar", "points", "Landfall"] {
+    expect becomes_true(40s, () => status(tab).contains(words))
+    expect picture_heights(tab) == heights
+  }
+}
