@@ -67,11 +67,14 @@ main > footer {
 .ticket small { display: block; color: inherit; font-size: 0.75rem; font-style: italic; }
 .gestures svg { width: 28px; height: 24px; fill: none; stroke: currentColor; stroke-width: 2.4; stroke-linecap: round; stroke-linejoin: round; }
 
+/* The picture gets whatever height is left, so this one mustn't follow the words. */
 .navigator {
   display: grid;
   flex: 1;
   grid-template-columns: auto minmax(0, 1fr);
+  align-content: center;
   gap: 4px 10px;
+  height: 56px;
   min-width: 0;
 }
 
@@ -207,9 +210,6 @@ dialog.programme {
 
 @media (max-width: 1100px) {
   .gestures small { display: none; }
-}
-
-@media (max-width: 960px) {
   main > footer { gap: 6px; }
   .gestures .ticket { flex: 1; flex-direction: column; gap: 0; padding: 0 6px; }
   .ticket b { font-size: 0.72rem; }
@@ -217,9 +217,14 @@ dialog.programme {
   .programme-button svg { display: none; }
 }
 
+@media (620px < width <= 740px) {
+  .navigator { grid-template-columns: minmax(0, 1fr); }
+  .navigator canvas { display: none; }
+}
+
 @media (max-width: 620px) {
   main > footer { flex-wrap: wrap; }
-  .navigator { flex-basis: 100%; }
+  .navigator { flex-basis: 100%; height: 44px; }
   .navigator canvas { width: 44px; height: 44px; }
   .gestures { flex: 1; gap: 5px; }
   .gestures .ticket, footer > .ticket { padding: 0 4px; }

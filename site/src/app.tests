@@ -467,10 +467,9 @@ test "an undisturbed crossing keeps its time, and the sail doesn't hide the titl
   expect has_landed(tab)
 }
 
-// On a narrower phone the status line wraps and unwraps, and the title moves with the picture.
 test "on a phone, the title stays whole as the canoe sails up to an island on the horizon" {
   set_time_limit(120s)
-  (width, height) = each((390, 568), (800, 390))
+  (width, height) = each((320, 568), (390, 568), (800, 390))
   tab = open_show()
   tab.resize(width, height)
   wait(250ms)

@@ -7,7 +7,7 @@ with test_tabs
 // Phones both ways up, desktops, and each side of every width at which the styles change.
 const screens: List<(Int, Int)> = [
   (320, 480), (320, 568), (340, 600), (360, 560), (390, 844), (568, 320), (620, 400), (621, 320),
-  (667, 331), (700, 500), (844, 390), (960, 520), (961, 600), (1000, 600), (1100, 700), (1101, 700),
+  (667, 331), (740, 360), (741, 500), (844, 390), (960, 520), (1000, 600), (1100, 700), (1101, 700),
   (1280, 800), (1920, 1080),
 ]
 
