@@ -294,6 +294,17 @@ test "the picture doesn't jump when the navigator's line gets shorter" {
   expect tab.bounding_box(sea()) == before
 }
 
+test "on a phone on its side, a bill doesn't hide the island" {
+  set_time_limit(120s)
+  tab = open_show_at(568, 320)
+  tab.click("Knock")
+  wait(3s)
+  placard = tab.bounding_box(css(".placard"))
+  expect billed(tab) == "The Juggling Nuts"
+  expect has_ink(tab, ink.pale_gold, xy(36.0, 58.0), xy(60.0, 58.0))
+  expect placard.y + placard.height < tab.bounding_box(sea()).y + 58.0
+}
+
 test "in a narrower window the island stays in view, and the meter and the programme are kept" {
   set_time_limit(120s)
   tab = open_show()
