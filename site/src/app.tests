@@ -25,7 +25,7 @@ pub fn open_show_at(width: Int, height: Int) -> BrowserTab {
 
 pub fn status(tab: BrowserTab) -> Text { tab.texts(css(".navigator p")).join("") }
 
-fn billed(tab: BrowserTab) -> Text { tab.texts(css(".banner h2")).join("") }
+pub fn billed(tab: BrowserTab) -> Text { tab.texts(css(".banner h2")).join("") }
 
 fn has_landed(tab: BrowserTab) -> Bool { status(tab) == "Landfall! 1 island found, eyes shut." }
 

@@ -1,14 +1,14 @@
 // What the page's words do to the picture, on every size of screen.
-import test_tabs { BrowserTab, becomes_true, css }
-import ./app { open_show_at, sea, status }
+import test_tabs { BrowserTab, becomes_true, css, wait }
+import ./app { billed, open_show_at, sea, status }
 
 with test_tabs
 
 // Phones both ways up, desktops, and each side of every width at which the styles change.
 const screens: List<(Int, Int)> = [
-  (320, 480), (320, 568), (340, 600), (360, 560), (390, 844), (568, 320), (620, 400), (621, 320),
-  (667, 331), (740, 360), (741, 500), (844, 390), (960, 520), (1000, 600), (1100, 700), (1101, 700),
-  (1280, 800), (1920, 1080),
+  (320, 480), (320, 568), (340, 600), (360, 560), (390, 664), (390, 844), (568, 320), (620, 400),
+  (621, 320), (667, 331), (740, 360), (741, 500), (844, 390), (960, 520), (1000, 600), (1100, 700),
+  (1101, 700), (1280, 800), (1920, 1080),
 ]
 
 // No time passes here, so the voyage never hears of these sizes.
@@ -43,5 +43,35 @@ test "whatever the navigator is doing, its line fits, and the picture keeps its 
   for words in ["uproar", "points", "Landfall"] {
     expect becomes_true(40s, () => status(tab).contains(words))
     expect picture_heights(tab) == heights
+  }
+}
+
+fn expect_a_legible_bill_in_the_sky(tab: BrowserTab) {
+  (picture, placard) = (tab.bounding_box(sea()), tab.bounding_box(css(".placard")))
+  expect picture.y <= placard.y and placard.y + placard.height <= picture.y + 0.2 * picture.height
+  expect tab.bounding_box(css(".placard .lettering")).height >= 16.0
+  for part in [".lead", ".lettering", ".boast"] {
+    line = tab.bounding_box(css(".placard {part}"))
+    expect placard.y <= line.y and line.y + line.height <= placard.y + placard.height
+    expect placard.x <= line.x and line.x + line.width <= placard.x + placard.width
+  }
+}
+
+test "the bills of all 13 acts and both triumphs fit in the sky" {
+  set_time_limit(300s)
+  tab = open_show_at(390, 568)
+
+  // A placard is measured at its full size if it doesn't unfurl.
+  tab.set_reduced_motion(true)
+  var measured = Set<Text>()
+  while measured.size < 15 {
+    if not tab.is_visible("Programme, 13 of 13 acts") {
+      for key in ["1", "2", "3", "4"] { tab.press(key) }
+    }
+
+    wait(1500ms)
+    if billed(tab) == "" or measured.has(billed(tab)) { continue }
+    measured.add(billed(tab))
+    on_every_screen(tab, () => expect_a_legible_bill_in_the_sky(tab))
   }
 }
