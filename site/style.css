@@ -152,8 +152,23 @@ main > footer {
 .lead::before, .lead::after { content: "★" / ""; margin-inline: 0.6em; color: var(--red); }
 .boast { font-style: italic; }
 
-@container (max-height: 420px) {
-  .placard .lettering { height: 2.2em; }
+/* The small print can't shrink any further, so the rest gives way to keep a bill in the sky. */
+@container (max-height: 500px) {
+  .placard, .banner.low .placard { width: min(42em, 96cqw); padding: 0.35em 0.6em 0.4em; }
+  .placard .lettering, .banner.low .lettering { height: clamp(1.5em, 19cqh - 3em, 4em); }
+  .placard .lead { letter-spacing: 0.06em; }
+}
+
+@container (max-height: 280px) and (min-width: 500px) {
+  .placard, .banner.low .placard {
+    display: grid;
+    grid-template-columns: repeat(3, minmax(0, 1fr));
+    align-items: center;
+    width: min(58em, 96cqw);
+  }
+
+  .placard .lettering, .banner.low .lettering { height: calc(19cqh - 1em); }
+  .placard::before { inset-block: 0.5em; }
 }
 
 @keyframes unfurl { from { scale: 0.5 0.8; rotate: -4deg; } }
