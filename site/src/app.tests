@@ -305,6 +305,16 @@ test "on a phone on its side, a bill doesn't hide the island" {
   expect placard.y + placard.height < tab.bounding_box(sea()).y + 58.0
 }
 
+test "on a phone that's only watched, the invitation doesn't hide the second island" {
+  set_time_limit(120s)
+  tab = open_show_at(390, 800)
+  wait(58s)
+  (picture, placard) = (tab.bounding_box(sea()), tab.bounding_box(css(".placard")))
+  expect billed(tab) == "Stir the Sea"
+  expect has_ink(tab, ink.pale_gold, xy(20.0, 587.0), xy(100.0, 587.0))
+  expect not (placard.y <= picture.y + 587.0 <= placard.y + placard.height)
+}
+
 test "in a narrower window the island stays in view, and the meter and the programme are kept" {
   set_time_limit(120s)
   tab = open_show()
