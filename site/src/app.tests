@@ -43,7 +43,7 @@ fn trace_path(tab: BrowserTab, path: fn(F64) -> (F64, F64)) {
   tab.set_frame_rate(4)
 }
 
-fn ink_at(tab: BrowserTab, x: F64, y: F64) -> Text {
+pub fn ink_at(tab: BrowserTab, x: F64, y: F64) -> Text {
   color = tab.color_at(sea(), x, y)
   "#{color.r.hex(2)}{color.g.hex(2)}{color.b.hex(2)}"
 }

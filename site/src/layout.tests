@@ -1,6 +1,7 @@
 // What the page's words do to the picture, on every size of screen.
 import test_tabs { BrowserTab, becomes_true, css, wait }
-import ./app { billed, open_show_at, sea, status }
+import ./art/ink
+import ./app { billed, ink_at, open_show_at, sea, status }
 
 with test_tabs
 
@@ -47,11 +48,11 @@ test "whatever the navigator is doing, its line fits, and the picture keeps its 
 }
 
 fn expect_a_legible_bill_in_the_sky(tab: BrowserTab) {
-  (picture, placard) = (tab.bounding_box(sea()), tab.bounding_box(css(".placard")))
+  boxes = tab.bounding_boxes(css(".sea, .placard, .placard :is(.lead, .lettering, .boast)"))
+  [picture, placard, lead, title, boast] = boxes else panic("a bill has three lines")
   expect picture.y <= placard.y and placard.y + placard.height <= picture.y + 0.2 * picture.height
-  expect tab.bounding_box(css(".placard .lettering")).height >= 16.0
-  for part in [".lead", ".lettering", ".boast"] {
-    line = tab.bounding_box(css(".placard {part}"))
+  expect title.height >= 16.0
+  for line in [lead, title, boast] {
     expect placard.y <= line.y and line.y + line.height <= placard.y + placard.height
     expect placard.x <= line.x and line.x + line.width <= placard.x + placard.width
   }
@@ -74,4 +75,28 @@ test "the bills of all 13 acts and both triumphs fit in the sky" {
     measured.add(billed(tab))
     on_every_screen(tab, () => expect_a_legible_bill_in_the_sky(tab))
   }
+}
+
+// The inks of the reef, the beach, the deck, the hulls and the crew. A calm sea has none of them.
+const solid_inks: List<Text> = [ink.pale_blue, ink.pale_gold, ink.brown, ink.tan]
+
+test "however long the show is only watched, the invitation hides nothing but sky or open water" {
+  set_time_limit(240s)
+  (width, height) = each((390, 664), (667, 331))
+  tab = open_show_at(width, height)
+  var looks = 0
+  for _ in 0..12 {
+    wait(6s)
+    if billed(tab) != "Stir the Sea" { continue }
+    looks += 1
+    (picture, placard) = (tab.bounding_box(sea()), tab.bounding_box(css(".placard")))
+    if placard.y + placard.height <= picture.y + 0.2 * picture.height { continue }
+    for cell in 0..30 * 4 {
+      x = placard.x - picture.x + placard.width * F64(cell % 30) / 29.0
+      y = placard.y - picture.y + placard.height * F64(cell / 30) / 3.0
+      expect not solid_inks.has(ink_at(tab, x, y))
+    }
+  }
+
+  expect looks >= 7
 }
