@@ -99,4 +99,7 @@ test "however long the show is only watched, the invitation hides nothing but sk
   }
 
   expect looks >= 7
+  expect becomes_true(10s, () => billed(tab) == "Stir the Sea")
+  tab.set_reduced_motion(true)
+  on_every_screen(tab, () => expect_a_legible_bill_in_the_sky(tab))
 }

@@ -9,7 +9,7 @@ pub data Bill { lead: Text, title: Text, boast: Text, is_triumph: Bool = false }
 fn bill(lead: Str, title: Str, boast: Str) -> Bill { Bill { lead, title, boast } }
 
 pub const invitation =
-  bill("Step right up and", "Stir the Sea", "Drag the water, fast or slow. Drag the island, too.")
+  bill("Step right up and", "Stir the Sea", "Drag it fast or slow. Drag the island, too.")
 
 const answer = Bill {
   ..bill("Silence, please, for", "One Calm Arm", "No chart. No compass. No peeking."),
@@ -21,7 +21,8 @@ const landfall = Bill {
   is_triumph: true,
 }
 
-pub fn for_voyage(voyage: Voyage) -> Bill? {
+// The bill that hangs in the sky.
+pub fn for_voyage(voyage: Voyage, has_played: Bool) -> Bill? {
   // Nothing takes the banner from an act, and a triumph is billed only when there is one.
   claim if voyage.billing.on_banner() is some(act) { result == for_act(act) }
   claim (result == landfall) == (voyage.billing.on_banner() is none and voyage.leg is :landed(_))
@@ -29,7 +30,10 @@ pub fn for_voyage(voyage: Voyage) -> Bill? {
 
   if voyage.billing.on_banner() is some(act) { return for_act(act) }
   if voyage.leg is :landed(_) { return landfall }
-  if voyage.arm.lift == 1.0 and voyage.arm.seconds_up < 5.0 { answer } else { none }
+  if voyage.arm.lift == 1.0 and voyage.arm.seconds_up < 5.0 { return answer }
+
+  // Only the first crossing leaves the foot of the picture clear for the invitation.
+  if not has_played and voyage.landfalls > 0 { invitation } else { none }
 }
 
 pub fn for_act(act: Act) -> Bill {

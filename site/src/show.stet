@@ -25,7 +25,7 @@ pub var is_reading = false
 
 var pointer: Vector? = none
 
-pub live bill = playbill.for_voyage(@voyage)
+pub live bill = playbill.for_voyage(@voyage, @has_played)
 pub live is_over_island = @pointer is some(point) and @voyage.can_lift_island_at(point)
 
 pub fn press(event: PointerEvent) {
