@@ -265,6 +265,18 @@ test "the meter fills as the navigator listens, and stops while the show is paus
   expect certainty(tab) == "100"
 }
 
+test "an island that's carried while the show is paused is drawn where it goes" {
+  tab = open_show()
+  tab.point_at(sea(), 180.0, 230.0)
+  tab.pointer_down()
+  tab.press_in("Pause", "enter")
+  tab.point_at(sea(), 180.0, 630.0)
+  tab.pointer_up()
+  wait(500ms)
+  expect tab.is_visible("Play") and tab.name_of(sea()).ends_with("The island lies south-west.")
+  expect is_sand(tab, 180.0, 655.0) and not is_sand(tab, 180.0, 255.0)
+}
+
 test "with reduced motion, the show is a still poster until it's stirred" {
   tab = open_blank_tab()
   tab.set_reduced_motion(true)
