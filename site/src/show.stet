@@ -23,6 +23,9 @@ pub var has_played = false
 pub var is_paused = false
 pub var is_reading = false
 
+// A hand that was already down can change the picture while the show stands still.
+var is_picture_stale = false
+
 var pointer: Vector? = none
 
 pub live bill = playbill.for_voyage(@voyage, @has_played)
@@ -39,10 +42,18 @@ pub fn move(event: PointerEvent) {
   point = point_of(event)
   @pointer = point
   @hands.move(event.id, point, edit @voyage)
+  @is_picture_stale = true
 }
 
-pub fn lift(event: PointerEvent) { @hands.lift(event.id, edit @voyage) }
-pub fn cancel(event: PointerEvent) { @hands.cancel(event.id) }
+pub fn lift(event: PointerEvent) {
+  @hands.lift(event.id, edit @voyage)
+  @is_picture_stale = true
+}
+
+pub fn cancel(event: PointerEvent) {
+  @hands.cancel(event.id)
+  @is_picture_stale = true
+}
 
 pub fn demonstrate(rhythm: Rhythm) {
   join_in()
@@ -85,7 +96,7 @@ pub fn run(canvas: HTMLCanvasElement) {
     due = (seconds_owed / tick_seconds).round().to_int_clamped(0, 60)
     seconds_owed -= seconds(due)
     for _ in 0..due { @hands.play_tick(edit @voyage) }
-    if due > 0 or camera_of(canvas) != @camera { paint(canvas, masthead) }
+    if due > 0 or @is_picture_stale or camera_of(canvas) != @camera { paint(canvas, masthead) }
   }
 }
 
@@ -102,4 +113,5 @@ fn paint(canvas: HTMLCanvasElement, masthead: Masthead) {
   pen = ink.pen_for(canvas, @camera.width, @camera.height, min(window.device_pixel_ratio, 2.0))
     else return
   scene.draw(pen, @camera, if @bill is none { masthead } else { none }, @voyage, @hands)
+  @is_picture_stale = false
 }
