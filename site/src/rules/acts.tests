@@ -83,6 +83,22 @@ test "one hand can stack hens on pigs, with a slow drag and then a scribble" {
   expect voyage.billing.has_seen(:hen_on_pig)
 }
 
+test "a roll gets through to the pigs while four fingers scribble" {
+  var voyage = Voyage(Chart(xy(630.0, 430.0)), 1), hands = Hands()
+  for finger in 0..4 { hands.press(finger, xy(0.0, 300.0), voyage) }
+  for tick in 0..20 * 60 {
+    x = 60.0 * (tau * 4.0 * F64(tick) / 60.0).sin()
+    for finger in 0..4 {
+      hands.move(finger, xy(x, 300.0 + 30.0 * F64(finger)), edit voyage)
+    }
+
+    if tick == 7 * 60 { hands.demonstrate(:roll, voyage) }
+    hands.play_tick(edit voyage)
+  }
+
+  expect voyage.billing.has_seen(:sliding_pigs) and voyage.billing.has_seen(:hen_on_pig)
+}
+
 test "in a storm of all four rhythms, every accident that's seen gets its time on the banner" {
   set_time_limit(120s)
   var voyage = Voyage(Chart(xy(630.0, 430.0)), each(0..3)), hands = Hands()
