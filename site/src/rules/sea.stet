@@ -25,8 +25,17 @@ pub proof fn settles(sea: Sea) {
 pub fn Sea.new() -> Sea { Sea {} }
 pub fn Sea.time(self) -> F64 { seconds(@tick) }
 
+// A stir adds its swell and takes none away. Only a crowd of its own rhythm can shut it out.
+pub spec fn takes_a_stir(before: Sea, after: Sea, rhythm: Rhythm, origin: Vector) -> Bool {
+  is_crowded = before.swells.count(swell => swell.rhythm == rhythm) >= 24
+  identical(after.swells, before.swells + [Swell { rhythm, origin, born: before.tick }])
+    or (is_crowded and identical(after, before))
+}
+
 // A full sea takes no more. Dropping its oldest swell would stop any from reaching the canoe.
 pub fn Sea.stir(edit self, rhythm: Rhythm, origin: Vector) {
+  claim takes_a_stir(old self, self, rhythm, origin)
+
   if @swells.size >= max_swells { return }
   @last_stirred = @tick
   @swells.push(Swell { rhythm, origin, born: @tick })

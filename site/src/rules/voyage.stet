@@ -51,6 +51,7 @@ pub fn Voyage.new(chart: Chart, seed: Int) -> Voyage {
 
 pub fn Voyage.stir(edit self, rhythm: Rhythm, origin: Vector) {
   claim identical(self, Voyage { ..old self, sea: @sea })
+  claim sea.takes_a_stir(old @sea, @sea, rhythm, origin)
 
   @sea.stir(rhythm, origin)
 }
