@@ -5,7 +5,11 @@ import ./vector { Vector, xy }
 import ./waves { Echo, Rhythm, Swell, echo_interval, echo_life, swell_life }
 
 // This is room for all four gloves and a hand to stir at once.
-const max_swells = 96
+const full_sea = 96
+
+// Even a full sea takes this many of each rhythm, so that one can't shut out another.
+const fair_share = 24
+
 const tallest_swell = 60.0
 
 pub type Sea {
@@ -32,11 +36,13 @@ pub spec fn takes_a_stir(before: Sea, after: Sea, rhythm: Rhythm, origin: Vector
     or (is_crowded and identical(after, before))
 }
 
-// A full sea takes no more. Dropping its oldest swell would stop any from reaching the canoe.
+// A full sea turns the newest swell away. Dropping its oldest would stop any from reaching the
+// canoe.
 pub fn Sea.stir(edit self, rhythm: Rhythm, origin: Vector) {
   claim takes_a_stir(old self, self, rhythm, origin)
 
-  if @swells.size >= max_swells { return }
+  has_its_share = @swells.count(swell => swell.rhythm == rhythm) >= fair_share
+  if @swells.size >= full_sea and has_its_share { return }
   @last_stirred = @tick
   @swells.push(Swell { rhythm, origin, born: @tick })
 }

@@ -29,6 +29,15 @@ test "a storm has a limit, and dies away" {
   expect sea.swells.is_empty()
 }
 
+test "a sea that's full of one rhythm takes 24 of each other, and no more" {
+  var sea = Sea()
+  for rhythm in Rhythm.all {
+    for _ in 0..500 { sea.stir(rhythm, Vector {}) }
+  }
+
+  expect sea.swells.size == 96 + 3 * 24
+}
+
 test "water that the echo is lifting slopes up toward the island" {
   var sea = Sea()
   run(edit sea, 120 + 18, island: xy(0.0, -480.0))
