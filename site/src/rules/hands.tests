@@ -11,6 +11,17 @@ test "each glove raises its own rhythm and no other, and then leaves" {
   expect hands.gloves.is_empty()
 }
 
+test "a glove that's at work when the phone is turned upright goes on in the picture" {
+  rhythm = each(Rhythm.all)
+  var voyage = Voyage(Chart(xy(1000.0, 424.0)), 1), hands = Hands()
+  hands.demonstrate(rhythm, voyage)
+  for _ in 0..each(10, 33, 50) { hands.play_tick(edit voyage) }
+  voyage.resize(Chart(xy(350.0, 780.0)))
+  for _ in 0..240 { hands.play_tick(edit voyage) }
+  expect voyage.sea.swells.all(swell => swell.rhythm == rhythm)
+  expect voyage.sea.swells.count(swell => swell.origin.is_within(voyage.chart.corner)) >= 4
+}
+
 test "one finger carries the island while another, which came down on it too, taps the water" {
   var voyage = new_voyage(), hands = Hands()
   start = voyage.island
