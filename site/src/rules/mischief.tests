@@ -55,6 +55,7 @@ fn Game.tick(edit self) {
   landfalls = @voyage.landfalls
   @hands.play_tick(edit @voyage)
   @check()
+  expect @hands.gloves.all((_, glove) => glove.stroke.position.is_within(@voyage.chart.corner))
   if @voyage.landfalls == landfalls { return }
 
   expect @voyage.arm.lift == 1.0 and @degrees_off_island(@voyage.arm.angle) < 6.0001
