@@ -1,5 +1,6 @@
 // The hands that are in the sea. Each one either stirs the water or carries the island.
 import math { tau }
+import ./chart { Chart }
 import ./laws { is_only_mischief, makes_landfall }
 import ./stroke { Stroke }
 import ./ticks { seconds, ticks_per_second }
@@ -92,8 +93,7 @@ pub fn Hands.cancel(edit self, pointer: Int) {
 
 // Asking again while a glove is at work keeps it going for longer.
 pub fn Hands.demonstrate(edit self, rhythm: Rhythm, voyage: Voyage) {
-  (across, down) = glove_station(rhythm)
-  middle = xy(across * voyage.chart.corner.x, down * voyage.chart.corner.y)
+  middle = station_on(voyage.chart, rhythm)
   fresh = Glove { stroke: Stroke(middle + gesture(rhythm, 0.0)), middle }
   @gloves.get_or_insert(rhythm, fresh).ticks_left = demonstration_ticks
 }
@@ -139,6 +139,13 @@ fn stir_with(edit stroke: Stroke, edit voyage: Voyage) {
 }
 
 fn Glove.perform(edit self, rhythm: Rhythm, edit voyage: Voyage) {
+  // A resize moves the glove's station. Its stroke starts again, since a jump would read as a chop.
+  station = station_on(voyage.chart, rhythm)
+  if @middle != station {
+    @middle = station
+    @stroke = Stroke(station + gesture(rhythm, seconds(@age)))
+  }
+
   if rhythm == :knock and @age % ticks_between_taps == 0 { voyage.stir(:knock, @middle) }
   @age += 1
   @ticks_left -= 1
@@ -155,6 +162,11 @@ table glove_station(rhythm: Rhythm) -> (F64, F64) {
   :roll  => (0.62, 0.55)
   :whirl => (0.7, -0.5)
   :knock => (-0.72, -0.2)
+}
+
+fn station_on(chart: Chart, rhythm: Rhythm) -> Vector {
+  (across, down) = glove_station(rhythm)
+  xy(across * chart.corner.x, down * chart.corner.y)
 }
 
 fn gesture(rhythm: Rhythm, time: F64) -> Vector {
