@@ -56,6 +56,14 @@ pub fn Sea.advance(edit self, island: Vector) {
       or any earlier in old @echoes { identical(echo, earlier) }
   }
 
+  claim every earlier in old @echoes {
+    @tick - earlier.born >= 720 or any echo in @echoes { identical(echo, earlier) }
+  }
+
+  claim if old @tick % 72 == 0 {
+    any echo in @echoes { identical(echo, Echo { origin: island, born: old @tick }) }
+  }
+
   if @tick % echo_interval == 0 { @echoes.push(Echo { origin: island, born: @tick }) }
   now = @tick + 1
   @swells.retain(swell => now - swell.born < swell_life)
