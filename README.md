@@ -8,6 +8,16 @@ It's a web page written in Stet, whose pages are experimental. It has only been 
     stet test           # the page's tests need Chromium
     stet prove
 
+## Open questions for the owner
+
+The spec doesn't settle these.
+
+- **Should the Programme survive a reload?** The acts that were found are lost. They could be saved in the browser, with a way to start again.
+- **Should the navigator's bills go ahead of the acts?** After a storm, an act can be on the banner 17 seconds after it ended, and One Calm Arm or Landfall! can miss its turn altogether. Putting them first would make the acts later still.
+- **May the arm point at where the island was?** It does for up to about five seconds after a move on a desktop screen, and can be billed for it, though it wins no landfall. Stopping that would tell the navigator something that the hull hasn't.
+- **Should a swell reach the canoe from anywhere?** A roll dies within about three canoe lengths, so on the widest screens a drag at the far end moves no pig. Swells that lived longer would take longer to settle.
+- **Should the page name its keys?** Only this file tells a sighted player about 1 to 4 and the arrows, and the keyboard has no other way to move the island.
+
 ## How to play
 
 | Do this in the water | Or press | To raise |
@@ -17,13 +27,13 @@ It's a web page written in Stet, whose pages are experimental. It has only been 
 | Stir in circles | 3 | a whirl |
 | Tap | 4 | a knock |
 
-Each kind of passenger answers to one of those. Keep one going, or mix two, to find all 13 acts. The Programme has a hint for each, and starts afresh when the page is reloaded. The four buttons have a glove make the gesture for you.
+Each kind of passenger answers to one of those. Keep one going, or mix two, to find all 13 acts. A stack takes up to four riders. The Programme has a hint for each, and starts afresh when the page is reloaded. The four buttons have a glove make the gesture for you.
 
 Drag the island, or move it with the arrow keys. Leave the sea alone, and the navigator will find it. After each landfall there's another island. If your device asks for reduced motion, the page starts paused.
 
 ## How the navigator does it
 
-The island sends out faint rings. While one is lifting the hull, the high side is the side that it came from. The navigator trusts that reading only when the hull's heave, rise and tilt all fit the echo's size and beat, and points once 300 readings agree. Your swells spoil the fit, and a canoe that's skirting the edge of the sea then slows, so as not to slide off the arm's line. If you move the island, the arm can go on pointing at the old place until the new rings arrive.
+The island sends out faint rings. While one is lifting the hull, the high side is the side that it came from. The navigator trusts that reading only when the hull's heave, rise and tilt all fit the echo's size and beat, and points once 300 readings agree. Your swells spoil the fit, and a canoe that's skirting the edge of the sea then slows, so as not to slide off the arm's line. If you move the island, the arm can go on pointing at the old place until the change has crossed the water and shaken the navigator's certainty.
 
 ## The rules, and how they're kept
 
@@ -31,7 +41,7 @@ The proofs are about the simulation, a tick at a time, with 60 ticks to a second
 
 **The navigator works only from the motion of the hull.**
 - Proved, at each tick:
-  - The hull's motion follows from its earlier motion and the water's where it floats. The water's follows from the height of the surface alone. The island starts new rings, and has no hold on those that have left it.
+  - The hull's motion follows from its earlier motion and the water's where it floats. The water's follows from the height of the surface alone. The island starts a ring every 72 ticks, and each runs for 12 seconds wherever the island then goes.
   - What the navigator believes follows from the earlier belief and the hull's motion alone. It starts blank, and is wiped only on leaving an island, six seconds after the landfall.
   - The arm lies along the navigator's answer and rises, or sinks without turning when there's none.
   - At sea, the canoe turns by that answer alone, and moves only the way that it's heading, as far as the chart allows. The island can stop it, by being in the way or by being reached.
@@ -58,21 +68,24 @@ The proofs are about the simulation, a tick at a time, with 60 ticks to a second
 
 **Everyone who goes overboard gets back on.**
 - Proved: nothing loses a passenger or changes its kind, and one that's overboard is back at its berth within five seconds of play, whatever the sea, the hands or the window do.
-- Tested: the berths are on the deck, and all 21 are standing there again after a storm. The crew have no way to fall.
+- Tested: the berths are on the deck, and all 21 are standing there again after a storm. On any screen and course, a swimmer is drawn inside the frame and below the horizon, though the canoe or the island may be in front of it. The crew have no way to fall.
 
 **Each kind has its own rhythm.**
 - Proved: no two kinds share one. A passenger is roused just when its own is strong enough where it stands, and swells of the others can't do that. Until it's roused, one that's calm on deck doesn't leave it, for the air, another's back or the sea.
-- Tested: each gesture raises its own swell, each swell does throw its kind and sets no other sliding, and it takes two rhythms to make a stack.
+- Proved: a stir adds its swell and takes none away. It can be ignored only if 24 of that same rhythm are already running.
+- Tested: each gesture raises its own swell, in any direction and on screens up to 1890 pixels wide. Each swell does throw its kind and sets no other sliding, and it takes two rhythms to make a stack. The gloves stay in the picture when its size changes.
 
 **Each accident is billed.** An accident that comes again within three seconds is part of the same act, as is one whose act is still waiting for the banner. Any other gets a turn of its own, even if its last bill is still up. When many happen at once they take turns, so the banner can run behind.
-- Proved: each tick queues every new accident that's spotted, queues nothing else, and moves the queue on. An act reaches the banner within 101 ticks for each one in the queue, and stays for at least 100, during which no other bill takes its place. A passenger in the water is always spotted.
+- Proved: each tick queues every new accident that's spotted, queues nothing else, and moves the queue on. An act reaches the banner within 101 ticks for each one in the queue, and stays for at least 100, during which no other bill takes its place. A passenger in the water is always spotted. A hen, dog or coconut is spotted riding just when one is, and a tower just when three hens are in one stack.
 - Tested: spotting the other accidents, that all 13 can be brought about, and what the banner and the Programme say.
+
+**The words leave the picture alone.** This is only tested, with one font. On 19 sizes of screen from 320 pixels up, every bill fits in the sky, and the navigator's line never changes the picture's size. On a phone either way up, the invitation covers only open water, and moves to the sky after the first landfall.
 
 **Whenever the title is shown, all of it can be read.** The sail and the island pass behind it.
 - Proved: once the title is drawn, the scene calls none of the four functions in ink.stet that put ink down.
 - Tested: a row of its pixels stays as it was while the canoe sails under it, on three shapes of screen.
 
-Of the rest of the drawing, it's only proved that the arm and the course are drawn from the voyage's own arm. Page tests read back the island, the course, the water's ink, the finger pointing at an island in each quarter, and pigs in the water on both sides of the canoe and then on deck again. No test reads back the other swimmers. The rest was checked by eye.
+Of the rest of the drawing, it's only proved that the arm and the course are drawn from the voyage's own arm. Page tests read back the island, the course, the water's ink, the finger pointing at an island in each quarter, pigs in the water on both sides of the canoe and then on deck again, a coconut's pool off the bows, and an island that's carried during a pause. No test reads back a swimming hen or dog. The rest was checked by eye.
 
 ## The code
 
