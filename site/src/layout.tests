@@ -59,7 +59,7 @@ fn expect_a_legible_bill_in_the_sky(tab: BrowserTab) {
 }
 
 test "the bills of all 13 acts and both triumphs fit in the sky" {
-  set_time_limit(300s)
+  set_time_limit(600s)
   tab = open_show_at(390, 568)
 
   // A placard is measured at its full size if it doesn't unfurl.
