@@ -8,16 +8,6 @@ It's a web page written in Stet, whose pages are experimental. It has only been 
     stet test           # the page's tests need Chromium
     stet prove
 
-## Open questions for the owner
-
-The spec doesn't settle these.
-
-- **Should the Programme survive a reload?** The acts that were found are lost. They could be saved in the browser, with a way to start again.
-- **Should the navigator's bills go ahead of the acts?** After a storm, an act can be on the banner 17 seconds after it ended, and One Calm Arm or Landfall! can miss its turn altogether. Putting them first would make the acts later still.
-- **May the arm point at where the island was?** It does for up to about five seconds after a move on a desktop screen, and can be billed for it, though it wins no landfall. Stopping that would tell the navigator something that the hull hasn't.
-- **Should a swell reach the canoe from anywhere?** A roll dies within about three canoe lengths, so on the widest screens a drag at the far end moves no pig. Swells that lived longer would take longer to settle.
-- **Should the page name its keys?** Only this file tells a sighted player about 1 to 4 and the arrows, and the keyboard has no other way to move the island.
-
 ## How to play
 
 | Do this in the water | Or press | To raise |
@@ -27,13 +17,15 @@ The spec doesn't settle these.
 | Stir in circles | 3 | a whirl |
 | Tap | 4 | a knock |
 
-Each kind of passenger answers to one of those. Keep one going, or mix two, to find all 13 acts. A stack takes up to four riders. The Programme has a hint for each, and starts afresh when the page is reloaded. The four buttons have a glove make the gesture for you.
+Each kind of passenger answers to one of those. Keep one going, or mix two, to find all 13 acts. A stack takes up to four riders. The Programme has a hint for each act, and names the keys. The four buttons have a glove make the gesture for you.
 
 Drag the island, or move it with the arrow keys. Leave the sea alone, and the navigator will find it. After each landfall there's another island. If your device asks for reduced motion, the page starts paused.
 
+A swell dies with distance, so a roll from the far end of a very wide screen may move no pig. The arrow keys move the island even while it's held.
+
 ## How the navigator does it
 
-The island sends out faint rings. While one is lifting the hull, the high side is the side that it came from. The navigator trusts that reading only when the hull's heave, rise and tilt all fit the echo's size and beat, and points once 300 readings agree. Your swells spoil the fit, and a canoe that's skirting the edge of the sea then slows, so as not to slide off the arm's line. If you move the island, the arm can go on pointing at the old place until the change has crossed the water and shaken the navigator's certainty.
+The island sends out faint rings. While one is lifting the hull, the high side is the side that it came from. The navigator trusts that reading only when the hull's heave, rise and tilt all fit the echo's size and beat, and points once 300 readings agree. Your swells spoil the fit, and a canoe that's skirting the edge of the sea then slows, so as not to slide off the arm's line. A raised arm is one that has finished rising. If you move the island, the arm may go on pointing at where it was, until the new echo has crossed the water and shaken the navigator's certainty.
 
 ## The rules, and how they're kept
 
@@ -78,6 +70,8 @@ The proofs are about the simulation, a tick at a time, with 60 ticks to a second
 **Each accident is billed.** An accident that comes again within three seconds is part of the same act, as is one whose act is still waiting for the banner. Any other gets a turn of its own, even if its last bill is still up. When many happen at once they take turns, so the banner can run behind.
 - Proved: each tick queues every new accident that's spotted, queues nothing else, and moves the queue on. An act reaches the banner within 101 ticks for each one in the queue, and stays for at least 100, during which no other bill takes its place. A passenger in the water is always spotted. A hen, dog or coconut is spotted riding just when one is, and a tower just when three hens are in one stack.
 - Tested: spotting the other accidents, that all 13 can be brought about, and what the banner and the Programme say.
+
+**A found act stays found until you start afresh, and the Programme lists no other.** The browser keeps the list, and open tabs share it. The voyage and the count of islands start anew at each reload, and a remembered act is billed only when it happens again. "Start afresh" asks first, and then empties the list, leaving the voyage and the banner alone. What's saved and can't be read counts as not found. If nothing can be saved, the Programme still counts this visit's acts.
 
 **The words leave the picture alone.** This is only tested, with one font. On 19 sizes of screen from 320 pixels up, every bill fits in the sky, and the navigator's line never changes the picture's size. On a phone either way up, the invitation covers only open water, and moves to the sky after the first landfall.
 
