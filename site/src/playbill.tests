@@ -1,6 +1,9 @@
 // What the banner says, tick by tick, in voyages that are played as the page plays them.
+import math { tau }
+import random
 import ./art/camera { Camera }
 import ./rules/hands { Hands }
+import ./rules/vector { toward, xy }
 import ./rules/waves { Rhythm }
 
 // The picture in a window of 1280 by 800.
@@ -78,4 +81,87 @@ test "left alone, One Calm Arm is up from 12 to 15 seconds, and Landfall! from 2
     Showing { bill: answer, start: 708, end: 925 },
     Showing { bill: landfall, start: 1755, end: 2115 },
   ]
+}
+
+// A plain model of the banner, written from README.md's rules.
+type Ringmaster {
+  shown: Bill? = none,
+  ticks_shown: Int = 0,
+  due: Bill? = none,
+  waiting: List<Act> = [],
+  last_seen: Map<Act, Int> = Map(),
+}
+
+fn Ringmaster.watch(edit self, was_at_sea: Bool, was_raised: Bool, voyage: Voyage) {
+  (is_at_sea, is_raised) = (voyage.leg is :at_sea(_), voyage.arm.lift == 1.0)
+  if @shown == answer and not (is_at_sea and is_raised) { @shown = none }
+  if @shown == landfall and is_at_sea { @shown = none }
+  if @due == answer and not is_raised { @due = none }
+  if was_at_sea and is_raised and not was_raised { @due = answer }
+  if was_at_sea and not is_at_sea { @due = landfall }
+  if @shown is none { @call_next() }
+
+  for act in acts.happening(voyage.troupe.passengers) {
+    is_encore = @last_seen.get(act) is some(then) and voyage.sea.tick - then <= 180
+    if not is_encore and not @waiting.has(act) { @waiting.push(act) }
+    @last_seen[act] = voyage.sea.tick
+    if @shown is none { @call_next() }
+  }
+
+  lingers = if @shown == answer {
+    voyage.arm.seconds_up < 5.0
+  } else {
+    @shown == landfall or @ticks_shown < 220
+  }
+
+  if @ticks_shown < 100 or (lingers and @due is none and @waiting.is_empty()) {
+    @ticks_shown += 1
+  } else {
+    @call_next()
+  }
+}
+
+fn Ringmaster.call_next(edit self) {
+  @shown = @due.take()
+  if @shown is none and not @waiting.is_empty() { @shown = for_act(@waiting.remove(0)) }
+  @ticks_shown = 0
+}
+
+// Storms come at any time, and the island is sometimes dropped anywhere, or just off the bows.
+fn make_mischief(edit hands: Hands, edit voyage: Voyage, edit rng: random.Rng) {
+  if rng.chance(0.0008) {
+    for rhythm in Rhythm.all {
+      if rng.chance(0.7) { hands.demonstrate(rhythm, voyage) }
+    }
+  }
+
+  if rng.chance(0.0008) { voyage.stir(:knock, voyage.canoe.position) }
+  if rng.chance(0.0003) { voyage.move_island(toward(tau * rng.float()) * 600.0) }
+  if rng.chance(0.0005) { voyage.move_island(voyage.canoe.to_sea(xy(400.0, 0.0))) }
+}
+
+test "whatever the mischief, the banner is the ringmaster's, and no landfall goes unbilled" (
+  seed: u32,
+) {
+  set_time_limit(120s)
+  var rng = random.new(seed), voyage = Voyage(desktop.chart(), seed), hands = Hands()
+  var ringmaster = Ringmaster {}, landfalls_billed = Set<Int>()
+  for _ in 0..150 * 60 {
+    make_mischief(edit hands, edit voyage, edit rng)
+    (was_at_sea, was_raised) = (voyage.leg is :at_sea(_), voyage.arm.lift == 1.0)
+    hands.play_tick(edit voyage)
+    shown = for_voyage(voyage, true)
+    if shown == answer { expect voyage.arm.lift == 1.0 and voyage.leg is :at_sea(_) }
+    if shown == landfall {
+      expect voyage.leg is :landed(_)
+      landfalls_billed.add(voyage.landfalls)
+    }
+
+    if voyage.leg is :landed(since) and voyage.sea.tick - since >= 2 * 60 {
+      expect landfalls_billed.has(voyage.landfalls)
+    }
+
+    ringmaster.watch(was_at_sea, was_raised, voyage)
+    expect shown == ringmaster.shown
+  }
 }
