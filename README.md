@@ -68,8 +68,12 @@ The proofs are about the simulation, a tick at a time, with 60 ticks to a second
 - Tested: each gesture raises its own swell, in any direction and on screens up to 1890 pixels wide. Each swell does throw its kind and sets no other sliding, and it takes two rhythms to make a stack. The gloves stay in the picture when its size changes.
 
 **Each accident is billed.** An accident that comes again within three seconds is part of the same act, as is one whose act is still waiting for the banner. Any other gets a turn of its own, even if its last bill is still up. When many happen at once they take turns, so the banner can run behind.
-- Proved: each tick queues every new accident that's spotted, queues nothing else, and moves the queue on. An act reaches the banner within 101 ticks for each one in the queue, and stays for at least 100, during which no other bill takes its place. A passenger in the water is always spotted. A hen, dog or coconut is spotted riding just when one is, and a tower just when three hens are in one stack.
+- Proved: each tick queues every new accident that's spotted, queues nothing else, and moves the queue on. An act reaches the banner within 101 ticks for each one in the queue, or 303 if the navigator's bills go ahead of it, and stays for at least 100, during which no other bill takes its place. A passenger in the water is always spotted. A hen, dog or coconut is spotted riding just when one is, and a tower just when three hens are in one stack.
 - Tested: spotting the other accidents, that all 13 can be brought about, and what the banner and the Programme say.
+
+**The navigator gets top billing, and only while it's true.** One Calm Arm is due whenever the arm finishes rising at sea, and Landfall! whenever a landfall is declared. Each goes ahead of every waiting act, once the act on the banner has had its 100 ticks. It stays for at least 100, and then gives way to any waiting act, and doesn't come back. With none waiting, One Calm Arm stays until five seconds after the arm began to rise, and Landfall! until the canoe leaves. One Calm Arm is dropped, shown or not, if the arm starts to sink or a landfall comes.
+- Proved: each tick keeps those rules, and the acts keep their order. Either bill, if it stays true, is up within 101 ticks and stays for 100, so every landfall is billed within two seconds. One Calm Arm is only up while the arm is raised at sea, and Landfall! while the canoe is at the beach.
+- Tested: how long each stays when no act is waiting. In generated games, the banner agrees with a plain model at every tick. The page shows each bill ahead of a storm's acts.
 
 **A found act stays found until you start afresh, and the Programme lists no other.** The browser keeps the list, and open tabs share it. The voyage and the count of islands start anew at each reload, and a remembered act is billed only when it happens again. "Start afresh" asks first, and then empties the list, leaving the voyage and the banner alone. What's saved and can't be read counts as not found. If nothing can be saved, the Programme still counts this visit's acts.
 

@@ -230,6 +230,21 @@ test "mischief delays the answer, which is right once the sea has settled" {
   expect becomes_true(15s, () => status(tab) == "The navigator points north-west.")
 }
 
+test "a triumph reaches the banner ahead of a storm's acts, which then go on" {
+  set_time_limit(120s)
+  (storm, title, deadline) = each((1s, "One Calm Arm", 21s), (28s, "Landfall!", 34s))
+  tab = open_show()
+  wait(storm - 250ms)
+  for key in ["1", "2", "3", "4"] { tab.press(key) }
+  wait(deadline - storm - 3s)
+  expect billed(tab) != title and billed(tab) != ""
+  expect becomes_true(3s, () => billed(tab) == title)
+  wait(1250ms)
+  expect billed(tab) == title
+  wait(750ms)
+  expect billed(tab) != title and billed(tab) != ""
+}
+
 fn certainty(tab: BrowserTab) -> Text? { tab.attribute(css("progress"), "value") }
 
 test "the programme names the acts that have been seen, and hints at the rest" {

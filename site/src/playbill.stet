@@ -24,13 +24,15 @@ const landfall = Bill {
 // The bill that hangs in the sky.
 pub fn for_voyage(voyage: Voyage, has_played: Bool) -> Bill? {
   // Nothing takes the banner from an act, and a triumph is billed only when there is one.
-  claim if voyage.billing.on_banner() is some(act) { result == for_act(act) }
-  claim (result == landfall) == (voyage.billing.on_banner() is none and voyage.leg is :landed(_))
-  claim if result == answer { voyage.arm.lift == 1.0 }
+  claim if voyage.billing.act_on_banner() is some(act) { result == for_act(act) }
+  claim (result == landfall) == (voyage.billing.is_triumph_up() and voyage.leg is :landed(_))
+  claim (result == answer)
+    == (voyage.billing.is_triumph_up() and voyage.leg is :at_sea(_) and voyage.arm.lift == 1.0)
 
-  if voyage.billing.on_banner() is some(act) { return for_act(act) }
-  if voyage.leg is :landed(_) { return landfall }
-  if voyage.arm.lift == 1.0 and voyage.arm.seconds_up < 5.0 { return answer }
+  if voyage.billing.act_on_banner() is some(act) { return for_act(act) }
+  if voyage.billing.is_triumph_up() and voyage.triumph() is some(triumph) {
+    return if triumph == :landfall { landfall } else { answer }
+  }
 
   // Only the first crossing leaves the foot of the picture clear for the invitation.
   if not has_played and voyage.landfalls > 0 { invitation } else { none }

@@ -15,7 +15,7 @@ data Showing { bill: Bill, start: Int, end: Int }
 // The acts are in the order in which they first happened.
 data Diary {
   showings: List<Showing> = [],
-  acts: Set<Act> = Set(),
+  acts: List<Act> = [],
   arm_rose: Int? = none,
   landed: Int? = none,
 }
@@ -29,7 +29,10 @@ fn diary_of(seed: Int, storm: Int?) -> Diary {
     }
 
     hands.play_tick(edit voyage)
-    for act in acts.happening(voyage.troupe.passengers) { diary.acts.add(act) }
+    for act in acts.happening(voyage.troupe.passengers) {
+      if not diary.acts.has(act) { diary.acts.push(act) }
+    }
+
     if voyage.arm.lift == 1.0 and diary.arm_rose is none { diary.arm_rose = tick }
     if voyage.landfalls == 1 and diary.landed is none { diary.landed = tick }
     if for_voyage(voyage, true) is some(shown) { diary.note(shown, tick) }
@@ -49,9 +52,14 @@ fn Diary.note(edit self, shown: Bill, tick: Int) {
 fn Diary.expect_every_act_in_order(self) {
   turns = @showings.filter(it => not it.bill.is_triumph)
   expect @acts.size >= 10 and turns.all(it => it.end - it.start >= 100)
-  var billed = List<Bill>()
-  for act in @acts { billed.push(for_act(act)) }
-  expect turns.map(it => it.bill) == billed
+
+  // An accident that comes afresh gets a second turn.
+  var first_turns = List<Bill>()
+  for turn in turns {
+    if not first_turns.has(turn.bill) { first_turns.push(turn.bill) }
+  }
+
+  expect first_turns == @acts.map(for_act)
 }
 
 test "after a storm at 1 second, One Calm Arm goes ahead of the acts that are waiting" {

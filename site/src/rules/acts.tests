@@ -110,9 +110,9 @@ test "in a storm of all four rhythms, every accident that's seen gets its time o
 
     hands.play_tick(edit voyage)
     for act in happening(voyage.troupe.passengers) { seen.add(act) }
-    if voyage.billing.on_banner() is some(act) { ticks_billed.get_or_insert(act, 0) += 1 }
+    if voyage.billing.act_on_banner() is some(act) { ticks_billed.get_or_insert(act, 0) += 1 }
   }
 
   expect seen.size >= 11 and Set.of(ticks_billed.keys()) == seen
-  expect ticks_billed.all((_, ticks) => ticks >= 100) and voyage.billing.on_banner() is none
+  expect ticks_billed.all((_, ticks) => ticks >= 100) and voyage.billing.act_on_banner() is none
 }

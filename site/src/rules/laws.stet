@@ -95,12 +95,14 @@ pub spec fn passengers_follow_swells(before: Voyage, after: Voyage) -> Bool {
   keep_their_own_rhythms(before.troupe, after.troupe, after.sea, afloat)
 }
 
-// At sea or ashore, the rescues go on, and so does the billing, which hears of every accident.
+// At sea or ashore, the rescues go on, and so does the billing, which hears of every accident
+// and every triumph.
 pub spec fn show_goes_on(before: Voyage, after: Voyage) -> Bool {
   accidents = acts.happening(after.troupe.passengers)
   are_looked_after(before.troupe, after.troupe)
     and billing.takes_in(before.billing, after.billing, accidents, after.sea.tick)
     and billing.moves_on(before.billing, after.billing)
+    and billing.honors(before.billing, after.billing, after.triumph(), after.does_triumph_linger())
 }
 
 // No tick moves the island, until the canoe puts to sea for the next one.

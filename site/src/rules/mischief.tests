@@ -128,7 +128,7 @@ fn Game.leave_alone(edit self) {
   for _ in 0..3 { @finish_crossing(21) }
   expect @voyage.landfalls == found + 3
   expect @voyage.troupe.passengers.count(it => it.place is :on_deck and it.body.height == 0.0) == 21
-  expect @voyage.sea.swells.is_empty() and @voyage.billing.on_banner() is none
+  expect @voyage.sea.swells.is_empty() and @voyage.billing.act_on_banner() is none
 }
 
 type Pranks = List<Prank> where it.size <= 24

@@ -2,7 +2,7 @@
 import random { Rng }
 import ./acts
 import ./arm { Arm }
-import ./billing { Billing }
+import ./billing { Billing, Triumph }
 import ./canoe { Canoe }
 import ./chart { Chart, landing_distance }
 import ./feeling { feel }
@@ -102,12 +102,25 @@ pub fn Voyage.advance(edit self, is_island_held: Bool = false) {
   @navigator = @navigator.after(feel(@canoe.motion))
   @arm.follow(@navigator.answer())
   @troupe.advance(@sea, @canoe, edit @rng)
-  @billing.play_tick(acts.happening(@troupe.passengers), @sea.tick)
   match @leg {
     :at_sea(_) => @sail(is_island_held)
     :landed(since) => if @sea.tick - since >= shore_leave { @put_to_sea() }
   }
+
+  spec unbilled = self
+  accidents = acts.happening(@troupe.passengers)
+  @billing.play_tick(accidents, @sea.tick, @triumph(), @does_triumph_linger())
+  prove is_as_indicated(self) == is_as_indicated(unbilled)
+  prove every helm: Canoe { obeys(helm, self) == obeys(helm, unbilled) }
 }
+
+// What the navigator can truthfully be billed for.
+pub fn Voyage.triumph(self) -> Triumph? {
+  if @leg is :landed(_) { :landfall } else if @arm.lift == 1.0 { :calm_arm } else { none }
+}
+
+// A landfall is worth billing for the whole shore leave, and the arm for its first five seconds.
+pub fn Voyage.does_triumph_linger(self) -> Bool { @leg is :landed(_) or @arm.seconds_up < 5.0 }
 
 fn Voyage.sail(edit self, is_island_held: Bool) {
   proved require @leg is :at_sea(_)
