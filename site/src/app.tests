@@ -455,6 +455,25 @@ test "the navigator's finger is drawn pointing from the canoe to the island, whe
   expect sightings.has(0) and sightings.all(degrees => degrees.abs() <= 8)
 }
 
+// These are measured from the middle of the face, on the first crossing's course.
+const navigator_inks: List<(F64, F64, Text)> = [
+  (-11.0, -2.0, ink.tan), (-6.0, -9.0, ink.tan), (-5.0, 4.0, ink.tan), (9.0, 1.0, ink.tan),
+  (8.0, 12.0, ink.paper), (16.0, -5.0, ink.paper),
+  // The arm's root, and the cape round it.
+  (-21.0, -15.0, ink.tan), (-22.0, -6.0, ink.red), (-22.0, 1.0, ink.red), (-23.0, 5.0, ink.red),
+]
+
+// The faces were read from screenshots.
+test "the navigator's whole face shows, and the arm rises from the navigator's own shoulder" {
+  set_time_limit(120s)
+  tab = open_show()
+  for (delay, face) in [(18750ms, xy(853.0, 331.0)), (9s, xy(698.0, 295.0))] {
+    wait(delay)
+    expect navigator_inks.map(((x, y, _)) => (x, y, ink_at(tab, face.x + x, face.y + y)))
+      == navigator_inks
+  }
+}
+
 test "the pigs are drawn on deck, and a roll inks the open water gold" {
   set_time_limit(120s)
   tab = open_show()
