@@ -50,7 +50,7 @@ pub fn Sailor.draw(self, pen: Pen, pose: Pose, canoe: Canoe, time: F64) {
   ink.at(pen, feet, () => {
     pen.scale(facing, 1)
     match @duty {
-      :steer => @steer(pen, crouch, 0.92 + 0.4 * canoe.turning + max(pose.heading.y - 0.2, 0.0))
+      :steer => @steer(pen, crouch, steering_angle(pose, canoe))
       :trim => @stand(pen, crouch, xy(24.0, -66.0), xy(12.0, -56.0))
       :tend_lines => @tend_lines(pen, crouch)
       :paddle => {
@@ -60,6 +60,10 @@ pub fn Sailor.draw(self, pen: Pen, pose: Pose, canoe: Canoe, time: F64) {
       }
     }
   })
+}
+
+fn steering_angle(pose: Pose, canoe: Canoe) -> F64 {
+  0.92 + 0.4 * canoe.turning + max(pose.heading.y - 0.2, 0.0)
 }
 
 fn Sailor.steer(self, pen: Pen, crouch: F64, angle: F64) {

@@ -3,6 +3,8 @@ import ./vector { toward }
 
 pub fn new_voyage(seed: Int = 1) -> Voyage { Voyage(Chart(xy(630.0, 430.0)), seed) }
 
+pub fn voyage_with(canoe: Canoe) -> Voyage { Voyage { ..new_voyage(), canoe } }
+
 // Two bytes pick any point on the chart.
 fn Voyage.point(self, bytes: (u8, u8)) -> Vector {
   corner = @chart.corner
