@@ -79,6 +79,8 @@ The proofs are about the simulation, a tick at a time, with 60 ticks to a second
 
 **The words leave the picture alone.** This is only tested, with one font. On 19 sizes of screen from 320 pixels up, every bill fits in the sky, and the navigator's line never changes the picture's size. On a phone either way up, the invitation covers only open water, and moves to the sky after the first landfall.
 
+**No sailor covers the navigator's face, or the shoulder that the arm rises from.** This is only tested: by the sailors' outlines, on every degree of course and however the canoe leans, and by pixels on the first crossing. The animals, the sail and the arm itself can still come in front.
+
 **Whenever the title is shown, all of it can be read.** The sail and the island pass behind it.
 - Proved: once the title is drawn, the scene calls none of the four functions in ink.stet that put ink down.
 - Tested: a row of its pixels stays as it was while the canoe sails under it, on three shapes of screen.

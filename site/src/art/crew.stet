@@ -21,7 +21,8 @@ const line_tender = Sailor {
 
 pub const all: List<Sailor> = [
   line_tender,
-  Sailor { duty: :steer, spot: xy(-184.0, 8.0), cloth: ink.pale_blue },
+  // Anyone who stood on the stern deck would hide the navigator on a westerly course.
+  Sailor { duty: :steer, spot: xy(-218.0, -hulls.offset), cloth: ink.pale_blue },
   Sailor { duty: :trim, spot: xy(184.0, 56.0), cloth: ink.pale_blue, has_long_hair: true },
   Sailor { duty: :paddle, spot: xy(-140.0, -hulls.offset - 8.0), cloth: ink.paper },
   Sailor {
