@@ -349,6 +349,11 @@ test "the page fits a phone, either way up" {
   }
 }
 
+test "on the narrowest phone, Pause is on the same row as the other buttons" {
+  tab = open_show_at(320, 568)
+  expect tab.bounding_box("Pause").y == tab.bounding_box("Chop").y
+}
+
 test "the picture doesn't jump when the navigator's line gets shorter" {
   tab = open_show_at(1000, 600)
   before = tab.bounding_box(sea())
