@@ -47,6 +47,31 @@ test "whatever the navigator is doing, its line fits, and the picture keeps its 
   }
 }
 
+fn expect_six_whole_buttons_in_company(tab: BrowserTab, width: Int, height: Int) {
+  tab.resize(width, height)
+  buttons = tab.bounding_boxes(css("footer button"))
+  expect buttons.size == 6 and not tab.overflows_horizontally(css("html, footer, footer button"))
+  for button in buttons {
+    expect 0.0 <= button.x and button.x + button.width <= F64(width) and button.width >= 24.0
+    expect 0.0 <= button.y and button.y + button.height <= F64(height)
+    expect buttons.count(other => other.y == button.y) > 1
+    expect buttons.count(other => other.overlaps(button)) == 1
+  }
+
+  // Each label and picture is inside its button's border.
+  for part in tab.bounding_boxes(css("footer button > *")) {
+    expect buttons.any(it => it.x + 2.0 <= part.x and part.x + part.width <= it.x + it.width - 2.0)
+  }
+}
+
+test "from 320 pixels wide, no button is alone on a row or cut off" {
+  set_time_limit(240s)
+  tab = open_show_at(390, 568)
+  for (width, height) in screens { expect_six_whole_buttons_in_company(tab, width, height) }
+  for width in 320..480 by 2 { expect_six_whole_buttons_in_company(tab, width, 568) }
+  for width in 480..1280 by 20 { expect_six_whole_buttons_in_company(tab, width, 568) }
+}
+
 fn expect_a_legible_bill_in_the_sky(tab: BrowserTab) {
   boxes = tab.bounding_boxes(css(".sea, .placard, .placard :is(.lead, .lettering, .boast)"))
   [picture, placard, lead, title, boast] = boxes else panic("a bill has three lines")
