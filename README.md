@@ -77,7 +77,7 @@ The proofs are about the simulation, a tick at a time, with 60 ticks to a second
 
 **A found act stays found until you start afresh, and the Programme lists no other.** The browser keeps the list, and open tabs share it. The voyage and the count of islands start anew at each reload, and a remembered act is billed only when it happens again. "Start afresh" asks first, and then empties the list, leaving the voyage and the banner alone. What's saved and can't be read counts as not found. If nothing can be saved, the Programme still counts this visit's acts.
 
-**The words leave the picture alone.** This is only tested, with one font. On 19 sizes of screen from 320 pixels up, every bill fits in the sky, and the navigator's line never changes the picture's size. On a phone either way up, the invitation covers only open water, and moves to the sky after the first landfall.
+**The words leave the picture alone.** This is only tested, with one font. On 19 sizes of screen from 320 pixels up, every bill fits in the sky, and the navigator's line never changes the picture's size. On those and 120 more widths, no button is alone on a row or cut off. On a phone either way up, the invitation covers only open water, and moves to the sky after the first landfall.
 
 **No sailor covers the navigator's face, or the shoulder that the arm rises from.** This is only tested: by the sailors' outlines, on every degree of course and however the canoe leans, and by pixels on the first crossing. The animals, the sail and the arm itself can still come in front.
 

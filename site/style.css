@@ -238,11 +238,12 @@ dialog.programme {
 }
 
 @media (max-width: 620px) {
-  main > footer { flex-wrap: wrap; }
-  .navigator { flex-basis: 100%; height: 44px; }
+  main > footer { display: grid; grid-template-columns: minmax(0, 1fr) auto auto; }
+  .navigator { grid-column: 1 / -1; height: 44px; }
   .navigator canvas { width: 44px; height: 44px; }
-  .gestures { flex: 1; gap: 5px; }
-  .gestures .ticket, footer > .ticket { padding: 0 4px; }
+  .gestures { gap: 5px; }
+  .gestures .ticket { padding: 0; }
+  footer > .ticket { padding: 0 4px; }
   .ticket b { font-size: min(0.72rem, 2.6vw); letter-spacing: 0; }
   .ticket small { font-size: min(0.75rem, 2.9vw); }
 }
