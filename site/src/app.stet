@@ -2,6 +2,7 @@ import browser
 import ./art/masthead
 import ./banner { Banner }
 import ./controls
+import ./found
 import ./log
 import ./programme { Programme }
 import ./rules/hands { Hands }
@@ -11,6 +12,10 @@ import ./show
 // No handler can pass time, and no tick goes behind the hands' backs.
 claim never uses Hands.play_tick except [show.run]
 claim never uses Voyage.advance except [Hands.play_tick]
+
+// Only the show can find an act, and nothing else writes to the list.
+claim never uses found.add except [show.run]
+claim never uses Storage.set except [found.add]
 
 view Page() {
   <main on.keydown={controls.press_key(event)}>

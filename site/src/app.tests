@@ -7,13 +7,13 @@ with test_tabs
 pub fn sea() -> Text { css(".sea") }
 
 // Every frame has to be painted, so these tests have few of them.
-fn with_few_frames(tab: BrowserTab) -> BrowserTab {
+pub fn with_few_frames(tab: BrowserTab) -> BrowserTab {
   tab.set_frame_rate(4)
   wait(250ms)
   tab
 }
 
-fn open_show() -> BrowserTab { with_few_frames(open_tab("/")) }
+pub fn open_show() -> BrowserTab { with_few_frames(open_tab("/")) }
 
 // The page draws a different seed this way, so the passengers fall differently.
 pub fn open_show_at(width: Int, height: Int) -> BrowserTab {

@@ -4,12 +4,12 @@ import icons { Icon }
 import widgets/dialog
 import ./art/vignettes
 import ./banner { Lettering }
+import ./found
 import ./playbill
 import ./rules/acts { Act }
 import ./show
 
-live seen = Act.all.filter(act => show.voyage.billing.has_seen(act))
-live tally = "{@seen.size} of {Act.all.size} acts"
+live tally = "{found.all.size} of {Act.all.size} acts"
 
 pub view Programme() {
   <button
@@ -24,7 +24,7 @@ pub view Programme() {
     <dialog.Dialog class="programme" aria-label="The Programme" on.close={show.set_reading(false)}>
       <h2><Lettering words="The Programme"/></h2>
       <p class="boast">
-        if @seen.size == Act.all.size {
+        if found.all.size == Act.all.size {
           "You have seen the whole show. The company would like a lie-down too."
         } else {
           "You have brought about {@tally}. Each kind of passenger has its own rhythm."
@@ -41,12 +41,12 @@ pub view Programme() {
 }
 
 view Entry(act: Act) {
-  <li class.unseen={not @seen.has(act)}>
+  <li class.unseen={not found.all.has(act)}>
     <div class="vignette">
       <canvas aria-hidden="true" on.mount={vignettes.paint(element, act)}></canvas>
     </div>
     <div>
-      if @seen.has(act) {
+      if found.all.has(act) {
         <h3><Lettering words={playbill.for_act(act).title} size={0.28}/></h3>
         <p class="boast">{playbill.for_act(act).boast}</p>
       } else {

@@ -4,7 +4,9 @@ import ./art/camera { Camera }
 import ./art/ink
 import ./art/masthead { Masthead }
 import ./art/scene
+import ./found
 import ./playbill
+import ./rules/acts
 import ./rules/hands { Hands }
 import ./rules/ticks { seconds, tick_seconds }
 import ./rules/vector { Vector, xy }
@@ -95,7 +97,11 @@ pub fn run(canvas: HTMLCanvasElement) {
     // Rounding to the nearest tick keeps a 60 Hz screen at one tick to a frame.
     due = (seconds_owed / tick_seconds).round().to_int_clamped(0, 60)
     seconds_owed -= seconds(due)
-    for _ in 0..due { @hands.play_tick(edit @voyage) }
+    for _ in 0..due {
+      @hands.play_tick(edit @voyage)
+      for act in acts.happening(@voyage.troupe.passengers) { found.add(act) }
+    }
+
     if due > 0 or @is_picture_stale or camera_of(canvas) != @camera { paint(canvas, masthead) }
   }
 }

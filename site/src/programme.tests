@@ -1,0 +1,118 @@
+import test_tabs { BrowserTab, becomes_true, css, wait }
+import ./app { billed, open_show, sea, status }
+
+with test_tabs
+
+fn tap_the_water(tab: BrowserTab) {
+  tab.finger_down(sea(), 200.0, 600.0)
+  tab.finger_up()
+}
+
+fn reload(tab: BrowserTab) {
+  tab.reload()
+  tab.set_frame_rate(4)
+  wait(250ms)
+}
+
+fn tally_of(tab: BrowserTab) -> Text { tab.texts(css(".programme-button small")).join("") }
+
+fn named_in(tab: BrowserTab) -> List<Text> {
+  tab.click(css(".programme-button"))
+  titles = tab.texts(css("li:not(.unseen) h3"))
+  tab.click("Close")
+  expect tally_of(tab) == "{titles.size} of 13 acts"
+  titles
+}
+
+const nuts = "The Juggling Nuts"
+const hendinis = "The Flying Hendinis"
+
+test "a found act outlasts a reload, and is billed only when it happens again" {
+  set_time_limit(120s)
+  tab = open_show()
+  tap_the_water(tab)
+  wait(8s)
+  expect tally_of(tab) == "1 of 13 acts"
+
+  reload(tab)
+  expect named_in(tab) == [nuts] and tab.attribute(css("progress"), "value") == "0"
+  wait(1s)
+  expect billed(tab) == "Stir the Sea"
+  tap_the_water(tab)
+  expect becomes_true(2s, () => billed(tab) == nuts)
+  expect tally_of(tab) == "1 of 13 acts"
+}
+
+test "two tabs that find acts at the same time share one list" {
+  set_time_limit(120s)
+  (one, other) = (open_show(), open_show())
+  tap_the_water(one)
+  other.press("1")
+  wait(2s)
+  expect billed(one) == nuts and billed(other) == hendinis
+  expect named_in(one) == [hendinis, nuts] and named_in(other) == [hendinis, nuts]
+
+  for tab in [one, other] { reload(tab) }
+  expect named_in(one) == [hendinis, nuts] and named_in(other) == [hendinis, nuts]
+}
+
+test "a tab that slept through another's save undoes nothing" {
+  set_time_limit(120s)
+  tab = open_show()
+  tab.store(:local, "programme/flying_hens", "found", is_heard: false)
+  tap_the_water(tab)
+  wait(2s)
+  expect named_in(tab) == [hendinis, nuts]
+}
+
+test "with nonsense saved in its place, the list starts empty" {
+  set_time_limit(120s)
+  tab = open_show()
+  for act in Act.all {
+    tab.store(:local, "programme/{act.name}", ["", "\{\"", "true", "[1]", "null"][Int(act) % 5])
+  }
+
+  tab.store(:local, "programme/no_such_act", "found")
+  reload(tab)
+  expect tally_of(tab) == "0 of 13 acts"
+  tap_the_water(tab)
+  wait(2s)
+  expect tally_of(tab) == "1 of 13 acts"
+  reload(tab)
+  expect named_in(tab) == [nuts]
+}
+
+test "with the storage full, this visit's acts still count, and one is saved once there's room" {
+  set_time_limit(120s)
+  tab = open_show()
+  tab.set_storage_full(true)
+  reload(tab)
+  expect tally_of(tab) == "0 of 13 acts"
+  tap_the_water(tab)
+  wait(5s)
+  expect named_in(tab) == [nuts] and tab.stored_keys(:local).is_empty()
+
+  tab.set_storage_full(false)
+  tab.store(:local, "programme/flying_hens", "found")
+  expect named_in(tab) == [hendinis, nuts]
+  tap_the_water(tab)
+  wait(2s)
+  reload(tab)
+  expect named_in(tab) == [hendinis, nuts]
+}
+
+// Players' browsers hold these names, so an act that's renamed has to keep its key.
+const saved_names: List<Text> = [
+  "flying_hens", "sliding_pigs", "spinning_dogs", "jumping_coconuts", "hen_overboard",
+  "pig_overboard", "dog_overboard", "coconut_overboard", "hen_on_pig", "dog_on_pig",
+  "coconut_on_dog", "tower", "pandemonium",
+]
+
+test "each of the 13 acts is read back from its own key" {
+  set_time_limit(120s)
+  tab = open_show()
+  for index, name in saved_names {
+    tab.store(:local, "programme/{name}", "found")
+    expect named_in(tab) == Act.all[..=index].map(act => playbill.for_act(act).title)
+  }
+}
