@@ -194,6 +194,8 @@ dialog.programme {
 .programme h2 .lettering { height: 4rem; padding-inline: 2.2rem; }
 .programme .close { position: absolute; inset: 10px 10px auto auto; height: 40px; margin: 0; }
 
+.programme .afresh { margin-top: 1.2rem; }
+
 .programme ol {
   display: flex;
   flex-wrap: wrap;

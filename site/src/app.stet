@@ -1,4 +1,5 @@
 import browser
+import widgets/dialog
 import ./art/masthead
 import ./banner { Banner }
 import ./controls
@@ -13,9 +14,10 @@ import ./show
 claim never uses Hands.play_tick except [show.run]
 claim never uses Voyage.advance except [Hands.play_tick]
 
-// Only the show can find an act, and nothing else writes to the list.
+// Only the show can find an act, and only the player's yes can forget one.
 claim never uses found.add except [show.run]
-claim never uses Storage.set except [found.add]
+claim never uses Storage.set except [found.add, found.forget_all]
+claim before found.forget_all() { dialog.confirm returned true }
 
 view Page() {
   <main on.keydown={controls.press_key(event)}>
@@ -30,6 +32,7 @@ view Page() {
       <Programme/>
       <controls.Pause/>
     </footer>
+    <dialog.ConfirmDialog/>
   </main>
 }
 

@@ -1,9 +1,6 @@
 // The acts that the player has found, which the browser keeps for every tab.
-import storage
 import ./rules/acts { Act }
 
-// Each act has a key of its own, so that two tabs which save at once can't undo each other.
-const prefix = "programme/"
 const mark = "found"
 
 var saved = read_saved()
@@ -13,9 +10,16 @@ var unsaved = List<Act>()
 
 pub live all = Act.all.filter(act => @saved.has(act) or @unsaved.has(act))
 
-live other_tabs = storage.watch(prefix, on.outside_change: read_again())
+// A tab that's put to sleep hears of no saves, so it also looks when it's shown again.
+task follow_other_tabs {
+  loop {
+    await Window.wait_for(["storage", "visibilitychange"])
+    read_again()
+  }
+}
 
-fn key_of(act: Act) -> Text { prefix + act.name }
+// Each act has a key of its own, so that two tabs which save at once can't undo each other.
+fn key_of(act: Act) -> Text { "programme/{act.name}" }
 
 fn read_saved() -> List<Act> { Act.all.filter(act => Storage.get(:local, key_of(act)) == mark) }
 
@@ -34,4 +38,13 @@ pub fn add(act: Act) {
   } else if not @unsaved.has(act) {
     @unsaved.push(act)
   }
+}
+
+pub fn forget_all() {
+  claim before Storage.set(_, _, value) { value is none }
+
+  // A browser only refuses this if it allows no storage at all, and then nothing was saved.
+  for act in Act.all { _ = Storage.set(:local, key_of(act), none) }
+  @unsaved = []
+  read_again()
 }

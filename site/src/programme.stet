@@ -11,6 +11,19 @@ import ./show
 
 live tally = "{found.all.size} of {Act.all.size} acts"
 
+action start_afresh() {
+  skip if running
+
+  is_agreed = await dialog.confirm(
+    "Start the Programme afresh?",
+    detail: "Every act that you've found will be forgotten. The voyage goes on.",
+    accept: "Forget them",
+    decline: "Keep them",
+    is_destructive: true,
+  )
+  if is_agreed { found.forget_all() }
+}
+
 pub view Programme() {
   <button
     class="ticket programme-button"
@@ -36,6 +49,7 @@ pub view Programme() {
       <ol>
         for act in Act.all { <Entry act={act}/> }
       </ol>
+      <button class="ticket afresh" on.click={start_afresh()}><b>"Start afresh"</b></button>
     </dialog.Dialog>
   }
 }

@@ -101,6 +101,78 @@ test "with the storage full, this visit's acts still count, and one is saved onc
   expect named_in(tab) == [hendinis, nuts]
 }
 
+fn ask_to_start_afresh(tab: BrowserTab, answer: Str) {
+  tab.click(css(".programme-button"))
+  tab.click("Start afresh")
+  if answer == "escape" { tab.press(answer) } else { tab.click(answer) }
+  tab.click("Close")
+}
+
+test "Start afresh asks first, and then empties the list for good" {
+  set_time_limit(120s)
+  tab = open_show()
+  tap_the_water(tab)
+  wait(8s)
+  for refusal in ["Keep them", "escape"] {
+    ask_to_start_afresh(tab, refusal)
+    expect named_in(tab) == [nuts]
+  }
+
+  ask_to_start_afresh(tab, "Forget them")
+  wait(1s)
+  expect named_in(tab).is_empty()
+  reload(tab)
+  expect named_in(tab).is_empty()
+}
+
+test "Start afresh leaves the voyage and the banner alone, and the act can be found again" {
+  set_time_limit(120s)
+  tab = open_show()
+  tab.set_storage_full(each(false, true))
+  wait(5s)
+  tap_the_water(tab)
+  wait(3s)
+  certainty = tab.attribute(css("progress"), "value")
+  expect billed(tab) == nuts and named_in(tab) == [nuts] and certainty != "0"
+  ask_to_start_afresh(tab, "Forget them")
+  expect tab.attribute(css("progress"), "value") == certainty
+
+  // Its bill is still up, which finds nothing.
+  wait(250ms)
+  expect billed(tab) == nuts and named_in(tab).is_empty()
+  tap_the_water(tab)
+  wait(1500ms)
+  expect named_in(tab) == [nuts]
+}
+
+test "Start afresh empties every tab's list, even with the storage full" {
+  set_time_limit(120s)
+  (one, other) = (open_show(), open_show())
+  tap_the_water(one)
+  wait(4s)
+  expect named_in(other) == [nuts]
+  other.set_storage_full(true)
+  ask_to_start_afresh(other, "Forget them")
+  other.set_storage_full(false)
+  one.press("1")
+  wait(2s)
+  expect named_in(one) == [hendinis] and named_in(other) == [hendinis]
+}
+
+test "a tab that slept through Start afresh catches up, and saves the act when it's found again" {
+  set_time_limit(120s)
+  tab = open_show()
+  tab.store(:local, "programme/jumping_coconuts", "found")
+  tab.hide()
+  tab.store(:local, "programme/jumping_coconuts", none, is_heard: false)
+  tab.show()
+  expect named_in(tab).is_empty()
+  tap_the_water(tab)
+  wait(2s)
+  reload(tab)
+  expect named_in(tab) == [nuts]
+}
+
 // Players' browsers hold these names, so an act that's renamed has to keep its key.
 const saved_names: List<Text> = [
   "flying_hens", "sliding_pigs", "spinning_dogs", "jumping_coconuts", "hen_overboard",
