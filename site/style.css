@@ -194,6 +194,7 @@ dialog.programme {
 .programme h2 .lettering { height: 4rem; padding-inline: 2.2rem; }
 .programme .close { position: absolute; inset: 10px 10px auto auto; height: 40px; margin: 0; }
 
+.programme .keys { margin-top: 0.4rem; color: var(--gold); }
 .programme .afresh { margin-top: 1.2rem; }
 
 .programme ol {

@@ -7,7 +7,7 @@ with test_tabs
 pub fn sea() -> Text { css(".sea") }
 
 // Every frame has to be painted, so these tests have few of them.
-pub fn with_few_frames(tab: BrowserTab) -> BrowserTab {
+fn with_few_frames(tab: BrowserTab) -> BrowserTab {
   tab.set_frame_rate(4)
   wait(250ms)
   tab

@@ -1,5 +1,5 @@
 import test_tabs { BrowserTab, becomes_true, css, wait }
-import ./app { billed, open_show, sea, status }
+import ./app { billed, open_show, open_show_at, sea }
 
 with test_tabs
 
@@ -187,4 +187,28 @@ test "each of the 13 acts is read back from its own key" {
     tab.store(:local, "programme/{name}", "found")
     expect named_in(tab) == Act.all[..=index].map(act => playbill.for_act(act).title)
   }
+}
+
+test "on the narrowest phone, the words about the keys and Start afresh can both be reached" {
+  set_time_limit(120s)
+  tab = open_show_at(320, 568)
+  for name in saved_names { tab.store(:local, "programme/{name}", "found") }
+  expect tally_of(tab) == "13 of 13 acts"
+  expect not tab.overflows_horizontally(css("html, footer button"))
+
+  tab.click(css(".programme-button"))
+  expect tab.texts(css(".keys"))
+    == ["Keys 1 to 4 raise the swells, and the arrow keys move the island."]
+  expect is_on_the_phone(tab, css(".keys")) and not tab.overflows_horizontally(css("dialog"))
+  tab.scroll_by(css("dialog"), 0.0, 5000.0)
+  expect is_on_the_phone(tab, "Start afresh")
+  tab.click("Start afresh")
+  expect is_on_the_phone(tab, "Keep them") and is_on_the_phone(tab, "Forget them")
+  tab.click("Forget them")
+  expect tab.count(css("li.unseen")) == 13
+}
+
+fn is_on_the_phone(tab: BrowserTab, target: Str) -> Bool {
+  box = tab.bounding_box(target)
+  0.0 <= box.x and box.x + box.width <= 320.0 and 0.0 <= box.y and box.y + box.height <= 568.0
 }
