@@ -195,7 +195,7 @@ dialog.programme {
 .programme .close { position: absolute; inset: 10px 10px auto auto; height: 40px; margin: 0; }
 
 .programme .keys { margin-top: 0.4rem; color: var(--gold); }
-.programme .afresh { margin-top: 1.2rem; }
+.programme .afresh { margin-top: 1.2rem; font-weight: 800; }
 
 .programme ol {
   display: flex;
@@ -226,6 +226,9 @@ dialog.programme {
 .unseen .vignette { background: var(--blue); }
 .unseen canvas { filter: brightness(0); opacity: 0.55; }
 
+dialog.confirm { border: 6px double var(--red); background: var(--paper); color-scheme: light; }
+dialog.confirm :is(h2, p) { color: var(--navy); }
+
 @media (max-width: 1100px) {
   .gestures small { display: none; }
   main > footer { gap: 6px; }
@@ -241,10 +244,10 @@ dialog.programme {
 }
 
 @media (max-width: 620px) {
-  main > footer { display: grid; grid-template-columns: minmax(0, 1fr) auto auto; }
+  main > footer { display: grid; grid-template-columns: minmax(0, 1fr) auto auto; column-gap: 4px; }
   .navigator { grid-column: 1 / -1; height: 44px; }
   .navigator canvas { width: 44px; height: 44px; }
-  .gestures { gap: 5px; }
+  .gestures { gap: 4px; }
   .gestures .ticket { padding: 0; }
   footer > .ticket { padding: 0 4px; }
   .ticket b { font-size: min(0.72rem, 2.6vw); letter-spacing: 0; }

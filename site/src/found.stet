@@ -21,7 +21,9 @@ task follow_other_tabs {
 // Each act has a key of its own, so that two tabs which save at once can't undo each other.
 fn key_of(act: Act) -> Text { "programme/{act.name}" }
 
-fn read_saved() -> List<Act> { Act.all.filter(act => Storage.get(:local, key_of(act)) == mark) }
+fn read_saved() -> List<Act> {
+  Act.all.filter(act => Storage.get(:local, key_of(act)) == mark)
+}
 
 fn read_again() {
   @saved = read_saved()

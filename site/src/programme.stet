@@ -50,7 +50,7 @@ pub view Programme() {
       <ol>
         for act in Act.all { <Entry act={act}/> }
       </ol>
-      <button class="ticket afresh" on.click={start_afresh()}><b>"Start afresh"</b></button>
+      <button class="ticket afresh" on.click={start_afresh()}>"Start afresh"</button>
     </dialog.Dialog>
   }
 }
