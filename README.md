@@ -65,7 +65,8 @@ The proofs are about the simulation, a tick at a time, with 60 ticks to a second
 **Each kind has its own rhythm.**
 - Proved: no two kinds share one. A passenger is roused just when its own is strong enough where it stands, and swells of the others can't do that. Until it's roused, one that's calm on deck doesn't leave it, for the air, another's back or the sea.
 - Proved: a stir adds its swell and takes none away. It can be ignored only if 24 of that same rhythm are already running.
-- Tested: each gesture raises its own swell, in any direction and on screens up to 1890 pixels wide. Each swell does throw its kind and sets no other sliding, and it takes two rhythms to make a stack. The gloves stay in the picture when its size changes.
+- Proved: nobody ever carries more than four riders.
+- Tested: each gesture raises its own swell, in any direction and on screens up to 1890 pixels wide. Each swell does throw its kind and sets no other sliding, and it takes two rhythms to make a stack, which can reach four riders. The gloves stay in the picture when its size changes.
 
 **Each accident is billed.** An accident that comes again within three seconds is part of the same act, as is one whose act is still waiting for the banner. Any other gets a turn of its own, even if its last bill is still up. When many happen at once they take turns, so the banner can run behind.
 - Proved: each tick queues every new accident that's spotted, queues nothing else, and moves the queue on. An act reaches the banner within 101 ticks for each one in the queue, or 303 if the navigator's bills go ahead of it, and stays for at least 100, during which no other bill takes its place. A passenger in the water is always spotted. A hen, dog or coconut is spotted riding just when one is, and a tower just when three hens are in one stack.

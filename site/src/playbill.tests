@@ -91,6 +91,28 @@ test "left alone, One Calm Arm is up from 12 to 15 seconds, and Landfall! from 2
   ]
 }
 
+test "five rolls and chops bill Tower of Poultry, and a stack reaches four riders and no more" {
+  set_time_limit(120s)
+  var tallest = 0
+  for seed in 0..10 {
+    var voyage = Voyage(desktop.chart(), seed), hands = Hands(), is_billed = false
+    for tick in 0..30 * 60 {
+      if tick % (4 * 60) == 60 and tick < 20 * 60 {
+        for rhythm in [Rhythm.roll, :chop] { hands.demonstrate(rhythm, voyage) }
+      }
+
+      hands.play_tick(edit voyage)
+      if for_voyage(voyage, true)?.title == "Tower of Poultry" { is_billed = true }
+      carriers = voyage.troupe.passengers.filter_map(it => it.carrier())
+      for carrier in carriers { tallest = max(tallest, carriers.count(it => it == carrier)) }
+    }
+
+    expect is_billed
+  }
+
+  expect tallest == 4
+}
+
 // A plain model of the banner, written from README.md's rules.
 type Ringmaster {
   shown: Bill? = none,

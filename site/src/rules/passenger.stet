@@ -66,6 +66,11 @@ pub fn Passenger.advance(edit self, jolt: Jolt, company: [Passenger], edit rng: 
   claim is_looked_after(old self, self)
   claim answers_to(jolt.strength, old self, self)
 
+  // It only joins a stack that has room.
+  claim if @carrier() is some(carrier) and old @carrier() != carrier {
+    stacking.riders_on(carrier, company) < 4
+  }
+
   @is_roused = jolt.strength > rousing_strength
   change = if @is_roused { 1.0 / @species.temper } else { -1.0 / seconds_to_calm }
   @frenzy = (@frenzy + change * tick_seconds).clamp(0.0, 1.0)

@@ -13,8 +13,14 @@ table can_ride(rider: Species, carrier: Species) -> Bool {
   _            | _    => false
 }
 
+pub spec fn riders_on(carrier: Int, company: [Passenger]) -> Int {
+  company.count(it => it.carrier() == carrier)
+}
+
 // The top of the nearest stack that this rider could land on.
 pub fn nearest_perch(rider: Passenger, company: [Passenger]) -> Perch? {
+  claim if result is some(perch) { riders_on(perch.carrier, company) < 4 }
+
   var nearest: Perch? = none, shortest = 110.0
   for index, carrier in company {
     if not (can_ride(rider.species, carrier.species) and carrier.is_roused and can_carry(carrier)) {
@@ -36,6 +42,8 @@ pub fn nearest_perch(rider: Passenger, company: [Passenger]) -> Perch? {
 pub fn can_carry(carrier: Passenger) -> Bool { carrier.place is :on_deck and carrier.frenzy > 0.0 }
 
 fn top_of(carrier: Int, company: [Passenger]) -> Perch {
+  claim result.carrier == carrier and result.tier == riders_on(carrier, company) + 1
+
   var top = Perch { carrier, tier: 1, height: company[carrier].species.back }
   for rider in company {
     if rider.place is :perched(perch) and perch.carrier == carrier {

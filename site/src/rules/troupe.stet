@@ -4,6 +4,7 @@ import ./canoe { Canoe }
 import ./passenger { Jolt, Passenger, answers_to, is_looked_after }
 import ./sea { Sea }
 import ./species { Species }
+import ./stacking { riders_on }
 import ./vector { xy }
 
 const berths: List<(Species, F64, F64)> = [
@@ -18,6 +19,8 @@ const berths: List<(Species, F64, F64)> = [
 ]
 
 pub type Troupe { pub readonly passengers: List<Passenger> }
+  // Nobody ever carries more than four riders.
+  claim every carrier: Int { riders_on(carrier, @passengers) <= 4 }
 
 pub fn Troupe.new() -> Troupe {
   Troupe { passengers: berths.map(((species, x, y)) => Passenger(species, xy(x, y))) }
