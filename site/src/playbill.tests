@@ -7,7 +7,7 @@ import ./rules/vector { toward, xy }
 import ./rules/waves { Rhythm }
 
 // The picture in a window of 1280 by 800.
-const desktop = Camera { width: 1254.0, height: 709.0 }
+const desktop = Camera { width: 1254.0, height: 708.0 }
 
 // A bill is up from its start until just before its end.
 data Showing { bill: Bill, start: Int, end: Int }
@@ -86,8 +86,8 @@ test "after a storm at 28 seconds, Landfall! goes ahead of the acts that are wai
 
 test "left alone, One Calm Arm is up from 12 to 15 seconds, and Landfall! from 29 to 35" {
   expect diary_of(0, none).showings[..2] == [
-    Showing { bill: answer, start: 708, end: 925 },
-    Showing { bill: landfall, start: 1755, end: 2115 },
+    Showing { bill: answer, start: 706, end: 923 },
+    Showing { bill: landfall, start: 1754, end: 2114 },
   ]
 }
 
