@@ -58,7 +58,7 @@ The proofs are about the simulation, a tick at a time, with 60 ticks to a second
 
 **The arrow keys take the island round or past the canoe,** until there's no room for it any further that way. This is only tested, for all four keys on any shape of screen, as is that the island stays on the chart and keeps clear of the canoe.
 
-**Everyone who goes overboard gets back on.**
+**Everyone who goes overboard is seen in the water, and gets back on.**
 - Proved: nothing loses a passenger or changes its kind, and one that's overboard is back at its berth within five seconds of play, whatever the sea, the hands or the window do.
 - Tested: the berths are on the deck, and all 21 are standing there again after a storm. On any screen and course, a swimmer is drawn inside the frame and below the horizon, though the canoe or the island may be in front of it. The crew have no way to fall.
 
@@ -86,7 +86,7 @@ The proofs are about the simulation, a tick at a time, with 60 ticks to a second
 - Proved: once the title is drawn, the scene calls none of the four functions in ink.stet that put ink down.
 - Tested: a row of its pixels stays as it was while the canoe sails under it, on three shapes of screen.
 
-Of the rest of the drawing, it's only proved that the arm and the course are drawn from the voyage's own arm. Page tests read back the island, the course, the water's ink, the finger pointing at an island in each quarter, pigs in the water on both sides of the canoe and then on deck again, a coconut's pool off the bows, and an island that's carried during a pause. No test reads back a swimming hen or dog. The rest was checked by eye.
+Of the rest of the drawing, it's only proved that the arm and the course are drawn from the voyage's own arm. Page tests read back the island, the course, the water's ink, the finger pointing at an island in each quarter, pigs in the water on both sides of the canoe and then on deck again, a hen and a dog in the water and then their inks at all ten of their berths, a coconut's pool off the bows, and an island that's carried during a pause. The rest was checked by eye.
 
 ## The code
 
