@@ -76,7 +76,9 @@ The proofs are about the simulation, a tick at a time, with 60 ticks to a second
 - Proved: each tick keeps those rules, and the acts keep their order. Either bill, if it stays true, is up within 101 ticks and stays for 100, so every landfall is billed within two seconds. One Calm Arm is only up while the arm is raised at sea, and Landfall! while the canoe is at the beach.
 - Tested: how long each stays when no act is waiting. In generated games, the banner agrees with a plain model at every tick. The page shows each bill ahead of a storm's acts.
 
-**A found act stays found until you start afresh, and the Programme lists no other.** The browser keeps the list, and open tabs share it. The voyage and the count of islands start anew at each reload, and a remembered act is billed only when it happens again. "Start afresh" asks first, and then empties the list, leaving the voyage and the banner alone. What's saved and can't be read counts as not found. If nothing can be saved, the Programme still counts this visit's acts.
+**A found act stays found until you start afresh, and the Programme lists no other.** The browser keeps the list, and open tabs share it. The voyage and the count of islands start anew at each reload, and a remembered act is billed only when it happens again. "Start afresh" asks first, and then empties the list, leaving the voyage and the banner alone. What's saved and can't be read counts as not found. If nothing can be saved, the Programme still counts this visit's acts. An act is found at any tick when it's happening, so one that's still going on after a fresh start counts again, and one whose bill is merely up or waiting doesn't. A browser that's killed outright may lose its last minute of saves.
+- Proved: only the frame loop adds an act, and that marks no other and unmarks none. Nothing else writes to the browser's storage but "Start afresh", which only removes, and only after a yes.
+- Tested: that the acts added are those that happened, and all the rest: a reload, two tabs at once, a tab that was asleep, nonsense in the list and a full storage.
 
 **The words leave the picture alone.** This is only tested, with one font. On 19 sizes of screen from 320 pixels up, every bill fits in the sky, and the navigator's line never changes the picture's size. On those and 120 more widths, no button is alone on a row or cut off. On a phone either way up, the invitation covers only open water, and moves to the sky after the first landfall.
 
@@ -92,6 +94,6 @@ Of the rest of the drawing, it's only proved that the arm and the course are dra
 
 - site/src/rules/ is the simulation, with no vars or views. Start at voyage.stet. mischief.tests plays whole games.
 - site/src/art/ draws it on a 2D canvas, and has the page's own alphabet. Start at scene.stet.
-- site/src/show.stet has the state and the frame loop, playbill.stet has the billing, and the other files there are views.
+- site/src/show.stet has the state and the frame loop, playbill.stet has the billing, found.stet keeps the Programme's list, and the other files there are views.
 
-The page uses Stet's look, icons, dialog and shortcuts. It leaves out widgets/toasts, since the banner is one placard that keeps the simulation's time and pauses with it. It leaves out extra/gestures, which pans and zooms where this needs a stroke's rhythm, and extra/data_table, since the Programme is a set of pictures with nothing to sort.
+The page uses Stet's look, icons, dialog and shortcuts. It leaves out widgets/toasts, since the banner is one placard that keeps the simulation's time and pauses with it. It leaves out extra/gestures, which pans and zooms where this needs a stroke's rhythm, and extra/data_table, since the Programme is a set of pictures with nothing to sort. It saves a key for each act, and leaves out `storage.slot`, where two tabs can lose each other's change, `storage.records`, which asks "Leave site?" while the storage is full, and `storage.watch`, which didn't catch up in the test of a sleeping tab.

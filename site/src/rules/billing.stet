@@ -296,7 +296,6 @@ pub proof fn every_triumph_comes(history: [Billing], triumph: Triumph, lingers: 
 
   start = triumph_start(history, triumph, lingers, 1)
   triumph_stays_up(history, triumph, lingers, start, 99)
-  prove is_triumph_up_from(history, start, 100)
 }
 
 spec fn goes_on_with(history: [Billing], triumph: Triumph, lingers: [Bool]) -> Bool {

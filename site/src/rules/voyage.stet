@@ -107,6 +107,7 @@ pub fn Voyage.advance(edit self, is_island_held: Bool = false) {
     :landed(since) => if @sea.tick - since >= shore_leave { @put_to_sea() }
   }
 
+  // The billing comes last, so that it hears of this tick's landfall.
   spec unbilled = self
   accidents = acts.happening(@troupe.passengers)
   @billing.play_tick(accidents, @sea.tick, @triumph(), @does_triumph_linger())
