@@ -73,8 +73,8 @@ The proofs are about the simulation, a tick at a time, with 60 ticks to a second
 - Tested: spotting the other accidents, that all 13 can be brought about, and what the banner and the Programme say.
 
 **The navigator gets top billing, and only while it's true.** One Calm Arm is due whenever the arm finishes rising at sea, and Landfall! whenever a landfall is declared. Each goes ahead of every waiting act, once the act on the banner has had its 100 ticks. It stays for at least 100, and then gives way to any waiting act, and doesn't come back. With none waiting, One Calm Arm stays until five seconds after the arm began to rise, and Landfall! until the canoe leaves. One Calm Arm is dropped, shown or not, if the arm starts to sink or a landfall comes.
-- Proved: each tick keeps those rules, and the acts keep their order. Either bill, if it stays true, is up within 101 ticks and stays for 100, so every landfall is billed within two seconds. One Calm Arm is only up while the arm is raised at sea, and Landfall! while the canoe is at the beach.
-- Tested: how long each stays when no act is waiting. In generated games, the banner agrees with a plain model at every tick. The page shows each bill ahead of a storm's acts.
+- Proved: each tick keeps those rules, but for how long a bill outstays its 100 ticks, and the acts keep their order. Either bill, if it stays true, is up within 101 ticks and stays for 100, so every landfall is billed within two seconds. One Calm Arm is only up while the arm is raised at sea, and Landfall! while the canoe is at the beach.
+- Tested: how long each stays on when no act is waiting. In generated games, the banner agrees with a plain model at every tick. The page shows each bill ahead of a storm's acts.
 
 **A found act stays found until you start afresh, and the Programme lists no other.** The browser keeps the list, and open tabs share it. The voyage and the count of islands start anew at each reload, and a remembered act is billed only when it happens again. "Start afresh" asks first, and then empties the list, leaving the voyage and the banner alone. What's saved and can't be read counts as not found. If nothing can be saved, the Programme still counts this visit's acts. An act is found at any tick when it's happening, so one that's still going on after a fresh start counts again, and one whose bill is merely up or waiting doesn't. A browser that's killed outright may lose its last minute of saves.
 - Proved: only the frame loop adds an act, and that marks no other and unmarks none. Nothing else writes to the browser's storage but "Start afresh", which only removes, and only after a yes.
