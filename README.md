@@ -17,11 +17,39 @@ It's a web page written in Stet, whose pages are experimental. It has only been 
 | Stir in circles | 3 | a whirl |
 | Tap | 4 | a knock |
 
-Each kind of passenger answers to one of those. Keep one going, or mix two, to find all 13 acts. A stack takes up to four riders. The Programme has a hint for each act, and names the keys. The four buttons have a glove make the gesture for you.
+Each kind of passenger answers to one of those. Keep one going, or mix two, to find all 13 acts. A stack takes up to four riders. The Programme has a hint for each act, and names the keys. The four buttons have a glove make the gesture for you. A glove goes on long enough to put someone overboard, so Escape calls them all off, and leaves their swells to run. It doesn't start a paused show, and in a dialog it only closes the dialog.
 
 Drag the island, or move it with the arrow keys. Leave the sea alone, and the navigator will find it. After each landfall there's another island. If your device asks for reduced motion, the page starts paused.
 
 A swell dies with distance, so a roll from the far end of a very wide screen may move no pig. The arrow keys move the island even while it's held.
+
+## The tour
+
+The show tours six islands. Each has its own outline, an audience and a booking, and all are alike to drag, to land at and in their echo.
+
+| Island | Its booking |
+|-|-|
+| Mount Matinee | The Juggling Nuts, in a dry performance |
+| Good Dog Atoll | The Very Good Boy, in a performance where no act involves a hen or a pig |
+| Breakfast Bay | Ham and Eggs, in a dry performance |
+| Hush Rock | Any act going on at the tick when the arm finishes rising |
+| Plunge Point | All four overboard acts, in one performance with nobody riding |
+| Big Top | Grand Pandemonium, in a dry performance |
+
+**A performance** begins when any act is going on at sea. It ends after 180 ticks with none, which is three seconds, or with the landfall's tick, and is judged then. It's dry if it has no overboard act. What happens on deck counts, whatever the banner shows. Try as often as you like: a met booking stays met for that crossing. Nothing at the beach counts, and each crossing starts clean. The words under the picture name the island, give its booking, and say whether that's open, met, or spoiled for this performance, and by what.
+
+**A landfall with the booking met wins the island's pennant,** if it isn't won already. The audience cheers, and the pennant flies from the canoe. Otherwise they wave politely. Landfall! names the island and the verdict, and the landfall that wins the last of the six gets a finale.
+
+**The page opens on the first island without a pennant.** As the canoe leaves one, the next without a pennant follows, going round the list, even if that's the same island. With all six won, the page opens on the first, and none is skipped.
+
+**Pennants are saved, shared between tabs and emptied by "Start afresh",** just as the acts are, and the Programme shows them. Neither that nor another tab changes the island under way, or how its booking stands.
+
+The finer points:
+- The landfall's own tick is part of the crossing, and so is the tick when the canoe leaves. An act that began at the beach counts if it's still going on then.
+- An overboard act begins with the splash. Someone who's still in the air at the landfall spoils nothing.
+- Grand Pandemonium involves hens and pigs, and The Bareback Barker involves a pig.
+- Hush Rock's booking is met on the spot, and can't be spoiled. Each time that the arm finishes rising counts, so move the island to get another try. An arm that's still up from the last island doesn't count.
+- A verdict goes by the pennants held at the landfall, and the next island by those held as the canoe leaves. A pennant that's forgotten at the beach isn't won back by the same landfall.
 
 ## How the navigator does it
 
