@@ -245,6 +245,41 @@ test "a triumph reaches the banner ahead of a storm's acts, which then go on" {
   expect billed(tab) != title and billed(tab) != ""
 }
 
+fn gloves_at_work(tab: BrowserTab) -> Int { tab.count(css(".working")) }
+
+// Its palm is about here after half a second.
+fn is_roll_glove_drawn(tab: BrowserTab) -> Bool {
+  has_ink(tab, ink.paper, xy(1100.0, 535.0), xy(1160.0, 535.0))
+}
+
+test "Escape calls off every glove at once, and a paused show stays paused" {
+  tab = open_show()
+  for key in ["1", "2", "3", "4"] { tab.press(key) }
+  wait(500ms)
+  tab.click("Pause")
+  expect gloves_at_work(tab) == 4 and is_roll_glove_drawn(tab)
+  tab.press("escape")
+  expect gloves_at_work(tab) == 0
+  wait(250ms)
+  expect tab.is_visible("Play") and not is_roll_glove_drawn(tab)
+}
+
+test "in a dialog, Escape only closes the dialog, even if it's held" {
+  tab = open_show()
+  tab.press("1")
+  tab.click(css(".programme-button"))
+  tab.click("Start afresh")
+  for dialogs in [1, 0] {
+    tab.key_down("escape")
+    if dialogs == 0 { tab.key_repeat("escape") }
+    tab.key_up("escape")
+    expect tab.count(css("dialog[open]")) == dialogs and gloves_at_work(tab) == 1
+  }
+
+  tab.press("escape")
+  expect gloves_at_work(tab) == 0
+}
+
 fn certainty(tab: BrowserTab) -> Text? { tab.attribute(css("progress"), "value") }
 
 test "the programme names the acts that have been seen, and hints at the rest" {

@@ -12,7 +12,7 @@ table Gesture | rhythm: Rhythm | label: Str | how: Str        | key: Str | sketc
   tap         | :knock         | "Knock"    | "just tap"      | "4"      | "M13 12h2M5 12a9 9 0 1 0 18 0a9 9 0 1 0-18 0"
 }
 
-type Order = raise(Rhythm) | push_island(Vector)
+type Order = raise(Rhythm) | call_off_gloves | push_island(Vector)
 
 const island_step = 45.0
 
@@ -24,6 +24,7 @@ live commands = Gesture.all.map(gesture => Command {
   keys: gesture.key,
 })
   + [
+    Command { id: Order.call_off_gloves, label: "Call off the gloves", keys: "escape" },
     island_command("west", "left", xy(-1.0, 0.0)),
     island_command("east", "right", xy(1.0, 0.0)),
     island_command("north", "up", xy(0.0, -1.0)),
@@ -35,9 +36,12 @@ fn island_command(name: Str, keys: shortcuts.Keys, direction: Vector) -> Command
 }
 
 pub fn press_key(event: KeyEvent) {
+  // An Escape that closes a dialog does nothing else, however long it's held.
+  if event.key == "Escape" and (show.is_reading or event.repeat) { return }
   order = @listener.press(event, @commands) else return
   match order {
     :raise(rhythm) => show.demonstrate(rhythm)
+    :call_off_gloves => show.call_off_gloves()
     :push_island(step) => show.push_island(step)
   }
 }

@@ -43,7 +43,9 @@ pub view Programme() {
           "You have brought about {@tally}. Each kind of passenger has its own rhythm."
         }
       </p>
-      <p class="keys">"Keys 1 to 4 raise the swells, and the arrow keys move the island."</p>
+      <p class="keys">
+        "Keys 1 to 4 raise the swells, Escape calls off the gloves, and the arrow keys move the island."
+      </p>
       <button class="ticket close" aria-label="Close" on.click={show.set_reading(false)}>
         <Icon name={icons.x}/>
       </button>

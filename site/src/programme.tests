@@ -197,8 +197,9 @@ test "on the narrowest phone, the words about the keys and Start afresh can both
   expect not tab.overflows_horizontally(css("html, footer button"))
 
   tab.click(css(".programme-button"))
-  expect tab.texts(css(".keys"))
-    == ["Keys 1 to 4 raise the swells, and the arrow keys move the island."]
+  expect tab.texts(css(".keys")) == [
+    "Keys 1 to 4 raise the swells, Escape calls off the gloves, and the arrow keys move the island.",
+  ]
   expect is_on_the_phone(tab, css(".keys")) and not tab.overflows_horizontally(css("dialog"))
   tab.scroll_by(css("dialog"), 0.0, 5000.0)
   expect is_on_the_phone(tab, "Start afresh")

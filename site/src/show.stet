@@ -62,6 +62,12 @@ pub fn demonstrate(rhythm: Rhythm) {
   @hands.demonstrate(rhythm, @voyage)
 }
 
+// This is no mischief, so it doesn't start a paused show.
+pub fn call_off_gloves() {
+  @hands.call_off_gloves()
+  @is_picture_stale = true
+}
+
 pub fn push_island(step: Vector) {
   join_in()
   @voyage.push_island(step)

@@ -98,6 +98,13 @@ pub fn Hands.demonstrate(edit self, rhythm: Rhythm, voyage: Voyage) {
   @gloves.get_or_insert(rhythm, fresh).ticks_left = demonstration_ticks
 }
 
+pub fn Hands.call_off_gloves(edit self) {
+  // The player's own hands stay where they are.
+  claim @gloves.is_empty() and identical(self, Hands { ..old self, gloves: @gloves })
+
+  @gloves.clear()
+}
+
 // One tick of the whole show: the hands stir, and then the voyage goes on.
 pub fn Hands.play_tick(edit self, edit voyage: Voyage) {
   // Whoever holds the island keeps it, and there's no landfall until they let go.

@@ -11,6 +11,17 @@ test "each glove raises its own rhythm and no other, and then leaves" {
   expect hands.gloves.is_empty()
 }
 
+test "gloves that are called off stir no more, and their swells run on" {
+  var voyage = new_voyage(), hands = Hands()
+  for rhythm in Rhythm.all { hands.demonstrate(rhythm, voyage) }
+  for _ in 0..120 { hands.play_tick(edit voyage) }
+  last_stirred = voyage.sea.last_stirred
+  hands.call_off_gloves()
+  for _ in 0..60 { hands.play_tick(edit voyage) }
+  expect voyage.sea.last_stirred == last_stirred
+  expect Rhythm.all.all(rhythm => voyage.sea.swells.any(swell => swell.rhythm == rhythm))
+}
+
 test "a glove that's at work when the phone is turned upright goes on in the picture" {
   rhythm = each(Rhythm.all)
   var voyage = Voyage(Chart(xy(1000.0, 424.0)), 1), hands = Hands()
