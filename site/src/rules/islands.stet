@@ -14,7 +14,7 @@ pub type Spoiler = overboard | hen_or_pig | riding
 // One performance has to have all of these acts, and none that's of the spoiling kind.
 pub data Request { acts: List<Act>, spoiler: Spoiler }
 
-const dives: List<Act> = [:hen_overboard, :pig_overboard, :dog_overboard, :coconut_overboard]
+pub const dives: List<Act> = [:hen_overboard, :pig_overboard, :dog_overboard, :coconut_overboard]
 
 // Hush Rock books a moment, and not a performance.
 pub table request_of(island: Island) -> Request? {

@@ -1,0 +1,213 @@
+// The tour, in voyages that are played as the page plays them in a window of 1280 by 800.
+import ../art/camera { Camera }
+import ./booking { Standing }
+import ./hands { Hands }
+import ./vector { xy }
+import ./waves { Rhythm }
+
+const desktop = Camera { width: 1254.0, height: 708.0 }
+
+pub data Visit { voyage: Voyage, hands: Hands = Hands(), tour: Tour, pennants: List<Island> }
+
+pub fn visit_with(pennants: [Island], seed: Int) -> Visit {
+  Visit { voyage: Voyage(desktop.chart(), seed), tour: Tour(pennants), pennants }
+}
+
+fn visit_at(island: Island, seed: Int) -> Visit { visit_with(Island.all[..Int(island)], seed) }
+
+pub fn Visit.tick(edit self) {
+  @hands.play_tick(edit @voyage)
+  if @tour.follow(@voyage, @pennants) is some(island) and not @pennants.has(island) {
+    @pennants.push(island)
+  }
+}
+
+// Plays on to that second of the visit, and says how the booking stands.
+fn Visit.until(edit self, second: F64) -> Standing {
+  while F64(@voyage.sea.tick) < second * 60.0 { @tick() }
+  @tour.booking.standing()
+}
+
+fn Visit.tap(edit self, second: F64) {
+  _ = @until(second)
+  @hands.press(1, desktop.to_sea(xy(200.0, 600.0)), @voyage)
+  @hands.lift(1, edit @voyage)
+}
+
+fn Visit.press(edit self, second: F64, keys: [Int]) {
+  _ = @until(second)
+  for key in keys {
+    @hands.demonstrate([Rhythm.chop, :roll, :whirl, :knock][key - 1], @voyage)
+  }
+}
+
+fn Visit.escape(edit self, second: F64) {
+  _ = @until(second)
+  @hands.call_off_gloves()
+}
+
+fn Visit.land(edit self) -> Verdict? {
+  while @voyage.leg is :at_sea(_) { @tick() }
+  @tour.verdict
+}
+
+fn Visit.leave(edit self) -> Island {
+  while @voyage.leg is :landed(_) { @tick() }
+  @tour.island()
+}
+
+fn Visit.is_about(self, second: F64) -> Bool { @voyage.sea.time().is_near(second, 1.0) }
+
+// The ticket asks for 95 voyages in 100.
+fn expect_nearly_always(does_it: fn(Int) -> Bool) {
+  expect List.filled_by(100, seed => seed).count(seed => does_it(seed)) >= 95
+}
+
+test "case 1: left alone, the tour goes round all six islands and wins nothing" {
+  var visit = visit_with([], each(0..3))
+  expect visit.tour.island() == :mount_matinee and visit.until(1.0) == :open
+  expect visit.land() == :no_pennant and visit.is_about(30.0)
+  for island in Island.all[1..] + [Island.mount_matinee] {
+    expect visit.leave() == island and visit.land() == :no_pennant
+  }
+
+  expect visit.pennants.is_empty()
+}
+
+test "case 2: one tap meets Mount Matinee's booking, and the landfall wins its pennant" {
+  var visit = visit_with([], each(0..10))
+  visit.tap(1.0)
+  expect visit.until(4.0) == :open and visit.until(7.0) == :met and visit.pennants.is_empty()
+  expect visit.land() == :pennant and visit.is_about(30.0) and visit.pennants == [:mount_matinee]
+  expect visit.leave() == :good_dog_atoll and visit.tour.booking.standing() == :open
+}
+
+test "case 3: a storm spoils one performance, but not the next, nor a booking that's met" {
+  set_time_limit(120s)
+  expect_nearly_always(seed => {
+    var visit = visit_with([], seed)
+    visit.press(1.0, [1, 2, 3, 4])
+    was_spoiled = visit.until(10.0) == :spoiled(:overboard) and visit.until(18.0) == :open
+    visit.tap(18.0)
+    expect visit.until(24.0) == :met
+    visit.press(25.0, [1, 2, 3, 4])
+    expect visit.until(33.0) == :met and visit.land() == :pennant
+    was_spoiled and visit.is_about(45.0)
+  })
+}
+
+test "case 3: the four presses alone win nothing, at any island" {
+  set_time_limit(120s)
+  island = each(Island.all)
+  expect_nearly_always(seed => {
+    var visit = visit_at(island, seed)
+    visit.press(1.0, [1, 2, 3, 4])
+    visit.land() == :no_pennant
+  })
+}
+
+test "case 4: Good Dog Atoll doesn't mind a dog overboard" {
+  var visit = visit_at(:good_dog_atoll, each(0..10))
+  visit.press(1.0, [3, 4])
+  expect visit.until(17.0) == :met and visit.voyage.billing.has_seen(:dog_overboard)
+}
+
+test "case 4: Breakfast Bay takes an Escape" {
+  set_time_limit(120s)
+  expect_nearly_always(seed => {
+    var called_off = visit_at(:breakfast_bay, seed)
+    called_off.press(1.0, [1, 2])
+    var left_on = copy called_off
+    called_off.escape(3.0)
+    expect called_off.until(14.0) == :met
+    left_on.until(10.0) == :spoiled(:overboard) and left_on.until(20.0) == :open
+  })
+}
+
+test "case 5: Hush Rock takes a tap just as the arm is about to rise" {
+  seed = each(0..10)
+  var timely = visit_at(:hush_rock, seed), early = visit_at(:hush_rock, seed)
+  timely.tap(10.25)
+  while timely.voyage.arm.lift < 1.0 {
+    expect timely.tour.booking.standing() == :open
+    timely.tick()
+  }
+
+  expect timely.is_about(12.0) and timely.tour.booking.standing() == :met
+  early.tap(1.0)
+  expect early.land() == :no_pennant
+}
+
+// In 58 voyages of 1,000 every hen or every coconut stays aboard, and so in six of these 100.
+test "case 5: Plunge Point takes the rhythms two at a time, whenever all four kinds fall in" {
+  set_time_limit(120s)
+  var successes = 0
+  for seed in 0..100 {
+    var visit = visit_at(:plunge_point, seed)
+    visit.press(1.0, [2, 4])
+    visit.press(4.0, [4])
+    visit.press(11.0, [1, 3])
+    visit.press(15.0, [1])
+    is_met = visit.until(32.0) == :met
+    expect is_met == islands.dives.all(dive => visit.voyage.billing.has_seen(dive))
+    if is_met { successes += 1 }
+  }
+
+  expect successes >= 94
+}
+
+fn short_storm_at_big_top(seed: Int) -> Visit {
+  var visit = visit_at(:big_top, seed)
+  visit.press(1.0, [1, 2, 3, 4])
+  visit.escape(2.25)
+  _ = visit.until(12.0)
+  visit
+}
+
+test "case 6: Big Top takes a short storm" {
+  set_time_limit(120s)
+  expect_nearly_always(seed => short_storm_at_big_top(seed).tour.booking.is_met)
+}
+
+test "case 6: the sixth pennant brings the finale, once, and then no island is skipped" {
+  var visit = short_storm_at_big_top(0)
+  expect visit.land() == :finale and visit.is_about(34.0) and visit.pennants.size == 6
+  expect visit.leave() == :mount_matinee
+  visit.tap(visit.voyage.sea.time() + 1.0)
+  expect visit.land() == :encore and visit.pennants.size == 6 and visit.leave() == :good_dog_atoll
+  expect Tour(visit.pennants).island() == :mount_matinee
+}
+
+test "case 6: the last island without a pennant follows itself" {
+  var visit = visit_with(Island.all.filter(it => it != :breakfast_bay), 0)
+  expect visit.tour.island() == :breakfast_bay
+  expect visit.land() == :no_pennant and visit.leave() == :breakfast_bay
+}
+
+test "a tap at the beach counts for nothing, unless the coconuts are still up as the canoe leaves" {
+  (delay, verdict) = each((0.5, Verdict.no_pennant), (5.5, Verdict.finale))
+  var visit = visit_with(Island.all[1..], 0)
+  expect visit.land() == :no_pennant
+  visit.tap(visit.voyage.sea.time() + delay)
+  expect visit.leave() == :mount_matinee and visit.pennants.size == 5 and visit.land() == verdict
+}
+
+test "an arm that's still up from the last island doesn't please Hush Rock" {
+  var visit = visit_at(:breakfast_bay, 0)
+  _ = visit.land()
+  visit.tap(visit.voyage.sea.time() + 5.0)
+  expect visit.leave() == :hush_rock and visit.voyage.arm.lift == 1.0
+  expect not acts.happening(visit.voyage.troupe.passengers).is_empty()
+  expect visit.land() == :no_pennant
+}
+
+test "a performance that the landfall cuts short is judged, and wins" {
+  var visit = visit_with([], 0)
+  visit.tap(27.5)
+  while visit.voyage.leg is :at_sea(_) {
+    expect visit.tour.booking.standing() == :open
+    visit.tick()
+  }
+
+  expect visit.tour.verdict == :pennant
+}
