@@ -1,8 +1,11 @@
 // The tour, in voyages that are played as the page plays them in a window of 1280 by 800.
+import math { tau }
+import random
 import ../art/camera { Camera }
-import ./booking { Standing }
+import ./acts { Act }
+import ./booking { Standing, pleases_by_the_ticket, spoiler_by_the_ticket }
 import ./hands { Hands }
-import ./vector { xy }
+import ./vector { toward, xy }
 import ./waves { Rhythm }
 
 const desktop = Camera { width: 1254.0, height: 708.0 }
@@ -210,4 +213,101 @@ test "a performance that the landfall cuts short is judged, and wins" {
   }
 
   expect visit.tour.verdict == :pennant
+}
+
+// A plain model of a crossing, written from the ticket. It notes when each act was going on, and
+// works everything out afresh from that.
+data Crossing { island: Island, sightings: List<(Int, Act)> = [], arm_rises: List<Int> = [] }
+
+fn Crossing.standing(self, now: Int, has_landed: Bool) -> Standing {
+  if @island == :hush_rock {
+    return if @sightings.any(((tick, _)) => @arm_rises.has(tick)) { :met } else { :open }
+  }
+
+  var performance = List<Act>()
+  for index, (tick, act) in @sightings {
+    performance.push(act)
+    is_over = if @sightings.get(index + 1) is some((next, _)) {
+      next - tick > 180
+    } else {
+      has_landed or now - tick >= 180
+    }
+
+    if is_over and pleases_by_the_ticket(@island, performance) { return :met }
+    if is_over { performance = [] }
+  }
+
+  spoiler_by_the_ticket(@island, performance).map(it => Standing.spoiled(it)) else :open
+}
+
+fn island_after(island: Island, pennants: [Island]) -> Island {
+  var place = (Int(island) + 1) % 6
+  while pennants.size < 6 and pennants.has(Island.all[place]) { place = (place + 1) % 6 }
+  Island.all[place]
+}
+
+// Storms are often cut short, taps favor a rising arm, and other tabs win and forget pennants.
+fn Visit.meddle(edit self, edit rng: random.Rng) {
+  if rng.chance(0.001) {
+    for rhythm in Rhythm.all {
+      if rng.chance(0.6) { @hands.demonstrate(rhythm, @voyage) }
+    }
+  }
+
+  if rng.chance(0.01) { @hands.call_off_gloves() }
+  if rng.chance(if 0.0 < @voyage.arm.lift < 0.5 { 0.01 } else { 0.0005 }) {
+    @voyage.stir(:knock, toward(tau * rng.float()) * 400.0)
+  }
+
+  if rng.chance(0.0003) { @voyage.move_island(toward(tau * rng.float()) * 600.0) }
+  if rng.chance(0.001) { @voyage.move_island(@voyage.canoe.to_sea(xy(400.0, 0.0))) }
+  if rng.chance(0.001) { @pennants = any_pennants(edit rng) }
+}
+
+fn any_pennants(edit rng: random.Rng) -> List<Island> {
+  share = [0.0, 0.5, 0.85, 1.0][rng.below(4)]
+  Island.all.filter(_ => rng.chance(share))
+}
+
+test "whatever the mischief and whatever other tabs do, the tour agrees with a plain model" (
+  seed: u32,
+) {
+  set_time_limit(120s)
+  var rng = random.new(seed)
+  var visit = visit_with(any_pennants(edit rng), seed)
+  var crossing = Crossing { island: island_after(:big_top, visit.pennants) }
+  for now in 0..200 * 60 {
+    visit.meddle(edit rng)
+    (was_at_sea, was_raised) = (visit.voyage.leg is :at_sea(_), visit.voyage.arm.lift == 1.0)
+    var pennants = copy visit.pennants
+    visit.tick()
+    is_at_sea = visit.voyage.leg is :at_sea(_)
+    if is_at_sea and not was_at_sea {
+      crossing = Crossing { island: island_after(crossing.island, pennants) }
+    }
+
+    if is_at_sea or was_at_sea {
+      for act in Set.of(acts.happening(visit.voyage.troupe.passengers)) {
+        crossing.sightings.push((now, act))
+      }
+    }
+
+    if was_at_sea and not was_raised and visit.voyage.arm.lift == 1.0 {
+      crossing.arm_rises.push(now)
+    }
+
+    if was_at_sea and not is_at_sea {
+      is_met = crossing.standing(now, true) == :met
+      is_new = is_met and not pennants.has(crossing.island)
+      if is_new { pennants.push(crossing.island) }
+      expect (visit.tour.verdict != :no_pennant) == is_met
+      expect (visit.tour.verdict == :encore) == (is_met and not is_new)
+      expect (visit.tour.verdict == :finale) == (is_new and pennants.size == 6)
+    }
+
+    expect visit.tour.island() == crossing.island and visit.pennants == pennants
+    if now % 20 == 0 {
+      expect visit.tour.booking.standing() == crossing.standing(now, not is_at_sea)
+    }
+  }
 }
