@@ -5,6 +5,7 @@
 /* These are the inks of site/src/art/ink.stet. */
 :root {
   --red: #d5321f;
+  --deep-red: #95201c;
   --gold: #f5b527;
   --blue: #1a549c;
   --navy: #12204a;
@@ -39,17 +40,34 @@ main {
 .sea.carrying { cursor: grabbing; }
 
 main > footer {
-  display: flex;
+  display: grid;
+  grid-template-columns: minmax(0, 1fr) auto auto auto;
   align-items: center;
-  gap: 8px 12px;
-  padding: 12px 0 8px;
+  gap: 2px 12px;
+  padding: 7px 0 5px;
 }
+
+/* Like the navigator's line, this keeps its height whatever it says. */
+.booking {
+  display: flex;
+  grid-column: 1 / -1;
+  column-gap: 0.8em;
+  height: 1.125rem;
+  font-size: 0.9rem;
+  line-height: 1.125rem;
+}
+
+.booking p { margin: 0; }
+.booking b { margin-right: 0.3em; color: var(--deep-red); font-weight: 800; }
+.standing { padding: 0 0.4em; background: #fad577; font-weight: 700; }
+.standing.met { background: var(--blue); color: white; }
+.standing.spoiled { background: var(--deep-red); color: white; }
 
 .gestures { display: flex; gap: 7px; }
 
 .ticket {
   gap: 8px;
-  height: 48px;
+  height: 44px;
   padding: 0 11px;
   border: 2px solid var(--navy);
   background: var(--gold);
@@ -70,18 +88,17 @@ main > footer {
 /* The picture gets whatever height is left, so this one mustn't follow the words. */
 .navigator {
   display: grid;
-  flex: 1;
   grid-template-columns: auto minmax(0, 1fr);
   align-content: center;
-  gap: 4px 10px;
-  height: 56px;
+  gap: 2px 10px;
+  height: 44px;
   min-width: 0;
 }
 
 .navigator canvas {
   grid-row: span 2;
-  width: 56px;
-  height: 56px;
+  width: 44px;
+  height: 44px;
   border: 2px solid var(--navy);
   border-radius: 50%;
   background: var(--blue);
@@ -229,12 +246,16 @@ dialog.programme {
 dialog.confirm { border: 6px double var(--red); background: var(--paper); color-scheme: light; }
 dialog.confirm :is(h2, p) { color: var(--navy); }
 
+@media (max-width: 1240px) {
+  .navigator p { font-size: 0.8rem; }
+}
+
 @media (max-width: 1100px) {
   .gestures small { display: none; }
-  main > footer { gap: 6px; }
+  main > footer { column-gap: 6px; }
+  .booking { flex-direction: column; align-items: center; height: 1.875rem; font-size: 0.78rem; line-height: 0.9375rem; text-align: center; }
   .gestures .ticket { flex: 1; flex-direction: column; gap: 0; padding: 0 6px; }
   .ticket b { font-size: 0.72rem; }
-  .navigator p { font-size: 0.8rem; }
   .programme-button svg { display: none; }
 }
 
@@ -244,12 +265,23 @@ dialog.confirm :is(h2, p) { color: var(--navy); }
 }
 
 @media (max-width: 620px) {
-  main > footer { display: grid; grid-template-columns: minmax(0, 1fr) auto auto; column-gap: 4px; }
-  .navigator { grid-column: 1 / -1; height: 44px; }
-  .navigator canvas { width: 44px; height: 44px; }
+  main > footer { grid-template-columns: minmax(0, 1fr) auto auto; column-gap: 4px; }
+  .navigator { grid-column: 1 / -1; }
   .gestures { gap: 4px; }
   .gestures .ticket { padding: 0; }
   footer > .ticket { padding: 0 4px; }
   .ticket b { font-size: min(0.72rem, 2.6vw); letter-spacing: 0; }
   .ticket small { font-size: min(0.75rem, 2.9vw); }
+}
+
+/* A phone on its side has room for the navigator's words on one line, and no height to spare. */
+@media (526px <= width <= 620px) {
+  .navigator { height: 30px; }
+  .navigator canvas { width: 30px; height: 30px; }
+}
+
+@media (width < 526px) {
+  main > footer { row-gap: 4px; }
+  .booking { justify-content: center; height: 2.8125rem; font-size: 0.75rem; }
+  .standing.spoiled { font-weight: 400; }
 }

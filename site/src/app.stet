@@ -4,19 +4,23 @@ import ./art/masthead
 import ./banner { Banner }
 import ./controls
 import ./found
+import ./itinerary
 import ./log
 import ./programme { Programme }
 import ./rules/hands { Hands }
+import ./rules/tour { Tour }
 import ./rules/voyage { Voyage }
 import ./show
 
 // No handler can pass time, and no tick goes behind the hands' backs.
 claim never uses Hands.play_tick except [show.run]
+claim never uses Tour.follow except [show.run]
 claim never uses Voyage.advance except [Hands.play_tick]
 
-// Only the show can find an act, and only the player's yes can forget one.
+// Only the show can find an act or win a pennant, and only the player's yes can forget one.
 claim never uses found.add except [show.run]
-claim never uses Storage.set except [found.add, found.forget_all]
+claim never uses found.add_pennant except [show.play_tick]
+claim never uses Storage.set except [found.add, found.add_pennant, found.forget_all]
 claim before found.forget_all() { dialog.confirm returned true }
 
 view Page() {
@@ -27,6 +31,7 @@ view Page() {
       <Banner/>
     </div>
     <footer>
+      <itinerary.Booking/>
       <log.Navigator/>
       <controls.Gestures/>
       <Programme/>

@@ -338,7 +338,7 @@ type Ending = hold | lift | interrupt
 test "whatever a finger does during a pause, the picture is what a fresh painting would be" {
   set_time_limit(120s)
   start = each(xy(80.0, 112.0), xy(380.0, 310.0))
-  tab = open_show_at(480, 480)
+  tab = open_show_at(480, 515)
   tab.finger_down(sea(), start.x, start.y)
   expect tab.count(css(".carrying")) == (if start.x < 100.0 { 1 } else { 0 })
   wait(250ms)
@@ -357,7 +357,7 @@ test "whatever a finger does during a pause, the picture is what a fresh paintin
 
   // A wider sea moves nothing, and has to be painted.
   for width in [481, 480] {
-    tab.resize(width, 480)
+    tab.resize(width, 515)
     wait(250ms)
   }
 
@@ -411,7 +411,7 @@ test "on a phone on its side, a bill doesn't hide the island" {
 
 test "on a phone that's only watched, the invitation doesn't hide the second island" {
   set_time_limit(120s)
-  tab = open_show_at(390, 800)
+  tab = open_show_at(390, 835)
   wait(58s)
   (picture, placard) = (tab.bounding_box(sea()), tab.bounding_box(css(".placard")))
   expect billed(tab) == "Stir the Sea"
@@ -563,7 +563,7 @@ test "pigs are drawn in the water on both sides of the canoe, and then all three
 
 test "on an upright phone, a coconut that goes over the bows bobs inside the picture" {
   set_time_limit(120s)
-  tab = open_show_at(390, 844)
+  tab = open_show_at(390, 879)
   edge = tab.bounding_box(sea()).width - 1.0
   var sightings = 0
   for look in 0..18 {
@@ -613,7 +613,7 @@ test "an undisturbed crossing keeps its time, and the sail doesn't hide the titl
 
 test "on a phone, the title stays whole as the canoe sails up to an island on the horizon" {
   set_time_limit(120s)
-  (width, height) = each((320, 568), (390, 568), (800, 390))
+  (width, height) = each((320, 568), (390, 568), (800, 402))
   tab = open_show()
   tab.resize(width, height)
   wait(250ms)

@@ -2,24 +2,29 @@
 import test_tabs { BrowserTab, becomes_true, css, wait }
 import ./art/ink
 import ./app { billed, ink_at, open_show_at, sea, status }
+import ./itinerary { meet_the_booking, open_at, press_all, standing }
+import ./programme { reload }
+import ./rules/islands { Island }
 
 with test_tabs
 
 // Phones both ways up, desktops, and each side of every width at which the styles change.
 const screens: List<(Int, Int)> = [
-  (320, 480), (320, 568), (340, 600), (360, 560), (390, 664), (390, 844), (568, 320), (620, 400),
-  (621, 320), (667, 331), (740, 360), (741, 500), (844, 390), (960, 520), (1000, 600), (1100, 700),
-  (1101, 700), (1280, 800), (1920, 1080),
+  (320, 480), (320, 568), (340, 600), (360, 560), (390, 664), (390, 844), (525, 480), (526, 320),
+  (568, 320), (620, 400), (621, 320), (667, 331), (740, 360), (741, 500), (800, 390), (844, 390),
+  (960, 520), (1000, 600), (1100, 700), (1101, 700), (1240, 700), (1241, 700), (1280, 800),
+  (1920, 1080),
 ]
 
-// No time passes here, so the voyage never hears of these sizes.
+// No time passes here.
 fn on_every_screen(tab: BrowserTab, look: fn()) {
+  first = tab.bounding_box(css("main"))
   for (width, height) in screens {
     tab.resize(width, height)
     look()
   }
 
-  tab.resize(390, 568)
+  tab.resize(first.width.to_int_clamped(), first.height.to_int_clamped())
 }
 
 fn picture_heights(tab: BrowserTab) -> List<F64> {
@@ -45,6 +50,40 @@ test "whatever the navigator is doing, its line fits, and the picture keeps its 
     expect becomes_true(40s, () => status(tab).contains(words))
     expect picture_heights(tab) == heights
   }
+}
+
+// The words are whole, and in a strip of their own between the picture and the controls.
+fn expect_a_legible_booking(tab: BrowserTab) {
+  boxes = tab.bounding_boxes(css(".sea, .booking, .booking p, .navigator p, .gestures"))
+  [picture, strip, request, state, line, buttons] = boxes else panic("a booking has two parts")
+  expect picture.y + picture.height + 7.0 <= strip.y
+    and strip.y + strip.height <= min(line.y, buttons.y)
+  expect not request.overlaps(state)
+    and not tab.overflows_horizontally(css("html, .booking, .booking p"))
+  for words in [request, state] {
+    expect strip.y <= words.y and words.y + words.height <= strip.y + strip.height
+    expect strip.x <= words.x and words.x + words.width <= strip.x + strip.width
+  }
+}
+
+test "each booking can be read whole, open, met or spoiled, and the picture keeps its size" {
+  set_time_limit(600s)
+  island = each(Island.all)
+  tab = open_at(island)
+  heights = picture_heights(tab)
+  on_every_screen(tab, () => expect_a_legible_booking(tab))
+  if island != :hush_rock {
+    press_all(tab, "1234")
+    expect becomes_true(10s, () => standing(tab).contains("spoiled"))
+    on_every_screen(tab, () => expect_a_legible_booking(tab))
+    expect picture_heights(tab) == heights
+  }
+
+  // The small screens have moved the island, and the ticket's recipes count on its first place.
+  reload(tab)
+  meet_the_booking(tab, island)
+  on_every_screen(tab, () => expect_a_legible_booking(tab))
+  expect picture_heights(tab) == heights
 }
 
 fn expect_six_whole_buttons_in_company(tab: BrowserTab, width: Int, height: Int) {

@@ -1,6 +1,8 @@
 // What the ringmaster calls things.
 import ./art/alphabet
 import ./rules/acts { Act }
+import ./rules/islands { Island }
+import ./rules/tour { Tour }
 import ./rules/voyage { Voyage }
 
 // The title is set in circus lettering, between the other two lines.
@@ -92,6 +94,31 @@ pub table hint(act: Act) -> Str {
   :coconut_on_dog    => "Knock in the middle of a whirl."
   :tower             => "One hen on a pig is only a start."
   :pandemonium       => "Get all four rhythms going at once."
+}
+
+pub table request(island: Island) -> Str {
+  :mount_matinee  => "Make the coconuts jump, with nobody overboard."
+  :good_dog_atoll => "Get a coconut on a dog, with no hen or pig in any act."
+  :breakfast_bay  => "Get a hen on a pig, with nobody overboard."
+  :hush_rock      => "Have any act going on just as the arm finishes rising."
+  :plunge_point   => "Dunk all four kinds in one performance, with nobody riding."
+  :big_top        => "Stir up all four kinds at once, with nobody overboard."
+}
+
+pub fn standing(tour: Tour) -> Str {
+  match tour.booking.standing() {
+    :met => "Booking met"
+    :open => if tour.verdict is none { "Booking open" } else { "Booking missed" }
+    :spoiled(:overboard) => "Performance spoiled by someone overboard"
+    :spoiled(:hen_or_pig) => "Performance spoiled by a hen or a pig"
+    :spoiled(:riding) => "Performance spoiled by someone riding"
+  }
+}
+
+test "no booking gives away an act's title" {
+  (island, act) = (each(Island.all), each(Act.all))
+  title = for_act(act).title.lower_ascii()
+  expect not request(island).lower_ascii().contains(title.strip_prefix("the ") else title)
 }
 
 test "the alphabet has every letter of every title" {

@@ -9,14 +9,14 @@ import ./playbill
 import ./rules/acts { Act }
 import ./show
 
-live tally = "{found.all.size} of {Act.all.size} acts"
+live tally = "{found.seen_acts.size} of {Act.all.size} acts"
 
 action start_afresh() {
   skip if running
 
   is_agreed = await dialog.confirm(
     "Start the Programme afresh?",
-    detail: "Every act that you've found will be forgotten. The voyage goes on.",
+    detail: "Every act that you've found and every pennant that you've won will be forgotten. The voyage goes on.",
     accept: "Forget them",
     decline: "Keep them",
     is_destructive: true,
@@ -37,7 +37,7 @@ pub view Programme() {
     <dialog.Dialog class="programme" aria-label="The Programme" on.close={show.set_reading(false)}>
       <h2><Lettering words="The Programme"/></h2>
       <p class="boast">
-        if found.all.size == Act.all.size {
+        if found.seen_acts.size == Act.all.size {
           "You have seen the whole show. The company would like a lie-down too."
         } else {
           "You have brought about {@tally}. Each kind of passenger has its own rhythm."
@@ -58,12 +58,12 @@ pub view Programme() {
 }
 
 view Entry(act: Act) {
-  <li class.unseen={not found.all.has(act)}>
+  <li class.unseen={not found.seen_acts.has(act)}>
     <div class="vignette">
       <canvas aria-hidden="true" on.mount={vignettes.paint(element, act)}></canvas>
     </div>
     <div>
-      if found.all.has(act) {
+      if found.seen_acts.has(act) {
         <h3><Lettering words={playbill.for_act(act).title} size={0.28}/></h3>
         <p class="boast">{playbill.for_act(act).boast}</p>
       } else {

@@ -3,12 +3,12 @@ import ./app { billed, open_show, open_show_at, sea }
 
 with test_tabs
 
-fn tap_the_water(tab: BrowserTab) {
+pub fn tap_the_water(tab: BrowserTab) {
   tab.finger_down(sea(), 200.0, 600.0)
   tab.finger_up()
 }
 
-fn reload(tab: BrowserTab) {
+pub fn reload(tab: BrowserTab) {
   tab.reload()
   tab.set_frame_rate(4)
   wait(250ms)
@@ -101,7 +101,7 @@ test "with the storage full, this visit's acts still count, and one is saved onc
   expect named_in(tab) == [hendinis, nuts]
 }
 
-fn ask_to_start_afresh(tab: BrowserTab, answer: Str) {
+pub fn ask_to_start_afresh(tab: BrowserTab, answer: Str) {
   tab.click(css(".programme-button"))
   tab.click("Start afresh")
   if answer == "escape" { tab.press(answer) } else { tab.click(answer) }

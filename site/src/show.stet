@@ -9,6 +9,7 @@ import ./playbill
 import ./rules/acts
 import ./rules/hands { Hands }
 import ./rules/ticks { seconds, tick_seconds }
+import ./rules/tour { Tour }
 import ./rules/vector { Vector, xy }
 import ./rules/voyage { Voyage }
 import ./rules/waves { Rhythm }
@@ -19,6 +20,7 @@ const longest_frame_seconds = 0.3
 var camera = Camera { width: 1280.0, height: 720.0 }
 pub var voyage = Voyage(@camera.chart(), 0)
 pub var hands = Hands()
+pub var tour = Tour(found.pennants)
 pub var has_played = false
 
 // The show stands still while it's paused, and while the programme is being read.
@@ -103,13 +105,23 @@ pub fn run(canvas: HTMLCanvasElement) {
     // Rounding to the nearest tick keeps a 60 Hz screen at one tick to a frame.
     due = (seconds_owed / tick_seconds).round().to_int_clamped(0, 60)
     seconds_owed -= seconds(due)
-    for _ in 0..due {
-      @hands.play_tick(edit @voyage)
-      for act in acts.happening(@voyage.troupe.passengers) { found.add(act) }
-    }
-
+    for _ in 0..due { play_tick() }
     if due > 0 or @is_picture_stale or camera_of(canvas) != @camera { paint(canvas, masthead) }
   }
+}
+
+fn play_tick() {
+  // The tour hears of every tick, and the pennants that are kept are just those that it hands over.
+  claim Hands.play_tick.calls.size == 1 and Tour.follow.calls.size == 1
+  claim before found.add_pennant(island) {
+    last Tour.follow returned some(earned) and earned == island
+  }
+
+  claim after Tour.follow returned some(island) { found.add_pennant(island) called }
+
+  @hands.play_tick(edit @voyage)
+  for act in acts.happening(@voyage.troupe.passengers) { found.add(act) }
+  if @tour.follow(@voyage, found.pennants) is some(island) { found.add_pennant(island) }
 }
 
 fn camera_of(canvas: HTMLCanvasElement) -> Camera {

@@ -1,13 +1,14 @@
 // The six islands, in the tour's order, and what each has booked.
 import ./acts { Act }
 
-pub type Island =
-  | mount_matinee
-  | good_dog_atoll
-  | breakfast_bay
-  | hush_rock
-  | plunge_point
-  | big_top
+pub table Island | title: Str {
+  mount_matinee  | "Mount Matinee"
+  good_dog_atoll | "Good Dog Atoll"
+  breakfast_bay  | "Breakfast Bay"
+  hush_rock      | "Hush Rock"
+  plunge_point   | "Plunge Point"
+  big_top        | "Big Top"
+}
 
 pub type Spoiler = overboard | hen_or_pig | riding
 
@@ -30,11 +31,8 @@ fn Spoiler.covers(self, act: Act) -> Bool {
   match self {
     :overboard => dives.has(act)
     :riding => act is :hen_on_pig | :dog_on_pig | :coconut_on_dog | :tower
-    :hen_or_pig => act is not :spinning_dogs
-      | :jumping_coconuts
-      | :dog_overboard
-      | :coconut_overboard
-      | :coconut_on_dog
+    :hen_or_pig => act is not :spinning_dogs | :jumping_coconuts | :dog_overboard
+      | :coconut_overboard | :coconut_on_dog
   }
 }
 
@@ -59,19 +57,26 @@ pub spec fn fills_the_bill(island: Island, acts: [Act]) -> Bool {
     :good_dog_atoll => acts.has(:coconut_on_dog)
     :breakfast_bay => acts.has(:hen_on_pig)
     :hush_rock => false
-    :plunge_point => acts.has(:hen_overboard) and acts.has(:pig_overboard)
-      and acts.has(:dog_overboard) and acts.has(:coconut_overboard)
+    :plunge_point => acts.has(:hen_overboard)
+      and acts.has(:pig_overboard)
+      and acts.has(:dog_overboard)
+      and acts.has(:coconut_overboard)
     :big_top => acts.has(:pandemonium)
   }
 }
 
 pub spec fn what_spoils(island: Island, acts: [Act]) -> Spoiler? {
-  is_wet = acts.has(:hen_overboard) or acts.has(:pig_overboard)
-    or acts.has(:dog_overboard) or acts.has(:coconut_overboard)
+  is_wet = acts.has(:hen_overboard)
+    or acts.has(:pig_overboard)
+    or acts.has(:dog_overboard)
+    or acts.has(:coconut_overboard)
   is_on_a_pig = acts.has(:hen_on_pig) or acts.has(:dog_on_pig) or acts.has(:tower)
-  has_hen_or_pig = is_on_a_pig or acts.has(:pandemonium)
-    or acts.has(:flying_hens) or acts.has(:hen_overboard)
-    or acts.has(:sliding_pigs) or acts.has(:pig_overboard)
+  has_hen_or_pig = is_on_a_pig
+    or acts.has(:pandemonium)
+    or acts.has(:flying_hens)
+    or acts.has(:hen_overboard)
+    or acts.has(:sliding_pigs)
+    or acts.has(:pig_overboard)
   match island {
     :mount_matinee | :breakfast_bay | :big_top if is_wet => :overboard
     :good_dog_atoll if has_hen_or_pig => :hen_or_pig

@@ -1,0 +1,191 @@
+// The tour, as the page plays it. rules/tour.tests tries the same cases on many more voyages.
+import test_tabs { BrowserTab, becomes_true, css, wait }
+import ./app { open_show, sea, status }
+import ./programme { ask_to_start_afresh, reload, tap_the_water }
+import ./rules/islands { Island }
+
+with test_tabs
+
+// Players' browsers hold these keys, so an island that's renamed has to keep its own.
+const keys: List<Text> = [
+  "pennant/mount_matinee", "pennant/good_dog_atoll", "pennant/breakfast_bay", "pennant/hush_rock",
+  "pennant/plunge_point", "pennant/big_top",
+]
+
+// The page opens with the earlier islands' pennants saved, and a quarter of a second passes.
+pub fn open_at(island: Island) -> BrowserTab {
+  tab = open_show()
+  for key in keys[..Int(island)] { tab.store(:local, key, "found") }
+  reload(tab)
+  tab
+}
+
+pub fn bound_for(tab: BrowserTab) -> Text { tab.texts(css(".booking b")).join("") }
+pub fn standing(tab: BrowserTab) -> Text { tab.texts(css(".standing")).join("") }
+
+fn saved_pennants(tab: BrowserTab) -> List<Text> {
+  tab.stored_keys(:local).filter(key => key.starts_with("pennant/"))
+}
+
+pub fn press_all(tab: BrowserTab, digits: Str) {
+  for digit in digits.chars { tab.press("{digit}") }
+}
+
+pub fn wait_to_land(tab: BrowserTab) {
+  expect becomes_true(90s, () => status(tab).starts_with("Landfall!"))
+}
+
+fn wait_to_leave(tab: BrowserTab) {
+  expect becomes_true(7s, () => not status(tab).starts_with("Landfall!"))
+}
+
+// These are the ticket's recipes and deadlines, for a page that has just opened.
+pub fn meet_the_booking(tab: BrowserTab, island: Island) {
+  wait(750ms)
+  time_left = match island {
+    :mount_matinee => {
+      tap_the_water(tab)
+      wait(3s)
+      3s
+    }
+    :good_dog_atoll => {
+      press_all(tab, "34")
+      16s
+    }
+    :breakfast_bay => {
+      press_all(tab, "12")
+      wait(2s)
+      tab.press("escape")
+      11s
+    }
+    :hush_rock => {
+      wait(9250ms)
+      tap_the_water(tab)
+      wait(750ms)
+      2s
+    }
+    :plunge_point => {
+      for (digits, pause) in [("24", 3s), ("4", 7s), ("13", 4s), ("1", 0s)] {
+        press_all(tab, digits)
+        wait(pause)
+      }
+
+      17s
+    }
+    :big_top => {
+      press_all(tab, "1234")
+      wait(1250ms)
+      tab.press("escape")
+      9750ms
+    }
+  }
+
+  expect standing(tab) == "Booking open"
+  expect becomes_true(time_left, () => standing(tab) == "Booking met")
+}
+
+test "the page opens on the first island without a pennant, and says so to a screen reader too" {
+  set_time_limit(120s)
+  tab = open_show()
+  for index, words in [
+    "Mount Matinee Make the coconuts jump, with nobody overboard.",
+    "Good Dog Atoll Get a coconut on a dog, with no hen or pig in any act.",
+    "Breakfast Bay Get a hen on a pig, with nobody overboard.",
+    "Hush Rock Have any act going on just as the arm finishes rising.",
+    "Plunge Point Dunk all four kinds in one performance, with nobody riding.",
+    "Big Top Stir up all four kinds at once, with nobody overboard.",
+  ] {
+    expect tab.texts(css("[role=status] p")) == [words, "Booking open"]
+    tab.store(:local, keys[index], "found")
+    reload(tab)
+  }
+
+  expect bound_for(tab) == "Mount Matinee"
+}
+
+test "the page says what has spoiled a performance" {
+  set_time_limit(120s)
+  (island, digits, culprit) = each(
+    (Island.good_dog_atoll, "1", "a hen or a pig"),
+    (Island.plunge_point, "12", "someone riding"),
+  )
+  tab = open_at(island)
+  press_all(tab, digits)
+  expect becomes_true(6s, () => standing(tab) == "Performance spoiled by {culprit}")
+}
+
+test "case 2: a met booking is lost by a reload, but the pennant that its landfall wins is kept" {
+  set_time_limit(240s)
+  tab = open_show()
+  meet_the_booking(tab, :mount_matinee)
+  reload(tab)
+  expect bound_for(tab) == "Mount Matinee" and standing(tab) == "Booking open"
+
+  meet_the_booking(tab, :mount_matinee)
+  wait(20s)
+  expect saved_pennants(tab).is_empty()
+  wait_to_land(tab)
+  expect saved_pennants(tab) == keys[..1]
+  reload(tab)
+  expect bound_for(tab) == "Good Dog Atoll" and standing(tab) == "Booking open"
+}
+
+test "case 3: a spoiled booking opens again, and a met one stays met" {
+  set_time_limit(240s)
+  tab = open_show()
+  wait(750ms)
+  press_all(tab, "1234")
+  wait(9s)
+  expect standing(tab) == "Performance spoiled by someone overboard"
+  wait(8s)
+  expect standing(tab) == "Booking open"
+  tap_the_water(tab)
+  wait(6s)
+  expect standing(tab) == "Booking met"
+  wait(1s)
+  press_all(tab, "1234")
+  expect not becomes_true(19s, () => standing(tab) != "Booking met")
+  wait_to_land(tab)
+  expect saved_pennants(tab) == keys[..1]
+}
+
+test "case 7: another tab's pennant changes neither the island under way nor its booking" {
+  set_time_limit(240s)
+  (paused, other) = (open_show(), open_show())
+  paused.click("Pause")
+  meet_the_booking(other, :mount_matinee)
+  wait_to_land(other)
+  expect bound_for(paused) == "Mount Matinee" and standing(paused) == "Booking open"
+  wait_to_leave(other)
+  expect bound_for(other) == "Good Dog Atoll" and bound_for(paused) == "Mount Matinee"
+}
+
+test "case 7: a fresh start at sea forgets the pennants, but not the island or its met booking" {
+  set_time_limit(240s)
+  tab = open_at(:good_dog_atoll)
+  meet_the_booking(tab, :good_dog_atoll)
+  ask_to_start_afresh(tab, "Keep them")
+  expect saved_pennants(tab) == keys[..1]
+  ask_to_start_afresh(tab, "Forget them")
+  wait(1s)
+  expect saved_pennants(tab).is_empty()
+  expect bound_for(tab) == "Good Dog Atoll" and standing(tab) == "Booking met"
+  wait_to_land(tab)
+  wait_to_leave(tab)
+  expect saved_pennants(tab) == keys[1..2] and bound_for(tab) == "Breakfast Bay"
+  reload(tab)
+  expect bound_for(tab) == "Mount Matinee"
+}
+
+test "a landfall saves its pennant even if a fresh start went unheard, and does so only once" {
+  set_time_limit(240s)
+  tab = open_show()
+  tab.store(:local, keys[0], "found")
+  meet_the_booking(tab, :mount_matinee)
+  tab.store(:local, keys[0], none, is_heard: false)
+  wait_to_land(tab)
+  expect saved_pennants(tab) == keys[..1]
+  ask_to_start_afresh(tab, "Forget them")
+  wait_to_leave(tab)
+  expect saved_pennants(tab).is_empty()
+}
