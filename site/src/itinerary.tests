@@ -1,6 +1,6 @@
 // The tour, as the page plays it. rules/tour.tests tries the same cases on many more voyages.
 import test_tabs { BrowserTab, becomes_true, css, wait }
-import ./app { open_show, sea, status }
+import ./app { billed, open_show, open_show_at, status }
 import ./programme { ask_to_start_afresh, reload, tap_the_water }
 import ./rules/islands { Island }
 
@@ -22,6 +22,12 @@ pub fn open_at(island: Island) -> BrowserTab {
 
 pub fn bound_for(tab: BrowserTab) -> Text { tab.texts(css(".booking b")).join("") }
 pub fn standing(tab: BrowserTab) -> Text { tab.texts(css(".standing")).join("") }
+
+// The small lines of Landfall!, once it has the banner.
+pub fn landfall_lines(tab: BrowserTab) -> List<Text> {
+  expect becomes_true(2s, () => billed(tab) == "Landfall!")
+  tab.texts(css(".placard p"))
+}
 
 fn saved_pennants(tab: BrowserTab) -> List<Text> {
   tab.stored_keys(:local).filter(key => key.starts_with("pennant/"))
@@ -114,6 +120,22 @@ test "the page says what has spoiled a performance" {
   expect becomes_true(6s, () => standing(tab) == "Performance spoiled by {culprit}")
 }
 
+test "case 1: left alone, the tour names each island in turn, and no pennant is ever won" {
+  set_time_limit(600s)
+  tab = open_show_at(390, 568)
+  for title in [
+    "Mount Matinee", "Good Dog Atoll", "Breakfast Bay", "Hush Rock", "Plunge Point", "Big Top",
+  ] {
+    expect bound_for(tab) == title and standing(tab) == "Booking open"
+    wait_to_land(tab)
+    expect landfall_lines(tab) == ["{title}, as indicated", "A polite wave. No pennant was won."]
+    expect standing(tab) == "Booking missed"
+    wait_to_leave(tab)
+  }
+
+  expect bound_for(tab) == "Mount Matinee" and saved_pennants(tab).is_empty()
+}
+
 test "case 2: a met booking is lost by a reload, but the pennant that its landfall wins is kept" {
   set_time_limit(240s)
   tab = open_show()
@@ -125,6 +147,7 @@ test "case 2: a met booking is lost by a reload, but the pennant that its landfa
   wait(20s)
   expect saved_pennants(tab).is_empty()
   wait_to_land(tab)
+  expect landfall_lines(tab) == ["Mount Matinee, as indicated", "Loud cheers! The pennant is won."]
   expect saved_pennants(tab) == keys[..1]
   reload(tab)
   expect bound_for(tab) == "Good Dog Atoll" and standing(tab) == "Booking open"
@@ -147,6 +170,22 @@ test "case 3: a spoiled booking opens again, and a met one stays met" {
   expect not becomes_true(19s, () => standing(tab) != "Booking met")
   wait_to_land(tab)
   expect saved_pennants(tab) == keys[..1]
+}
+
+test "case 6: the sixth pennant brings the finale, and a seventh met booking only cheers" {
+  set_time_limit(240s)
+  tab = open_at(:big_top)
+  meet_the_booking(tab, :big_top)
+  wait_to_land(tab)
+  expect landfall_lines(tab) == ["Big Top, as indicated", "The sixth pennant is won! Grand finale!"]
+  wait_to_leave(tab)
+  expect bound_for(tab) == "Mount Matinee" and saved_pennants(tab).size == 6
+
+  meet_the_booking(tab, :mount_matinee)
+  wait_to_land(tab)
+  expect landfall_lines(tab)[1] == "Cheers again! Its pennant already flies."
+  wait_to_leave(tab)
+  expect bound_for(tab) == "Good Dog Atoll" and saved_pennants(tab).size == 6
 }
 
 test "case 7: another tab's pennant changes neither the island under way nor its booking" {

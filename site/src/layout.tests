@@ -2,7 +2,7 @@
 import test_tabs { BrowserTab, becomes_true, css, wait }
 import ./art/ink
 import ./app { billed, ink_at, open_show_at, sea, status }
-import ./itinerary { meet_the_booking, open_at, press_all, standing }
+import ./itinerary { landfall_lines, meet_the_booking, open_at, press_all, standing, wait_to_land }
 import ./programme { reload }
 import ./rules/islands { Island }
 
@@ -139,6 +139,30 @@ test "the bills of all 13 acts and both triumphs fit in the sky" {
     measured.add(billed(tab))
     on_every_screen(tab, () => expect_a_legible_bill_in_the_sky(tab))
   }
+}
+
+test "each island's Landfall! fits in the sky, and so does each verdict" {
+  set_time_limit(600s)
+  (island, is_met) = each(
+    (Island.mount_matinee, true),
+    (Island.good_dog_atoll, false),
+    (Island.breakfast_bay, false),
+    (Island.hush_rock, true),
+    (Island.plunge_point, false),
+    (Island.big_top, true),
+  )
+  tab = open_at(island)
+  tab.set_reduced_motion(true)
+
+  // Another tab has won this one, so its verdict is an encore.
+  tab.store(:local, "pennant/hush_rock", "found")
+  if is_met { meet_the_booking(tab, island) }
+  wait_to_land(tab)
+  expect landfall_lines(tab)[0].starts_with(island.title)
+  on_every_screen(tab, () => {
+    expect_a_legible_bill_in_the_sky(tab)
+    expect_a_legible_booking(tab)
+  })
 }
 
 // The inks of the reef, the beach, the deck, the hulls and the crew. A calm sea has none of them.

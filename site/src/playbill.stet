@@ -2,7 +2,7 @@
 import ./art/alphabet
 import ./rules/acts { Act }
 import ./rules/islands { Island }
-import ./rules/tour { Tour }
+import ./rules/tour { Tour, Verdict }
 import ./rules/voyage { Voyage }
 
 // The title is set in circus lettering, between the other two lines.
@@ -18,22 +18,31 @@ const answer = Bill {
   is_triumph: true,
 }
 
-const landfall = Bill {
-  ..bill("Exactly as indicated", "Landfall!", "Found by feel, and without getting up."),
-  is_triumph: true,
+fn landfall(tour: Tour) -> Bill {
+  Bill {
+    ..bill("{tour.island().title}, as indicated", "Landfall!", announcement(tour.verdict)),
+    is_triumph: true,
+  }
+}
+
+table announcement(verdict: Verdict?) -> Str {
+  some(:pennant) => "Loud cheers! The pennant is won."
+  some(:encore)  => "Cheers again! Its pennant already flies."
+  some(:finale)  => "The sixth pennant is won! Grand finale!"
+  else           => "A polite wave. No pennant was won."
 }
 
 // The bill that hangs in the sky.
-pub fn for_voyage(voyage: Voyage, has_played: Bool) -> Bill? {
+pub fn for_voyage(voyage: Voyage, tour: Tour, has_played: Bool) -> Bill? {
   // Nothing takes the banner from an act, and a triumph is billed only when there is one.
   claim if voyage.billing.act_on_banner() is some(act) { result == for_act(act) }
-  claim (result == landfall) == (voyage.billing.is_triumph_up() and voyage.leg is :landed(_))
+  claim (result == landfall(tour)) == (voyage.billing.is_triumph_up() and voyage.leg is :landed(_))
   claim (result == answer)
     == (voyage.billing.is_triumph_up() and voyage.leg is :at_sea(_) and voyage.arm.lift == 1.0)
 
   if voyage.billing.act_on_banner() is some(act) { return for_act(act) }
   if voyage.billing.is_triumph_up() and voyage.triumph() is some(triumph) {
-    return if triumph == :landfall { landfall } else { answer }
+    return if triumph == :landfall { landfall(tour) } else { answer }
   }
 
   // Only the first crossing leaves the foot of the picture clear for the invitation.
@@ -122,7 +131,7 @@ test "no booking gives away an act's title" {
 }
 
 test "the alphabet has every letter of every title" {
-  for it in Act.all.map(for_act) + [invitation, answer, landfall] {
+  for it in Act.all.map(for_act) + [invitation, answer, landfall(Tour([]))] {
     expect it.title.upper_ascii().bytes.all(letter => alphabet.letter_for(letter) is not none)
   }
 }

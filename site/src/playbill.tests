@@ -9,6 +9,10 @@ import ./rules/waves { Rhythm }
 // The picture in a window of 1280 by 800.
 const desktop = Camera { width: 1254.0, height: 708.0 }
 
+// The tour only changes Landfall!'s small lines, so these tests leave it where it starts.
+const any_tour = Tour([])
+const any_landfall = landfall(any_tour)
+
 // A bill is up from its start until just before its end.
 data Showing { bill: Bill, start: Int, end: Int }
 
@@ -35,7 +39,7 @@ fn diary_of(seed: Int, storm: Int?) -> Diary {
 
     if voyage.arm.lift == 1.0 and diary.arm_rose is none { diary.arm_rose = tick }
     if voyage.landfalls == 1 and diary.landed is none { diary.landed = tick }
-    if for_voyage(voyage, true) is some(shown) { diary.note(shown, tick) }
+    if for_voyage(voyage, any_tour, true) is some(shown) { diary.note(shown, tick) }
   }
 
   diary
@@ -78,7 +82,7 @@ test "after a storm at 28 seconds, Landfall! goes ahead of the acts that are wai
   diary = diary_of(each(0..10), 28)
   expect diary.landed is some(tick) and 31 * 60 < tick < 33 * 60
   expect diary.showings.any(it => {
-    it.bill == landfall and it.start <= 34 * 60 and it.end - it.start >= 100
+    it.bill == any_landfall and it.start <= 34 * 60 and it.end - it.start >= 100
   })
 
   diary.expect_every_act_in_order()
@@ -87,7 +91,7 @@ test "after a storm at 28 seconds, Landfall! goes ahead of the acts that are wai
 test "left alone, One Calm Arm is up from 12 to 15 seconds, and Landfall! from 29 to 35" {
   expect diary_of(0, none).showings[..2] == [
     Showing { bill: answer, start: 706, end: 923 },
-    Showing { bill: landfall, start: 1754, end: 2114 },
+    Showing { bill: any_landfall, start: 1754, end: 2114 },
   ]
 }
 
@@ -102,7 +106,7 @@ test "five rolls and chops bill Tower of Poultry, and a stack reaches four rider
       }
 
       hands.play_tick(edit voyage)
-      if for_voyage(voyage, true)?.title == "Tower of Poultry" { is_billed = true }
+      if for_voyage(voyage, any_tour, true)?.title == "Tower of Poultry" { is_billed = true }
       carriers = voyage.troupe.passengers.filter_map(it => it.carrier())
       for carrier in carriers { tallest = max(tallest, carriers.count(it => it == carrier)) }
     }
@@ -125,10 +129,10 @@ type Ringmaster {
 fn Ringmaster.watch(edit self, was_at_sea: Bool, was_raised: Bool, voyage: Voyage) {
   (is_at_sea, is_raised) = (voyage.leg is :at_sea(_), voyage.arm.lift == 1.0)
   if @shown == answer and not (is_at_sea and is_raised) { @shown = none }
-  if @shown == landfall and is_at_sea { @shown = none }
+  if @shown == any_landfall and is_at_sea { @shown = none }
   if @due == answer and not is_raised { @due = none }
   if was_at_sea and is_raised and not was_raised { @due = answer }
-  if was_at_sea and not is_at_sea { @due = landfall }
+  if was_at_sea and not is_at_sea { @due = any_landfall }
   if @shown is none { @call_next() }
 
   for act in acts.happening(voyage.troupe.passengers) {
@@ -141,7 +145,7 @@ fn Ringmaster.watch(edit self, was_at_sea: Bool, was_raised: Bool, voyage: Voyag
   lingers = if @shown == answer {
     voyage.arm.seconds_up < 5.0
   } else {
-    @shown == landfall or @ticks_shown < 220
+    @shown == any_landfall or @ticks_shown < 220
   }
 
   if @ticks_shown < 100 or (lingers and @due is none and @waiting.is_empty()) {
@@ -180,9 +184,9 @@ test "whatever the mischief, the banner is the ringmaster's, and no landfall goe
     make_mischief(edit hands, edit voyage, edit rng)
     (was_at_sea, was_raised) = (voyage.leg is :at_sea(_), voyage.arm.lift == 1.0)
     hands.play_tick(edit voyage)
-    shown = for_voyage(voyage, true)
+    shown = for_voyage(voyage, any_tour, true)
     if shown == answer { expect voyage.arm.lift == 1.0 and voyage.leg is :at_sea(_) }
-    if shown == landfall {
+    if shown == any_landfall {
       expect voyage.leg is :landed(_)
       landfalls_billed.add(voyage.landfalls)
     }

@@ -32,7 +32,7 @@ var is_picture_stale = false
 
 var pointer: Vector? = none
 
-pub live bill = playbill.for_voyage(@voyage, @has_played)
+pub live bill = playbill.for_voyage(@voyage, @tour, @has_played)
 pub live is_over_island = @pointer is some(point) and @voyage.can_lift_island_at(point)
 
 pub fn press(event: PointerEvent) {
