@@ -1,6 +1,7 @@
 // The tour, as the page plays it. rules/tour.tests tries the same cases on many more voyages.
 import test_tabs { BrowserTab, becomes_true, css, wait }
-import ./app { billed, open_show, open_show_at, status }
+import ./app { billed, ink_at, open_show, open_show_at, sea, status }
+import ./art/ink
 import ./programme { ask_to_start_afresh, reload, tap_the_water }
 import ./rules/islands { Island }
 
@@ -107,6 +108,30 @@ test "the page opens on the first island without a pennant, and says so to a scr
   }
 
   expect bound_for(tab) == "Mount Matinee"
+}
+
+test "each island is drawn differently from every other, and all are dragged alike" {
+  set_time_limit(240s)
+  var portraits = List<List<Text>>()
+  for island in Island.all {
+    tab = open_at(island)
+    tab.point_at(sea(), 185.0, 150.0)
+    tab.pointer_down()
+    tab.point_at(sea(), 185.0, 550.0)
+    tab.pointer_up()
+    wait(250ms)
+    expect ink_at(tab, 180.0, 655.0) == ink.pale_gold
+    portrait = List.filled_by(10 * 6, cell => {
+      ink_at(tab, 115.0 + 16.0 * F64(cell % 10), 545.0 + 12.0 * F64(cell / 10))
+    })
+
+    for other in portraits {
+      expect List.filled_by(60, cell => cell).count(cell => portrait[cell] != other[cell]) >= 25
+    }
+
+    portraits.push(portrait)
+    tab.close()
+  }
 }
 
 test "the page says what has spoiled a performance" {

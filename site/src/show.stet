@@ -136,6 +136,6 @@ fn paint(canvas: HTMLCanvasElement, masthead: Masthead) {
 
   pen = ink.pen_for(canvas, @camera.width, @camera.height, min(window.device_pixel_ratio, 2.0))
     else return
-  scene.draw(pen, @camera, if @bill is none { masthead } else { none }, @voyage, @hands)
+  scene.draw(pen, @camera, if @bill is none { masthead } else { none }, @voyage, @hands, @tour)
   @is_picture_stale = false
 }

@@ -2,6 +2,7 @@
 import browser
 import ../rules/hands { Hands }
 import ../rules/ticks { seconds }
+import ../rules/tour { Tour }
 import ../rules/voyage { Voyage, shore_leave }
 import ./camera { Camera }
 import ./fireworks
@@ -14,7 +15,14 @@ import ./wakes
 import ./water
 import ./wayfinder
 
-pub fn draw(pen: Pen, camera: Camera, masthead: Masthead?, voyage: Voyage, hands: Hands) {
+pub fn draw(
+  pen: Pen,
+  camera: Camera,
+  masthead: Masthead?,
+  voyage: Voyage,
+  hands: Hands,
+  tour: Tour,
+) {
   // No ink goes on after the title, so nothing that reaches into the sky can hide it.
   claim after Masthead.draw returned _ {
     not (ink.fill called or ink.line called or ink.dot called or ink.rays called)
@@ -36,13 +44,17 @@ pub fn draw(pen: Pen, camera: Camera, masthead: Masthead?, voyage: Voyage, hands
     }
 
     is_island_behind = voyage.island.y < voyage.canoe.position.y
-    if is_island_behind { island.draw(pen, voyage.island, island_size(voyage), time) }
+    if is_island_behind { draw_island(pen, voyage, tour) }
     vessel.draw(pen, voyage)
-    if not is_island_behind { island.draw(pen, voyage.island, island_size(voyage), time) }
+    if not is_island_behind { draw_island(pen, voyage, tour) }
     if voyage.leg is :landed(since) { fireworks.draw(pen, voyage.island, time - seconds(since)) }
     wakes.draw_gloves(pen, hands)
     if masthead is some(title) { title.draw(pen, camera) }
   })
+}
+
+fn draw_island(pen: Pen, voyage: Voyage, tour: Tour) {
+  island.draw(pen, tour.island(), voyage.island, island_size(voyage), voyage.sea.time())
 }
 
 // One island dwindles as the canoe leaves it, and the next grows.
