@@ -51,7 +51,7 @@ pub fn ink_at(tab: BrowserTab, x: F64, y: F64) -> Text {
 fn is_sand(tab: BrowserTab, x: F64, y: F64) -> Bool { ink_at(tab, x, y) == ink.pale_gold }
 
 // Whether an ink shows anywhere along a line of pixels.
-fn has_ink(tab: BrowserTab, color: Str, from: Vector, to: Vector) -> Bool {
+pub fn has_ink(tab: BrowserTab, color: Str, from: Vector, to: Vector) -> Bool {
   List
     .filled_by(25, step => from + (to - from) * (F64(step) / 24.0))
     .any(it => ink_at(tab, it.x, it.y) == color)

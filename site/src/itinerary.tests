@@ -1,9 +1,10 @@
 // The tour, as the page plays it. rules/tour.tests tries the same cases on many more voyages.
 import test_tabs { BrowserTab, becomes_true, css, wait }
-import ./app { billed, ink_at, open_show, open_show_at, sea, status }
+import ./app { billed, has_ink, ink_at, open_show, open_show_at, sea, status }
 import ./art/ink
 import ./programme { ask_to_start_afresh, reload, tap_the_water }
 import ./rules/islands { Island }
+import ./rules/vector { xy }
 
 with test_tabs
 
@@ -132,6 +133,28 @@ test "each island is drawn differently from every other, and all are dragged ali
     portraits.push(portrait)
     tab.close()
   }
+}
+
+// Whether the person at the west end of Hush Rock's beach has a hand up, and a frond.
+fn audience_signs(tab: BrowserTab) -> (Bool, Bool) {
+  (
+    has_ink(tab, ink.tan, xy(119.0, 208.0), xy(133.0, 208.0)),
+    has_ink(tab, ink.green, xy(92.0, 189.0), xy(136.0, 189.0)),
+  )
+}
+
+test "the audience waits on the beach, and then cheers a met booking, or else waves" {
+  set_time_limit(240s)
+  is_met = each(false, true)
+  tab = open_at(:hush_rock)
+  if is_met { meet_the_booking(tab, :hush_rock) }
+  expect has_ink(tab, ink.tan, xy(106.0, 222.0), xy(120.0, 222.0))
+  expect audience_signs(tab) == (false, false)
+  wait_to_land(tab)
+
+  // The fireworks have cleared by then.
+  wait(4500ms)
+  expect audience_signs(tab) == (true, is_met)
 }
 
 test "the page says what has spoiled a performance" {

@@ -63,6 +63,17 @@ pub fn Sailor.draw(self, pen: Pen, pose: Pose, canoe: Canoe, time: F64) {
   })
 }
 
+// Someone ashore, with the same build and bearing.
+pub fn draw_bystander(
+  pen: Pen,
+  cloth: Str,
+  has_long_hair: Bool,
+  front_hand: Vector,
+  back_hand: Vector,
+) {
+  Sailor { ..line_tender, cloth, has_long_hair }.stand(pen, 0.0, front_hand, back_hand)
+}
+
 fn steering_angle(pose: Pose, canoe: Canoe) -> F64 {
   0.92 + 0.4 * canoe.turning + max(pose.heading.y - 0.2, 0.0)
 }

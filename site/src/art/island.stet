@@ -1,7 +1,6 @@
 import browser
 import ../rules/islands { Island }
 import ../rules/vector { Vector, xy }
-import ./camera { project }
 import ./ink { Pen }
 
 table beach(island: Island) -> Str {
@@ -13,22 +12,18 @@ table beach(island: Island) -> Str {
   :big_top        => "M-92 6C-92-40 92-40 92 6Q92 28 62 28Q54 42 24 38Q0 50-24 38Q-54 42-62 28Q-92 28-92 6Z"
 }
 
-// The size is 1, except while an island is coming into view or going out of it. All six have the
-// same reef, so that they're alike to pick up and to land at.
-pub fn draw(pen: Pen, island: Island, place: Vector, size: F64, time: F64) {
-  ink.at(pen, project(place, 0.0), () => {
-    pen.scale(size, size)
-    draw_reef(pen, time)
-    ink.shape(pen, beach(island), ink.pale_gold)
-    match island {
-      :mount_matinee => draw_volcano(pen, time)
-      :good_dog_atoll => draw_atoll(pen, time)
-      :breakfast_bay => draw_pancakes(pen, time)
-      :hush_rock => draw_boulder(pen, time)
-      :plunge_point => draw_cliff(pen, time)
-      :big_top => draw_tent(pen, time)
-    }
-  })
+// All six have the same reef, round the origin, so that they're alike to pick up and to land at.
+pub fn draw(pen: Pen, island: Island, time: F64) {
+  draw_reef(pen, time)
+  ink.shape(pen, beach(island), ink.pale_gold)
+  match island {
+    :mount_matinee => draw_volcano(pen, time)
+    :good_dog_atoll => draw_atoll(pen, time)
+    :breakfast_bay => draw_pancakes(pen, time)
+    :hush_rock => draw_boulder(pen, time)
+    :plunge_point => draw_cliff(pen, time)
+    :big_top => draw_tent(pen, time)
+  }
 }
 
 fn draw_reef(pen: Pen, time: F64) {

@@ -4,7 +4,8 @@ import ../rules/hands { Hands }
 import ../rules/ticks { seconds }
 import ../rules/tour { Tour }
 import ../rules/voyage { Voyage, shore_leave }
-import ./camera { Camera }
+import ./audience
+import ./camera { Camera, project }
 import ./fireworks
 import ./ink { Pen, eased }
 import ./island
@@ -54,7 +55,13 @@ pub fn draw(
 }
 
 fn draw_island(pen: Pen, voyage: Voyage, tour: Tour) {
-  island.draw(pen, tour.island(), voyage.island, island_size(voyage), voyage.sea.time())
+  (size, time) = (island_size(voyage), voyage.sea.time())
+  facing = 1.0.copysign(voyage.canoe.position.x - voyage.island.x)
+  ink.at(pen, project(voyage.island, 0.0), () => {
+    pen.scale(size, size)
+    island.draw(pen, tour.island(), time)
+    audience.draw(pen, tour.verdict, facing, time)
+  })
 }
 
 // One island dwindles as the canoe leaves it, and the next grows.
