@@ -4,7 +4,7 @@ import ./app { billed, has_ink, ink_at, open_show, open_show_at, sea, status }
 import ./art/ink
 import ./programme { ask_to_start_afresh, reload, tap_the_water }
 import ./rules/islands { Island }
-import ./rules/vector { xy }
+import ./rules/vector { Vector, xy }
 
 with test_tabs
 
@@ -33,6 +33,27 @@ pub fn landfall_lines(tab: BrowserTab) -> List<Text> {
 
 fn saved_pennants(tab: BrowserTab) -> List<Text> {
   tab.stored_keys(:local).filter(key => key.starts_with("pennant/"))
+}
+
+const pennant_inks: List<Text> = [
+  ink.pink,
+  ink.white,
+  ink.orange,
+  ink.pale_blue,
+  ink.green,
+  ink.pale_gold,
+]
+
+// Lines of pixels through all six pennants, as the page opens and at an undisturbed landfall.
+const opening_stern = (xy(426.0, 274.0), xy(384.0, 400.0))
+const landed_stern = (xy(690.0, 471.0), xy(802.0, 338.0))
+
+// The pennants that are seen on the canoe, which a screen reader has to count the same.
+fn flying(tab: BrowserTab, stern: (Vector, Vector)) -> List<Island> {
+  seen = Island.all.filter(it => has_ink(tab, pennant_inks[Int(it)], stern.0, stern.1))
+  words = if seen.is_empty() { "flying" } else { "flying {seen.size} pennant" }
+  expect tab.name_of(sea()).contains(words) == not seen.is_empty()
+  seen
 }
 
 pub fn press_all(tab: BrowserTab, digits: Str) {
@@ -109,6 +130,22 @@ test "the page opens on the first island without a pennant, and says so to a scr
   }
 
   expect bound_for(tab) == "Mount Matinee"
+}
+
+test "each pennant flies as soon as it's saved, and not after a fresh start, even in a pause" {
+  set_time_limit(120s)
+  tab = open_show()
+  tab.click("Pause")
+  for index, key in keys {
+    expect flying(tab, opening_stern) == Island.all[..index]
+    tab.store(:local, key, "found")
+    wait(250ms)
+  }
+
+  expect flying(tab, opening_stern) == Island.all
+  ask_to_start_afresh(tab, "Forget them")
+  wait(250ms)
+  expect flying(tab, opening_stern).is_empty() and tab.is_visible("Play")
 }
 
 test "each island is drawn differently from every other, and all are dragged alike" {
@@ -190,14 +227,16 @@ test "case 2: a met booking is lost by a reload, but the pennant that its landfa
   meet_the_booking(tab, :mount_matinee)
   reload(tab)
   expect bound_for(tab) == "Mount Matinee" and standing(tab) == "Booking open"
+  expect flying(tab, opening_stern).is_empty()
 
   meet_the_booking(tab, :mount_matinee)
   wait(20s)
   expect saved_pennants(tab).is_empty()
   wait_to_land(tab)
   expect landfall_lines(tab) == ["Mount Matinee, as indicated", "Loud cheers! The pennant is won."]
-  expect saved_pennants(tab) == keys[..1]
+  expect saved_pennants(tab) == keys[..1] and flying(tab, landed_stern) == [:mount_matinee]
   reload(tab)
+  expect flying(tab, opening_stern) == [:mount_matinee]
   expect bound_for(tab) == "Good Dog Atoll" and standing(tab) == "Booking open"
 }
 
@@ -262,6 +301,28 @@ test "case 7: a fresh start at sea forgets the pennants, but not the island or i
   expect saved_pennants(tab) == keys[1..2] and bound_for(tab) == "Breakfast Bay"
   reload(tab)
   expect bound_for(tab) == "Mount Matinee"
+}
+
+test "case 8: with nonsense saved or the storage full, a pennant still flies for that visit" {
+  set_time_limit(240s)
+  is_full = each(false, true)
+  tab = open_show()
+  for index, key in keys {
+    if not is_full {
+      tab.store(:local, key, ["", "\{\"", "true", "[1]", "null", "won"][index])
+    }
+  }
+
+  tab.set_storage_full(is_full)
+  reload(tab)
+  expect bound_for(tab) == "Mount Matinee" and flying(tab, opening_stern).is_empty()
+  meet_the_booking(tab, :mount_matinee)
+  wait_to_land(tab)
+  expect flying(tab, landed_stern) == [:mount_matinee]
+  wait_to_leave(tab)
+  expect bound_for(tab) == "Good Dog Atoll" and flying(tab, landed_stern) == [:mount_matinee]
+  reload(tab)
+  expect bound_for(tab) == (if is_full { "Mount Matinee" } else { "Good Dog Atoll" })
 }
 
 test "a landfall saves its pennant even if a fresh start went unheard, and does so only once" {

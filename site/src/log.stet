@@ -2,6 +2,7 @@
 import browser
 import ./art/ink
 import ./art/wayfinder
+import ./found
 import ./rules/bearing
 import ./rules/navigator { sure }
 import ./rules/voyage { Voyage }
@@ -9,7 +10,7 @@ import ./show
 
 live status = status_of(show.voyage)
 live percent_sure = show.voyage.navigator.certainty * 100 / sure
-pub live description = description_of(show.voyage)
+pub live description = description_of(show.voyage, found.pennants.size)
 
 fn status_of(voyage: Voyage) -> Text {
   if voyage.leg is :landed(_) {
@@ -24,10 +25,11 @@ fn status_of(voyage: Voyage) -> Text {
   "The navigator waits out your uproar."
 }
 
-fn description_of(voyage: Voyage) -> Text {
+fn description_of(voyage: Voyage, pennants: Int) -> Text {
   heading = bearing.name(bearing.of_angle(voyage.canoe.heading))
   land = bearing.name(bearing.of_angle((voyage.island - voyage.canoe.position).angle()))
-  "A crowded double canoe heads {heading}. The island lies {land}."
+  flying = if pennants == 0 { "" } else { ", flying {pennants.with_noun("pennant", "pennants")}" }
+  "A crowded double canoe heads {heading}{flying}. The island lies {land}."
 }
 
 fn paint_portrait(canvas: HTMLCanvasElement) {

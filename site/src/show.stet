@@ -8,6 +8,7 @@ import ./found
 import ./playbill
 import ./rules/acts
 import ./rules/hands { Hands }
+import ./rules/islands { Island }
 import ./rules/ticks { seconds, tick_seconds }
 import ./rules/tour { Tour }
 import ./rules/vector { Vector, xy }
@@ -29,6 +30,9 @@ pub var is_reading = false
 
 // A hand that was already down can change the picture while the show stands still.
 var is_picture_stale = false
+
+// So can a fresh start or another tab, by way of the pennants.
+var painted_pennants = List<Island>()
 
 var pointer: Vector? = none
 
@@ -106,7 +110,8 @@ pub fn run(canvas: HTMLCanvasElement) {
     due = (seconds_owed / tick_seconds).round().to_int_clamped(0, 60)
     seconds_owed -= seconds(due)
     for _ in 0..due { play_tick() }
-    if due > 0 or @is_picture_stale or camera_of(canvas) != @camera { paint(canvas, masthead) }
+    is_stale = @is_picture_stale or @painted_pennants != found.pennants
+    if due > 0 or is_stale or camera_of(canvas) != @camera { paint(canvas, masthead) }
   }
 }
 
@@ -136,6 +141,7 @@ fn paint(canvas: HTMLCanvasElement, masthead: Masthead) {
 
   pen = ink.pen_for(canvas, @camera.width, @camera.height, min(window.device_pixel_ratio, 2.0))
     else return
-  scene.draw(pen, @camera, if @bill is none { masthead } else { none }, @voyage, @hands, @tour)
+  scene.draw(pen, @camera, if @bill is none { masthead } else { none }, @voyage, @hands, @tour, found.pennants)
   @is_picture_stale = false
+  @painted_pennants = found.pennants
 }

@@ -1,6 +1,7 @@
 // Puts the whole picture together, from back to front.
 import browser
 import ../rules/hands { Hands }
+import ../rules/islands { Island }
 import ../rules/ticks { seconds }
 import ../rules/tour { Tour }
 import ../rules/voyage { Voyage, shore_leave }
@@ -23,6 +24,7 @@ pub fn draw(
   voyage: Voyage,
   hands: Hands,
   tour: Tour,
+  pennants: [Island],
 ) {
   // No ink goes on after the title, so nothing that reaches into the sky can hide it.
   claim after Masthead.draw returned _ {
@@ -46,7 +48,7 @@ pub fn draw(
 
     is_island_behind = voyage.island.y < voyage.canoe.position.y
     if is_island_behind { draw_island(pen, voyage, tour) }
-    vessel.draw(pen, voyage)
+    vessel.draw(pen, voyage, pennants)
     if not is_island_behind { draw_island(pen, voyage, tour) }
     if voyage.leg is :landed(since) { fireworks.draw(pen, voyage.island, time - seconds(since)) }
     wakes.draw_gloves(pen, hands)

@@ -1,11 +1,13 @@
 // The canoe with everything that's on it, from back to front.
 import browser
 import ../rules/deck
+import ../rules/islands { Island }
 import ../rules/vector { Vector }
 import ../rules/voyage { Voyage }
 import ./crew { Sailor }
 import ./hulls
 import ./ink { Pen }
+import ./pennants
 import ./pose { Pose }
 import ./pratfalls
 import ./sail
@@ -13,7 +15,7 @@ import ./wayfinder
 
 type Figure = sail | sailor(Sailor) | passenger(Int)
 
-pub fn draw(pen: Pen, voyage: Voyage) {
+pub fn draw(pen: Pen, voyage: Voyage, won: [Island]) {
   pose = Pose(voyage)
   figures = figures_of(voyage).sorted_by(((_, spot)) => pose.nearness(spot).to_int_clamped())
   for (figure, spot) in figures {
@@ -23,12 +25,15 @@ pub fn draw(pen: Pen, voyage: Voyage) {
   hulls.draw_hull(pen, pose, -hulls.offset * pose.facing())
   hulls.draw_hull(pen, pose, hulls.offset * pose.facing())
   hulls.draw_deck(pen, pose)
+  is_stern_away = pose.heading.y > 0.3
+  if is_stern_away { pennants.draw(pen, pose, won, voyage.sea.time()) }
   wayfinder.draw(pen, pose, voyage.arm)
   for passenger in voyage.troupe.passengers { pratfalls.draw_shadow(pen, pose, passenger) }
   for (figure, spot) in figures {
     if not is_behind_hulls(spot, pose) { figure.draw(pen, pose, voyage) }
   }
 
+  if not is_stern_away { pennants.draw(pen, pose, won, voyage.sea.time()) }
   wayfinder.draw_arm(pen, pose, voyage.arm, voyage.sea.time())
 }
 
