@@ -212,6 +212,7 @@ dialog.programme {
 .programme .close { position: absolute; inset: 10px 10px auto auto; height: 40px; margin: 0; }
 
 .programme .keys { margin-top: 0.4rem; color: var(--gold); }
+.programme > .boast { margin-top: 1rem; }
 .programme .afresh { margin-top: 1.2rem; font-weight: 800; }
 
 .programme ol {
@@ -238,6 +239,10 @@ dialog.programme {
 .programme h3 { font-size: 0.8rem; letter-spacing: 0.14em; text-transform: uppercase; }
 .programme h3 .lettering { height: 2.1rem; object-position: left; }
 .programme .unseen { color: #a9cbe6; }
+.islands canvas { width: 100%; border-radius: 3px; background: var(--blue); }
+.islands .prize { color: #a9cbe6; font-weight: 700; }
+.islands .won .prize { color: var(--gold); }
+.programme .islands li { grid-template-columns: 6.6rem minmax(0, 1fr); }
 .vignette { overflow: hidden; border-radius: 50%; background: var(--gold); }
 .vignette canvas { display: block; width: 100%; }
 .unseen .vignette { background: var(--blue); }

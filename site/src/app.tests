@@ -290,7 +290,7 @@ test "the programme names the acts that have been seen, and hints at the rest" {
   tab.click("Whirl")
   wait(3s)
   tab.click("Programme, 1 of 13 acts")
-  expect tab.texts(css("li:not(.unseen) h3")) == ["The Endless Tail"]
+  expect tab.texts(css(".acts li:not(.unseen) h3")) == ["The Endless Tail"]
   expect tab.is_visible("Tap the water once.") and tab.count(css("li.unseen")) == 12
 
   // The show waits for the reader.

@@ -56,6 +56,14 @@ fn flying(tab: BrowserTab, stern: (Vector, Vector)) -> List<Island> {
   seen
 }
 
+fn won_in_programme(tab: BrowserTab) -> List<Text> {
+  tab.click(css(".programme-button"))
+  (titles, prizes) = (tab.texts(css(".islands h3")), tab.texts(css(".islands .prize")))
+  tab.click("Close")
+  expect titles == Island.all.map(it => Text(it.title))
+  Island.all.filter(it => prizes[Int(it)] == "Pennant won").map(it => Text(it.title))
+}
+
 pub fn press_all(tab: BrowserTab, digits: Str) {
   for digit in digits.chars { tab.press("{digit}") }
 }
@@ -235,6 +243,7 @@ test "case 2: a met booking is lost by a reload, but the pennant that its landfa
   wait_to_land(tab)
   expect landfall_lines(tab) == ["Mount Matinee, as indicated", "Loud cheers! The pennant is won."]
   expect saved_pennants(tab) == keys[..1] and flying(tab, landed_stern) == [:mount_matinee]
+  expect won_in_programme(tab) == ["Mount Matinee"]
   reload(tab)
   expect flying(tab, opening_stern) == [:mount_matinee]
   expect bound_for(tab) == "Good Dog Atoll" and standing(tab) == "Booking open"
@@ -280,7 +289,9 @@ test "case 7: another tab's pennant changes neither the island under way nor its
   (paused, other) = (open_show(), open_show())
   paused.click("Pause")
   meet_the_booking(other, :mount_matinee)
+  expect won_in_programme(paused).is_empty()
   wait_to_land(other)
+  expect won_in_programme(paused) == ["Mount Matinee"]
   expect bound_for(paused) == "Mount Matinee" and standing(paused) == "Booking open"
   wait_to_leave(other)
   expect bound_for(other) == "Good Dog Atoll" and bound_for(paused) == "Mount Matinee"
@@ -298,6 +309,7 @@ test "case 7: a fresh start at sea forgets the pennants, but not the island or i
   expect bound_for(tab) == "Good Dog Atoll" and standing(tab) == "Booking met"
   wait_to_land(tab)
   wait_to_leave(tab)
+  expect won_in_programme(tab) == ["Good Dog Atoll"]
   expect saved_pennants(tab) == keys[1..2] and bound_for(tab) == "Breakfast Bay"
   reload(tab)
   expect bound_for(tab) == "Mount Matinee"

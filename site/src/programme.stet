@@ -1,4 +1,4 @@
-// The list of acts, with a hint for each that hasn't been seen.
+// The tour's islands, and the list of acts, with a hint for each that hasn't been seen.
 import browser
 import icons { Icon }
 import widgets/dialog
@@ -7,6 +7,7 @@ import ./banner { Lettering }
 import ./found
 import ./playbill
 import ./rules/acts { Act }
+import ./rules/islands { Island }
 import ./show
 
 live tally = "{found.seen_acts.size} of {Act.all.size} acts"
@@ -36,6 +37,20 @@ pub view Programme() {
   if show.is_reading {
     <dialog.Dialog class="programme" aria-label="The Programme" on.close={show.set_reading(false)}>
       <h2><Lettering words="The Programme"/></h2>
+      <p class="keys">
+        "Keys 1 to 4 raise the swells, Escape calls off the gloves, and the arrow keys move the island."
+      </p>
+      <button class="ticket close" aria-label="Close" on.click={show.set_reading(false)}>
+        <Icon name={icons.x}/>
+      </button>
+      <p class="boast">
+        "You have won {found.pennants.size} of {Island.all.size} pennants. "
+        "Meet an island's booking at sea, and land there. "
+        "A performance is judged after three seconds with no act, and you may try again."
+      </p>
+      <ol class="islands">
+        for island in Island.all { <Stop island={island}/> }
+      </ol>
       <p class="boast">
         if found.seen_acts.size == Act.all.size {
           "You have seen the whole show. The company would like a lie-down too."
@@ -43,18 +58,31 @@ pub view Programme() {
           "You have brought about {@tally}. Each kind of passenger has its own rhythm."
         }
       </p>
-      <p class="keys">
-        "Keys 1 to 4 raise the swells, Escape calls off the gloves, and the arrow keys move the island."
-      </p>
-      <button class="ticket close" aria-label="Close" on.click={show.set_reading(false)}>
-        <Icon name={icons.x}/>
-      </button>
-      <ol>
+      <ol class="acts">
         for act in Act.all { <Entry act={act}/> }
       </ol>
       <button class="ticket afresh" on.click={start_afresh()}>"Start afresh"</button>
     </dialog.Dialog>
   }
+}
+
+view Stop(island: Island) {
+  live is_won = found.pennants.has(island)
+
+  <li class.won={@is_won}>
+    <canvas
+      key={@is_won}
+      aria-hidden="true"
+      on.mount={vignettes.paint_island(element, island, @is_won)}
+    ></canvas>
+    <div>
+      <h3>{island.title}</h3>
+      <p class="boast">{playbill.request(island)}</p>
+      <p class="prize">
+        if @is_won { "Pennant won" } else { "No pennant yet" }
+      </p>
+    </div>
+  </li>
 }
 
 view Entry(act: Act) {

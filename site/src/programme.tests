@@ -18,7 +18,7 @@ fn tally_of(tab: BrowserTab) -> Text { tab.texts(css(".programme-button small"))
 
 fn named_in(tab: BrowserTab) -> List<Text> {
   tab.click(css(".programme-button"))
-  titles = tab.texts(css("li:not(.unseen) h3"))
+  titles = tab.texts(css(".acts li:not(.unseen) h3"))
   tab.click("Close")
   expect tally_of(tab) == "{titles.size} of 13 acts"
   titles
@@ -212,4 +212,26 @@ test "on the narrowest phone, the words about the keys and Start afresh can both
 fn is_on_the_phone(tab: BrowserTab, target: Str) -> Bool {
   box = tab.bounding_box(target)
   0.0 <= box.x and box.x + box.width <= 320.0 and 0.0 <= box.y and box.y + box.height <= 568.0
+}
+
+test "the Programme gives each island's booking and pennant, and asks before it forgets them" {
+  set_time_limit(120s)
+  tab = open_show_at(320, 568)
+  tab.click(css(".programme-button"))
+  expect tab.texts(css(".islands .boast")) == Island.all.map(it => Text(playbill.request(it)))
+  expect tab.texts(css(".prize")) == List.filled(6, "No pennant yet")
+  expect not tab.overflows_horizontally(css("dialog, .islands li")) and not has_pink_pennant(tab)
+
+  for name in ["mount_matinee", "hush_rock"] { tab.store(:local, "pennant/{name}", "found") }
+  expect tab.texts(css(".won h3")) == ["Mount Matinee", "Hush Rock"] and has_pink_pennant(tab)
+  expect tab.has_text(css("dialog"), "You have won 2 of 6 pennants.")
+
+  tab.click("Start afresh")
+  expect tab.has_text(css("dialog.confirm"), "every pennant that you've won will be forgotten")
+  tab.click("Forget them")
+  expect tab.count(css(".won")) == 0 and not has_pink_pennant(tab)
+}
+
+fn has_pink_pennant(tab: BrowserTab) -> Bool {
+  tab.color_at(css(".islands li:first-child canvas"), 14.0, 10.0).r == 0xf7
 }

@@ -1,10 +1,14 @@
-// A small picture of each act, for the programme.
+// A small picture of each act and island, for the programme.
 import browser
 import ../rules/acts { Act }
+import ../rules/islands { Island }
 import ../rules/species { Species }
 import ../rules/vector { xy }
 import ./animals { Look }
+import ./audience
 import ./ink
+import ./island
+import ./pennants
 
 // Each performer has a place, measured from the middle of the floor, and a tilt.
 fn cast_of(act: Act) -> List<(Species, F64, F64, F64)> {
@@ -51,4 +55,16 @@ pub fn paint(canvas: HTMLCanvasElement, act: Act) {
   if act is :hen_overboard | :pig_overboard | :dog_overboard | :coconut_overboard {
     ink.shape(pen, "M-75-28" + "q15 16 30 0".repeat(5) + "V30H-75Z", ink.blue)
   }
+}
+
+pub fn paint_island(canvas: HTMLCanvasElement, stop: Island, is_won: Bool) {
+  pen = ink.pen_for(canvas, 250.0, 190.0, 1.0) else return
+  pen.translate(125, 122)
+  if is_won {
+    ink.limb(pen, "M-108 0V-114", ink.gold, 4.0)
+    pennants.draw_cloth(pen, "M-106-114L-44-98L-106-80Z", stop)
+  }
+
+  island.draw(pen, stop, 0.0)
+  audience.draw(pen, if is_won { :pennant } else { none }, 1.0, 0.0)
 }
