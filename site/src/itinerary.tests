@@ -268,18 +268,27 @@ test "case 3: a spoiled booking opens again, and a met one stays met" {
   expect saved_pennants(tab) == keys[..1]
 }
 
+fn has_garland(tab: BrowserTab) -> Bool {
+  pennant_inks.all(color => has_ink(tab, color, xy(900.0, 632.0), xy(1200.0, 632.0)))
+}
+
 test "case 6: the sixth pennant brings the finale, and a seventh met booking only cheers" {
   set_time_limit(240s)
   tab = open_at(:big_top)
   meet_the_booking(tab, :big_top)
   wait_to_land(tab)
   expect landfall_lines(tab) == ["Big Top, as indicated", "The sixth pennant is won! Grand finale!"]
+  wait(2s)
+  expect has_garland(tab) and tab.name_of(sea()).contains("flying 6 pennants")
   wait_to_leave(tab)
+  expect not has_garland(tab)
   expect bound_for(tab) == "Mount Matinee" and saved_pennants(tab).size == 6
 
   meet_the_booking(tab, :mount_matinee)
   wait_to_land(tab)
   expect landfall_lines(tab)[1] == "Cheers again! Its pennant already flies."
+  wait(2s)
+  expect not has_garland(tab)
   wait_to_leave(tab)
   expect bound_for(tab) == "Good Dog Atoll" and saved_pennants(tab).size == 6
 }

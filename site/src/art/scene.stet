@@ -7,6 +7,7 @@ import ../rules/tour { Tour }
 import ../rules/voyage { Voyage, shore_leave }
 import ./audience
 import ./camera { Camera, project }
+import ./finale
 import ./fireworks
 import ./ink { Pen, eased }
 import ./island
@@ -36,6 +37,9 @@ pub fn draw(
   claim before wayfinder.draw_arm(_, _, arm, _) { identical(arm, voyage.arm) }
   claim before wayfinder.draw_course(_, _, arm, _) { identical(arm, voyage.arm) }
 
+  // The finale is for the landfall that wins the sixth pennant, and for no other.
+  claim if tour.verdict != :finale { finale.draw never called }
+
   time = voyage.sea.time()
   ink.at(pen, camera.origin(), () => {
     pen.scale(camera.zoom(), camera.zoom())
@@ -44,6 +48,10 @@ pub fn draw(
     wakes.draw(pen, hands)
     if voyage.leg is :at_sea(_) {
       wayfinder.draw_course(pen, voyage.canoe.position, voyage.arm, time)
+    }
+
+    if voyage.leg is :landed(since) and tour.verdict == :finale {
+      finale.draw(pen, voyage.island, camera.sea_corner(), time - seconds(since))
     }
 
     is_island_behind = voyage.island.y < voyage.canoe.position.y
