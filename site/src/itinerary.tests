@@ -1,5 +1,5 @@
 // The tour, as the page plays it. rules/tour.tests tries the same cases on many more voyages.
-import test_tabs { BrowserTab, becomes_true, css, wait }
+import test_tabs { BrowserTab, becomes_true, css, open_tab, wait }
 import ./app { billed, has_ink, ink_at, open_show, open_show_at, sea, status }
 import ./art/ink
 import ./programme { ask_to_start_afresh, reload, tap_the_water }
@@ -357,4 +357,34 @@ test "a landfall saves its pennant even if a fresh start went unheard, and does 
   ask_to_start_afresh(tab, "Forget them")
   wait_to_leave(tab)
   expect saved_pennants(tab).is_empty()
+}
+
+// What the navigator is doing, and a row of the waves that the sail passes through. The pennants
+// are below that row, and so are the passengers, since each tab has its own seed.
+fn reading_of(tab: BrowserTab) -> (Text, Text?, List<Text>) {
+  inks = List.filled_by(12, step => ink_at(tab, 350.0 + 45.0 * F64(step), 175.0))
+  (status(tab), tab.attribute(css("progress"), "value"), inks)
+}
+
+test "the same mischief makes the same voyage, whatever the island, the booking or the pennants" {
+  set_time_limit(240s)
+
+  // The two browsers share no storage.
+  (first, last) = (open_tab("/", browser: "one"), open_tab("/", browser: "other"))
+  for key in keys[..5] { last.store(:local, key, "found") }
+  for tab in [first, last] {
+    tab.reload()
+    tab.set_frame_rate(4)
+  }
+
+  wait(1s)
+  for tab in [first, last] { tap_the_water(tab) }
+  while not status(first).starts_with("Landfall!") {
+    expect reading_of(first) == reading_of(last)
+    wait(1s)
+  }
+
+  expect landfall_lines(first)
+    == ["Mount Matinee, as indicated", "Loud cheers! The pennant is won."]
+  expect landfall_lines(last) == ["Big Top, as indicated", "A polite wave. No pennant was won."]
 }

@@ -1,7 +1,7 @@
 // What the page's words do to the picture, on every size of screen.
 import test_tabs { BrowserTab, becomes_true, css, wait }
 import ./art/ink
-import ./app { billed, ink_at, open_show_at, sea, status }
+import ./app { billed, ink_at, open_show, open_show_at, sea, status }
 import ./itinerary { landfall_lines, meet_the_booking, open_at, press_all, standing, wait_to_land }
 import ./programme { reload }
 import ./rules/islands { Island }
@@ -69,8 +69,12 @@ fn expect_a_legible_booking(tab: BrowserTab) {
 test "each booking can be read whole, open, met or spoiled, and the picture keeps its size" {
   set_time_limit(600s)
   island = each(Island.all)
+  first = open_show()
+  heights = picture_heights(first)
+  first.close()
+
   tab = open_at(island)
-  heights = picture_heights(tab)
+  expect picture_heights(tab) == heights
   on_every_screen(tab, () => expect_a_legible_booking(tab))
   if island != :hush_rock {
     press_all(tab, "1234")

@@ -141,7 +141,15 @@ fn paint(canvas: HTMLCanvasElement, masthead: Masthead) {
 
   pen = ink.pen_for(canvas, @camera.width, @camera.height, min(window.device_pixel_ratio, 2.0))
     else return
-  scene.draw(pen, @camera, if @bill is none { masthead } else { none }, @voyage, @hands, @tour, found.pennants)
+  scene.draw(
+    pen,
+    @camera,
+    if @bill is none { masthead } else { none },
+    @voyage,
+    @hands,
+    @tour,
+    found.pennants,
+  )
   @is_picture_stale = false
   @painted_pennants = found.pennants
 }

@@ -21,7 +21,12 @@ pub fn draw(pen: Pen, island: Vector, sea_corner: Vector, seconds_ashore: F64) {
   })
 
   // One garland is let down from the sky, and one is hauled up from the foot of the picture.
-  draw_garland(pen, corner.x, -corner.y * (2.0 - presence) - 120.0 * (1.0 - presence), seconds_ashore)
+  draw_garland(
+    pen,
+    corner.x,
+    -corner.y * (2.0 - presence) - 120.0 * (1.0 - presence),
+    seconds_ashore,
+  )
   draw_garland(pen, corner.x, corner.y + 10.0 - 130.0 * presence, seconds_ashore)
   for salvo in 0..6 {
     way = toward(F64(salvo) * pi / 3.0) * 0.7

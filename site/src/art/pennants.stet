@@ -23,8 +23,15 @@ pub table color_of(island: Island) -> Str {
 
 pub fn draw(pen: Pen, pose: Pose, pennants: [Island], time: F64) {
   if pennants.is_empty() { return }
-  ink.limb(pen, ink.through([on_line(pose, -hulls.offset), on_line(pose, hulls.offset)]), ink.paper, 1.5)
-  for island in pennants { draw_cloth(pen, ink.around(corners(pose, island, time)), island) }
+  ink.limb(
+    pen,
+    ink.through([on_line(pose, -hulls.offset), on_line(pose, hulls.offset)]),
+    ink.paper,
+    1.5,
+  )
+  for island in pennants {
+    draw_cloth(pen, ink.around(corners(pose, island, time)), island)
+  }
 }
 
 // A pale edge sets it off from the waves.
