@@ -19,7 +19,7 @@ It's a web page written in Stet, whose pages are experimental. It has only been 
 
 Each kind of passenger answers to one of those. Keep one going, or mix two, to find all 13 acts. A stack takes up to four riders. The Programme has a hint for each act, and names the keys. The four buttons have a glove make the gesture for you. A glove goes on long enough to put someone overboard, so Escape calls them all off, and leaves their swells to run. It doesn't start a paused show, and in a dialog it only closes the dialog.
 
-Drag the island, or move it with the arrow keys. Leave the sea alone, and the navigator will find it. After each landfall there's another island. If your device asks for reduced motion, the page starts paused.
+Drag the island, or move it with the arrow keys. Leave the sea alone, and the navigator will find it. After each landfall the tour goes on. If your device asks for reduced motion, the page starts paused.
 
 A swell dies with distance, so a roll from the far end of a very wide screen may move no pig. The arrow keys move the island even while it's held.
 
@@ -104,24 +104,38 @@ The proofs are about the simulation, a tick at a time, with 60 ticks to a second
 - Proved: each tick keeps those rules, but for how long a bill outstays its 100 ticks, and the acts keep their order. Either bill, if it stays true, is up within 101 ticks and stays for 100, so every landfall is billed within two seconds. One Calm Arm is only up while the arm is raised at sea, and Landfall! while the canoe is at the beach.
 - Tested: how long each stays on when no act is waiting. In generated games, the banner agrees with a plain model at every tick. The page shows each bill ahead of a storm's acts.
 
-**A found act stays found until you start afresh, and the Programme lists no other.** The browser keeps the list, and open tabs share it. The voyage and the count of islands start anew at each reload, and a remembered act is billed only when it happens again. "Start afresh" asks first, and then empties the list, leaving the voyage and the banner alone. What's saved and can't be read counts as not found. If nothing can be saved, the Programme still counts this visit's acts. An act is found at any tick when it's happening, so one that's still going on after a fresh start counts again, and one whose bill is merely up or waiting doesn't. A browser that's killed outright may lose its last minute of saves.
-- Proved: only the frame loop adds an act, and that marks no other and unmarks none. Nothing else writes to the browser's storage but "Start afresh", which only removes, and only after a yes.
-- Tested: that the acts added are those that happened, and all the rest: a reload, two tabs at once, a tab that was asleep, nonsense in the list and a full storage.
+**A pennant is won only by landing at its island with the booking met on that crossing, and every such landfall earns it.**
+- Proved, at each tick:
+  - A booking is met just as the tour's table and its rules for performances say, going by the acts that are spotted, and then stays met. It stands spoiled just when it isn't met and the performance has an act that the island forbids. Nothing changes at the beach, and each crossing starts clean.
+  - The tour hands over a pennant just when the canoe lands with the booking met, and it's that of the island it was bound for. The frame loop asks to keep each of those, and nothing asks to keep any other.
+  - The islands come in the order given above, and the pennants held change neither the island under way nor its booking. The verdict is the finale just when that pennant is the only one missing, and the finale is drawn for no other verdict.
+- Tested: spotting the acts, as above, that the page starts the tour from the saved pennants and never swaps it for another, and what the words and the Programme say. In generated games, with pennants coming and going, the tour agrees with a plain model. The ticket's recipes are each tried on up to 100 voyages. Plunge Point's works in about 94 of 100, since now and then no hen or no coconut falls in.
 
-**The words leave the picture alone.** This is only tested, with one font. On 19 sizes of screen from 320 pixels up, every bill fits in the sky, and the navigator's line never changes the picture's size. On those and 120 more widths, no button is alone on a row or cut off. On a phone either way up, the invitation covers only open water, and moves to the sky after the first landfall.
+**The tour never touches the voyage.** The compiler checks that the tour's rules can only read it.
+- Tested: the picture is the same size whatever the island and its booking, and two tabs on different islands, with the same tap, have the same navigator and sail all the way to the beach.
 
-**No sailor covers the navigator's face, or the shoulder that the arm rises from.** This is only tested: by the sailors' outlines, on every degree of course and however the canoe leans, and by pixels on the first crossing. The animals, the sail and the arm itself can still come in front.
+**Escape calls off every glove.**
+- Proved: calling them off leaves none, and leaves the player's own hands as they were.
+- Tested: the key, in and out of a dialog, and that the swells run on.
+
+**A found act or a won pennant stays until you start afresh, and the Programme lists no other.** The browser keeps the list, and open tabs share it. The voyage and the count of islands start anew at each reload, and a remembered act is billed only when it happens again. "Start afresh" asks first, and then empties the list, leaving the voyage and the banner alone. What's saved and can't be read counts as not found. If nothing can be saved, this visit's acts and pennants still count. An act is found at any tick when it's happening, so one that's still going on after a fresh start counts again, and one whose bill is merely up or waiting doesn't. A browser that's killed outright may lose its last minute of saves.
+- Proved: only the frame loop adds an act or a pennant, and that marks no other and unmarks none. Nothing else writes to the browser's storage but "Start afresh", which only removes, and only after a yes.
+- Tested: that the acts added are those that happened, that what's added is saved, and all the rest: a reload, two tabs at once, a tab that was asleep, nonsense in the list and a full storage.
+
+**The words leave the picture alone.** This is only tested, with one font. On 24 sizes of screen from 320 pixels up, the bills fit in the sky, including each island's Landfall! and each verdict. Each booking is whole, whether open, spoiled or met, in a strip under the picture, and neither it nor the navigator's line ever changes the picture's size. On those and 120 more widths, no button is alone on a row or cut off. On a phone either way up, the invitation covers only open water, and moves to the sky after the first landfall.
+
+**No sailor covers the navigator's face, or the shoulder that the arm rises from.** This is only tested: by the sailors' outlines, on every degree of course and however the canoe leans, and by pixels on the first crossing. The animals, the sail and the arm itself can still come in front. The pennants' outlines are tested in the same way, and keep clear of the navigator's head and body.
 
 **Whenever the title is shown, all of it can be read.** The sail and the island pass behind it.
 - Proved: once the title is drawn, the scene calls none of the four functions in ink.stet that put ink down.
 - Tested: a row of its pixels stays as it was while the canoe sails under it, on three shapes of screen.
 
-Of the rest of the drawing, it's only proved that the arm and the course are drawn from the voyage's own arm. Page tests read back the island, the course, the water's ink, the finger pointing at an island in each quarter, pigs in the water on both sides of the canoe and then on deck again, a hen and a dog in the water and then their inks at all ten of their berths, a coconut's pool off the bows, and an island that's carried during a pause. The rest was checked by eye.
+Of the rest of the drawing, it's only proved that the arm and the course are drawn from the voyage's own arm. Page tests read back six different islands, the audience waiting, waving and cheering, each pennant, the finale's garland, the course, the water's ink, the finger pointing at an island in each quarter, pigs in the water on both sides of the canoe and then on deck again, a hen and a dog in the water and then their inks at all ten of their berths, a coconut's pool off the bows, and an island that's carried during a pause. The rest was checked by eye.
 
 ## The code
 
-- site/src/rules/ is the simulation, with no vars or views. Start at voyage.stet. mischief.tests plays whole games.
+- site/src/rules/ is the simulation, with no vars or views. Start at voyage.stet. tour.stet watches the voyage, and booking.stet judges a crossing. mischief.tests and tour.tests play whole games.
 - site/src/art/ draws it on a 2D canvas, and has the page's own alphabet. Start at scene.stet.
-- site/src/show.stet has the state and the frame loop, playbill.stet has the billing, found.stet keeps the Programme's list, and the other files there are views.
+- site/src/show.stet has the state and the frame loop, playbill.stet has the billing, found.stet keeps the acts and the pennants, and the other files there are views.
 
-The page uses Stet's look, icons, dialog and shortcuts. It leaves out widgets/toasts, since the banner is one placard that keeps the simulation's time and pauses with it. It leaves out extra/gestures, which pans and zooms where this needs a stroke's rhythm, and extra/data_table, since the Programme is a set of pictures with nothing to sort. It saves a key for each act, and leaves out `storage.slot`, where two tabs can lose each other's change, `storage.records`, which asks "Leave site?" while the storage is full, and `storage.watch`, which didn't catch up in the test of a sleeping tab.
+The page uses Stet's look, icons, dialog and shortcuts. It leaves out widgets/toasts, since the banner is one placard that keeps the simulation's time and pauses with it, and the booking is always on show. It leaves out extra/gestures, which pans and zooms where this needs a stroke's rhythm, and extra/data_table, since the Programme is a set of pictures with nothing to sort. It saves a key for each act and each pennant, and leaves out `storage.slot`, where two tabs can lose each other's change, `storage.records`, which asks "Leave site?" while the storage is full, and `storage.watch`, which didn't catch up in the test of a sleeping tab.
