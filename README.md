@@ -108,7 +108,7 @@ The proofs are about the simulation, a tick at a time, with 60 ticks to a second
 - Proved, at each tick:
   - A booking is met just as the tour's table and its rules for performances say, going by the acts that are spotted, and then stays met. It stands spoiled just when it isn't met and the performance has an act that the island forbids. Nothing changes at the beach, and each crossing starts clean.
   - The tour hands over a pennant just when the canoe lands with the booking met, and it's that of the island it was bound for. The frame loop asks to keep each of those, and nothing asks to keep any other.
-  - The islands come in the order given above, and the pennants held change neither the island under way nor its booking. The verdict is the finale just when that pennant is the only one missing, and the finale is drawn for no other verdict.
+  - The islands come in the order given above, and the pennants held change neither the island under way nor its booking. The verdict is the finale just when the booking is met and its pennant is the only one missing, and the finale is drawn for no other verdict.
 - Tested: spotting the acts, as above, that the page starts the tour from the saved pennants and never swaps it for another, and what the words and the Programme say. In generated games, with pennants coming and going, the tour agrees with a plain model. The ticket's recipes are each tried on up to 100 voyages. Plunge Point's works in about 94 of 100, since now and then no hen or no coconut falls in.
 
 **The tour never touches the voyage.** The compiler checks that the tour's rules can only read it.
