@@ -155,8 +155,8 @@ fn is_at_edge(tab: BrowserTab, x: F64) -> Bool {
   has_ink(tab, ink.pale_gold, xy(x, 180.0), xy(x, 690.0))
 }
 
-const west = 36.0
-const east = 1218.0
+const west = 28.0
+const east = 1225.0
 
 test "the arrow keys take the island past the canoe, to one edge of the sea and back" {
   set_time_limit(120s)
