@@ -51,6 +51,20 @@ The finer points:
 - Hush Rock's booking is met on the spot, and can't be spoiled. Each time that the arm finishes rising counts, so move the island to get another try. An arm that's still up from the last island doesn't count.
 - A verdict goes by the pennants held at the landfall, and the next island by those held as the canoe leaves. A pennant that's forgotten at the beach isn't won back by the same landfall.
 
+## Hurry
+
+**While Hurry is on, the show runs four times as fast.** Its button, or H, turns it on anywhere at sea, however the booking stands. At the beach it's unavailable, and H does nothing there or in a dialog. Holding H down counts as one press.
+
+**It stays on until you press it again, make new mischief, or land.** New mischief is a press in the picture, a gesture's button or key, or an arrow key, and takes effect as usual. The six seconds at the beach are never hurried, and the next crossing begins at the usual pace. Pause and the Programme still stop the show, and it goes on hurrying afterwards. Hurry belongs to its own tab, and isn't saved.
+
+**It changes how soon things happen, and never what happens.** The other times on this page are by the show's own clock, so a hurried bill or performance is over four times as soon by yours.
+
+The finer points:
+- Any press of Hurry at sea starts a paused show, even the one that turns it off. At the beach, a paused show stays paused.
+- Hurry is no mischief, so the invitation stays up.
+- A glove that's at work, or a hand that's already down, carries on and leaves Hurry on. The sea feels that hand by the show's clock, so it seems four times as slow.
+- Escape leaves Hurry on, and so does a click that the picture ignores, with Ctrl or another button of the mouse.
+
 ## How the navigator does it
 
 The island sends out faint rings. While one is lifting the hull, the high side is the side that it came from. The navigator trusts that reading only when the hull's heave, rise and tilt all fit the echo's size and beat, and points once 300 readings agree. Your swells spoil the fit, and a canoe that's skirting the edge of the sea then slows, so as not to slide off the arm's line. A raised arm is one that has finished rising. If you move the island, the arm may go on pointing at where it was, until the new echo has crossed the water and shaken the navigator's certainty.
