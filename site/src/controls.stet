@@ -1,4 +1,4 @@
-// The buttons and keys that do what a hand in the water would.
+// The buttons and keys that do what a hand in the water would, and those that set the pace.
 import icons { Icon }
 import widgets/shortcuts { Command }
 import ./rules/vector { Vector, xy }
@@ -12,7 +12,7 @@ table Gesture | rhythm: Rhythm | label: Str | how: Str        | key: Str | sketc
   tap         | :knock         | "Knock"    | "just tap"      | "4"      | "M13 12h2M5 12a9 9 0 1 0 18 0a9 9 0 1 0-18 0"
 }
 
-type Order = raise(Rhythm) | call_off_gloves | push_island(Vector)
+type Order = raise(Rhythm) | call_off_gloves | push_island(Vector) | hurry
 
 const island_step = 45.0
 
@@ -25,6 +25,7 @@ live commands = Gesture.all.map(gesture => Command {
 })
   + [
     Command { id: Order.call_off_gloves, label: "Call off the gloves", keys: "escape" },
+    Command { id: Order.hurry, label: "Hurry", keys: "h" },
     island_command("west", "left", xy(-1.0, 0.0)),
     island_command("east", "right", xy(1.0, 0.0)),
     island_command("north", "up", xy(0.0, -1.0)),
@@ -43,6 +44,7 @@ pub fn press_key(event: KeyEvent) {
     :raise(rhythm) => show.demonstrate(rhythm)
     :call_off_gloves => show.call_off_gloves()
     :push_island(step) => show.push_island(step)
+    :hurry => if not show.is_reading and not event.repeat { show.toggle_hurry() }
   }
 }
 

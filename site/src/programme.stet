@@ -38,7 +38,7 @@ pub view Programme() {
     <dialog.Dialog class="programme" aria-label="The Programme" on.close={show.set_reading(false)}>
       <h2><Lettering words="The Programme"/></h2>
       <p class="keys">
-        "Keys 1 to 4 raise the swells, Escape calls off the gloves, and the arrow keys move the island."
+        "Keys 1 to 4 raise the swells, Escape calls off the gloves, the arrow keys move the island, and H hurries a crossing."
       </p>
       <button class="ticket close" aria-label="Close" on.click={show.set_reading(false)}>
         <Icon name={icons.x}/>

@@ -198,7 +198,7 @@ test "on the narrowest phone, the words about the keys and Start afresh can both
 
   tab.click(css(".programme-button"))
   expect tab.texts(css(".keys")) == [
-    "Keys 1 to 4 raise the swells, Escape calls off the gloves, and the arrow keys move the island.",
+    "Keys 1 to 4 raise the swells, Escape calls off the gloves, the arrow keys move the island, and H hurries a crossing.",
   ]
   expect is_on_the_phone(tab, css(".keys")) and not tab.overflows_horizontally(css("dialog"))
   tab.scroll_by(css("dialog"), 0.0, 5000.0)

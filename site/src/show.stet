@@ -18,6 +18,8 @@ import ./rules/waves { Rhythm }
 // A hidden tab gets no frames, so a longer gap than this isn't caught up with.
 const longest_frame_seconds = 0.3
 
+const hurried_ticks_per_beat = 4
+
 var camera = Camera { width: 1280.0, height: 720.0 }
 pub var voyage = Voyage(@camera.chart(), 0)
 pub var hands = Hands()
@@ -28,6 +30,8 @@ pub var has_played = false
 pub var is_paused = false
 pub var is_reading = false
 
+pub var is_hurrying = false
+
 // A hand that was already down can change the picture while the show stands still.
 var is_picture_stale = false
 
@@ -37,6 +41,7 @@ var painted_pennants = List<Island>()
 var pointer: Vector? = none
 
 pub live bill = playbill.for_voyage(@voyage, @tour, @has_played)
+pub live can_hurry = @voyage.leg is :at_sea(_)
 pub live is_over_island = @pointer is some(point) and @voyage.can_lift_island_at(point)
 
 pub fn press(event: PointerEvent) {
@@ -82,10 +87,17 @@ pub fn push_island(step: Vector) {
 pub fn toggle_pause() { @is_paused = not @is_paused }
 pub fn set_reading(is_open: Bool) { @is_reading = is_open }
 
-// Any mischief starts a paused show, so that it's never ignored.
+pub fn toggle_hurry() {
+  if not @can_hurry { return }
+  @is_hurrying = not @is_hurrying
+  @is_paused = false
+}
+
+// Any mischief starts a paused show and slows a hurried one, so that it's never ignored or missed.
 fn join_in() {
   @has_played = true
   @is_paused = false
+  @is_hurrying = false
 }
 
 fn point_of(event: PointerEvent) -> Vector { @camera.to_sea(xy(event.x, event.y)) }
@@ -106,12 +118,22 @@ pub fn run(canvas: HTMLCanvasElement) {
 
     last_frame = now
 
-    // Rounding to the nearest tick keeps a 60 Hz screen at one tick to a frame.
+    // Rounding to the nearest beat keeps a 60 Hz screen at one beat to a frame.
     due = (seconds_owed / tick_seconds).round().to_int_clamped(0, 60)
     seconds_owed -= seconds(due)
-    for _ in 0..due { play_tick() }
+    for _ in 0..due { play_beat() }
     is_stale = @is_picture_stale or @painted_pennants != found.pennants
     if due > 0 or is_stale or camera_of(canvas) != @camera { paint(canvas, masthead) }
+  }
+}
+
+// A beat is a sixtieth of a second by the player's clock. A landfall cuts a hurried one short, so
+// the beach gets its whole time, however many beats the frame has left.
+fn play_beat() {
+  for _ in 0..hurried_ticks_per_beat {
+    play_tick()
+    if not @can_hurry { @is_hurrying = false }
+    if not @is_hurrying { return }
   }
 }
 
