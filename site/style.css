@@ -41,9 +41,9 @@ main {
 
 main > footer {
   display: grid;
-  grid-template-columns: minmax(0, 1fr) auto auto auto;
+  grid-template-columns: minmax(0, 1fr) repeat(4, auto);
   align-items: center;
-  gap: 2px 12px;
+  gap: 2px 8px;
   padding: 7px 0 5px;
 }
 
@@ -197,6 +197,13 @@ main > footer {
 .ticket.programme-button { background: var(--blue); color: white; }
 .ticket.pause { background: var(--paper); }
 
+.ticket.hurry { flex-direction: column; gap: 0; min-width: 44px; padding: 0 3px; background: var(--paper); color: var(--navy); }
+.hurry svg { width: 20px; height: 20px; }
+.hurry b { font-size: 0.72rem; letter-spacing: 0; }
+.ticket.hurry[aria-pressed="true"] { background: var(--red); color: white; }
+.hurry[aria-pressed="true"] svg { fill: currentColor; }
+.ticket.hurry[aria-disabled="true"] { translate: none; border-style: dashed; box-shadow: none; opacity: 0.5; cursor: not-allowed; }
+
 dialog.programme {
   width: min(68rem, 94vw);
   max-width: none;
@@ -251,7 +258,7 @@ dialog.programme {
 dialog.confirm { border: 6px double var(--red); background: var(--paper); color-scheme: light; }
 dialog.confirm :is(h2, p) { color: var(--navy); }
 
-@media (max-width: 1240px) {
+@media (width < 1280px) {
   .navigator p { font-size: 0.8rem; }
 }
 
@@ -267,10 +274,13 @@ dialog.confirm :is(h2, p) { color: var(--navy); }
 @media (620px < width <= 740px) {
   .navigator { grid-template-columns: minmax(0, 1fr); }
   .navigator canvas { display: none; }
+  .gestures { gap: 4px; }
+  .gestures .ticket, .ticket.programme-button { padding: 0 3px; }
+  .ticket b { letter-spacing: 0; }
 }
 
 @media (max-width: 620px) {
-  main > footer { grid-template-columns: minmax(0, 1fr) auto auto; column-gap: 4px; }
+  main > footer { grid-template-columns: minmax(0, 1fr) repeat(3, auto); column-gap: 4px; }
   .navigator { grid-column: 1 / -1; }
   .gestures { gap: 4px; }
   .gestures .ticket { padding: 0; }
@@ -289,4 +299,13 @@ dialog.confirm :is(h2, p) { color: var(--navy); }
   main > footer { row-gap: 4px; }
   .booking { justify-content: center; height: 2.8125rem; font-size: 0.75rem; }
   .standing.spoiled { font-weight: 400; }
+}
+
+/* Seven buttons share one row, so it reaches as far out as the picture's frame does. */
+@media (width < 480px) {
+  main > footer, .gestures { column-gap: 3px; }
+  main > footer { margin-inline: -4px; }
+  .booking, .navigator { margin-inline: 4px; }
+  .gestures .ticket { flex: auto; }
+  .ticket.programme-button, .ticket.hurry { padding: 0 1px; }
 }

@@ -35,6 +35,7 @@ view Page() {
       <log.Navigator/>
       <controls.Gestures/>
       <Programme/>
+      <controls.Hurry/>
       <controls.Pause/>
     </footer>
     <dialog.ConfirmDialog/>

@@ -65,6 +65,21 @@ pub view Gestures() {
   </div>
 }
 
+// A button that's really disabled would lose the keyboard's focus at every landfall.
+pub view Hurry() {
+  <button
+    class="ticket hurry"
+    aria-label="Hurry"
+    aria-keyshortcuts="H"
+    aria-pressed={show.is_hurrying}
+    aria-disabled={not show.can_hurry}
+    on.click={show.toggle_hurry()}
+  >
+    <Icon name={icons.fast_forward}/>
+    <b>"Hurry"</b>
+  </button>
+}
+
 pub view Pause() {
   <button
     class="ticket pause"

@@ -1,6 +1,6 @@
 // Hurry, by the player's own clock.
 import test_tabs { BrowserTab, becomes_true, css, wait }
-import ./app { billed, open_show, sea, status }
+import ./app { billed, ink_at, open_show, sea, status }
 import ./itinerary { bound_for, landfall_lines, standing }
 import ./programme { reload, tap_the_water }
 
@@ -25,6 +25,44 @@ fn Sitting.expect_at(self, time: Duration, has_come: fn() -> Bool) {
 
 fn is_ashore(tab: BrowserTab) -> Bool { status(tab).starts_with("Landfall!") }
 
+type Button = off | on | unavailable
+
+// This is what a screen reader is told, and the styles go by the same attributes.
+fn hurry(tab: BrowserTab) -> Button {
+  match (tab.attribute("Hurry", "aria-pressed") else "unsaid", tab.is_disabled("Hurry")) {
+    ("false", false) => :off
+    ("true", false) => :on
+    ("false", true) => :unavailable
+    else => panic("Hurry is neither on, off nor unavailable")
+  }
+}
+
+fn certainty(tab: BrowserTab) -> Text? { tab.attribute(css("progress"), "value") }
+
+test "case 1: Hurry brings the landfall and its pennant sooner, and ends there" {
+  set_time_limit(120s)
+  sitting = sit_down()
+  tab = sitting.tab
+  sitting.until(1s)
+  tap_the_water(tab)
+  sitting.until(17s)
+  expect hurry(tab) == :off
+  tab.click("Hurry")
+  expect hurry(tab) == :on
+  sitting.expect_at(20s, () => is_ashore(tab))
+  expect landfall_lines(tab) == ["Mount Matinee, as indicated", "Loud cheers! The pennant is won."]
+  expect hurry(tab) == :unavailable
+  tab.press("h")
+  expect hurry(tab) == :unavailable
+  sitting.expect_at(26s, () => bound_for(tab) == "Good Dog Atoll")
+  expect hurry(tab) == :off and tab.is_focused("Hurry")
+
+  // An answer takes at least five seconds of readings.
+  expect not becomes_true(5s, () => status(tab).contains("points"))
+  tab.press("enter")
+  expect hurry(tab) == :on
+}
+
 test "case 2: two seconds of Hurry save six, even if H is held down" {
   set_time_limit(120s)
   sitting = sit_down()
@@ -43,6 +81,159 @@ test "case 2: two seconds of Hurry save six, even if H is held down" {
   sitting.expect_at(6s, () => billed(tab) == "One Calm Arm")
   sitting.expect_at(23s, () => is_ashore(tab))
   expect landfall_lines(tab)[1] == "A polite wave. No pennant was won."
+}
+
+// Left alone, the canoe has 12 seconds of its crossing to go by then.
+fn hurry_at_17() -> Sitting {
+  sitting = sit_down()
+  sitting.until(17s)
+  sitting.tab.press("h")
+  sitting.until(18s)
+  expect hurry(sitting.tab) == :on
+  sitting
+}
+
+test "case 3: a tap turns Hurry off, and still wins the pennant" {
+  set_time_limit(120s)
+  sitting = hurry_at_17()
+  tab = sitting.tab
+  tap_the_water(tab)
+  expect hurry(tab) == :off
+  sitting.expect_at(19s, () => billed(tab) == "The Juggling Nuts")
+  sitting.until(24s)
+  expect standing(tab) == "Booking met"
+  sitting.expect_at(26s, () => is_ashore(tab))
+  expect landfall_lines(tab)[1] == "Loud cheers! The pennant is won."
+}
+
+fn expect_to_end_hurry(tab: BrowserTab, mischief: fn()) {
+  tab.press("h")
+  expect hurry(tab) == :on
+  mischief()
+  expect hurry(tab) == :off
+}
+
+test "case 3: every other kind of mischief turns Hurry off too, and takes effect" {
+  set_time_limit(120s)
+  tab = open_show()
+  for index, label in ["Chop", "Roll", "Whirl", "Knock"] {
+    for is_by_key in [true, false] {
+      expect_to_end_hurry(tab, () => if is_by_key {
+        tab.press("{index + 1}")
+      } else {
+        tab.click(label)
+      })
+
+      expect tab.texts(css(".working b")) == [label]
+      tab.press("escape")
+    }
+  }
+
+  for (key, place) in [
+    ("down", "south-west"), ("right", "south-east"), ("up", "north-east"), ("left", "north-west"),
+  ] {
+    expect_to_end_hurry(tab, () => tab.press(key))
+    for _ in 0..40 { tab.press(key) }
+    expect tab.name_of(sea()).ends_with("The island lies {place}.")
+  }
+}
+
+test "case 3: the mouse, Escape, a glove at work and a hand that was down all leave Hurry on" {
+  set_time_limit(120s)
+  tab = open_show()
+  tab.press("3")
+  tab.point_at(sea(), 180.0, 230.0)
+  expect_to_end_hurry(tab, () => tab.pointer_down())
+  tab.press("h")
+  tab.point_at(sea(), 180.0, 630.0)
+  tab.pointer_up()
+  wait(500ms)
+  expect tab.name_of(sea()).ends_with("The island lies south-west.")
+  expect hurry(tab) == :on and tab.count(css(".working")) == 1
+  tab.point_at(sea(), 900.0, 600.0)
+  tab.right_click(sea())
+  tab.press("escape")
+  wait(250ms)
+  expect hurry(tab) == :on and tab.count(css(".working")) == 0
+}
+
+test "case 4: Pause and the Programme stop a hurried show, which then goes on hurrying" {
+  set_time_limit(120s)
+  (stop, start) = each(("Pause", "Play"), ("Programme, 0 of 13 acts", "Close"))
+  sitting = hurry_at_17()
+  tab = sitting.tab
+  stopped = waves(tab)
+  tab.click(stop)
+  if start == "Close" { tab.press("h") }
+  sitting.until(28s)
+  expect waves(tab) == stopped
+  tab.click(start)
+  expect hurry(tab) == :on
+  sitting.expect_at(30s, () => is_ashore(tab))
+}
+
+fn waves(tab: BrowserTab) -> List<Text> {
+  List.filled_by(40, step => ink_at(tab, 1200.0, 160.0 + 3.0 * F64(step)))
+}
+
+test "case 4: Hurry starts a paused show, but not at the beach" {
+  set_time_limit(120s)
+  sitting = sit_down()
+  tab = sitting.tab
+  sitting.until(17s)
+  tab.click("Pause")
+  sitting.until(27s)
+  tab.click("Hurry")
+  expect hurry(tab) == :on and tab.is_visible("Pause")
+  sitting.expect_at(30s, () => is_ashore(tab))
+  tab.click("Pause")
+  tab.press("h")
+  tab.press_in("Hurry", "enter")
+  expect hurry(tab) == :unavailable and tab.is_visible("Play")
+}
+
+test "the press that turns Hurry off starts a paused show too" {
+  tab = open_show()
+  tab.press("h")
+  tab.click("Pause")
+  tab.press("h")
+  expect hurry(tab) == :off and tab.is_visible("Pause")
+}
+
+test "H does nothing in either dialog, nor if it's still held when they close" {
+  tab = open_show()
+  tab.click(css(".programme-button"))
+  tab.click("Start afresh")
+  tab.key_down("h")
+  tab.click("Keep them")
+  tab.click("Close")
+  tab.key_repeat("h")
+  tab.key_up("h")
+  expect hurry(tab) == :off
+}
+
+test "case 5: Hurry belongs to its own tab, and isn't saved" {
+  set_time_limit(120s)
+  (one, other) = (open_show(), open_show())
+  wait(500ms)
+  one.press("h")
+  wait(1s)
+  expect hurry(one) == :on and hurry(other) == :off
+  expect certainty(one) != "0" and certainty(other) == "0"
+  expect one.stored_keys(:local).is_empty() and one.stored_keys(:session).is_empty()
+  other.close()
+  sitting = Sitting { tab: one, opened: Clock.now() }
+  reload(one)
+  expect hurry(one) == :off
+  sitting.expect_at(29s, () => is_ashore(one))
+}
+
+test "case 6: a finger can press Hurry on a phone, either way up, and on a desktop" {
+  tab = open_show()
+  for (width, height) in [(320, 568), (568, 320), (800, 390), (1280, 800)] {
+    tab.resize(width, height)
+    expect_to_end_hurry(tab, () => tab.tap("Hurry"))
+  }
 }
 
 test "a hurried landfall gets its six seconds at the beach, wherever in a frame it falls" {

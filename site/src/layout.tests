@@ -10,10 +10,10 @@ with test_tabs
 
 // Phones both ways up, desktops, and each side of every width at which the styles change.
 const screens: List<(Int, Int)> = [
-  (320, 480), (320, 568), (340, 600), (360, 560), (390, 664), (390, 844), (525, 480), (526, 320),
-  (568, 320), (620, 400), (621, 320), (667, 331), (740, 360), (741, 500), (800, 390), (844, 390),
-  (960, 520), (1000, 600), (1100, 700), (1101, 700), (1240, 700), (1241, 700), (1280, 800),
-  (1920, 1080),
+  (320, 480), (320, 568), (340, 600), (360, 560), (390, 664), (390, 844), (479, 600), (480, 600),
+  (525, 480), (526, 320), (568, 320), (620, 400), (621, 320), (667, 331), (740, 360), (741, 500),
+  (800, 390), (844, 390), (960, 520), (1000, 600), (1100, 700), (1101, 700), (1240, 700),
+  (1241, 700), (1279, 700), (1280, 800), (1920, 1080),
 ]
 
 // No time passes here.
@@ -90,16 +90,19 @@ test "each booking can be read whole, open, met or spoiled, and the picture keep
   expect picture_heights(tab) == heights
 }
 
-fn expect_six_whole_buttons_in_company(tab: BrowserTab, width: Int, height: Int) {
+fn expect_seven_whole_buttons_in_company(tab: BrowserTab, width: Int, height: Int) {
   tab.resize(width, height)
   buttons = tab.bounding_boxes(css("footer button"))
-  expect buttons.size == 6 and not tab.overflows_horizontally(css("html, footer, footer button"))
+  expect buttons.size == 7 and not tab.overflows_horizontally(css("html, footer, footer button"))
   for button in buttons {
     expect 0.0 <= button.x and button.x + button.width <= F64(width) and button.width >= 24.0
     expect 0.0 <= button.y and button.y + button.height <= F64(height)
     expect buttons.count(other => other.y == button.y) > 1
     expect buttons.count(other => other.overlaps(button)) == 1
   }
+
+  hurry = tab.bounding_box("Hurry")
+  expect hurry.width >= 44.0 and hurry.height >= 44.0
 
   // Each label and picture is inside its button's border.
   for part in tab.bounding_boxes(css("footer button > *")) {
@@ -110,9 +113,43 @@ fn expect_six_whole_buttons_in_company(tab: BrowserTab, width: Int, height: Int)
 test "from 320 pixels wide, no button is alone on a row or cut off" {
   set_time_limit(240s)
   tab = open_show_at(390, 568)
-  for (width, height) in screens { expect_six_whole_buttons_in_company(tab, width, height) }
-  for width in 320..480 by 2 { expect_six_whole_buttons_in_company(tab, width, 568) }
-  for width in 480..1280 by 20 { expect_six_whole_buttons_in_company(tab, width, 568) }
+  for (width, height) in screens { expect_seven_whole_buttons_in_company(tab, width, height) }
+  for width in 320..480 by 2 { expect_seven_whole_buttons_in_company(tab, width, 568) }
+  for width in 480..1280 by 20 { expect_seven_whole_buttons_in_company(tab, width, 568) }
+}
+
+// How much of the window's height the picture went without, before there was a Hurry button.
+table height_outside_picture(width: Int) -> F64 {
+  0..=525    => 169.0
+  526..=620  => 136.0
+  621..=1100 => 104.0
+  else       => 92.0
+}
+
+fn expect_hurry_to_be_in_nobodys_way(tab: BrowserTab) {
+  on_every_screen(tab, () => {
+    (page, hurry) = (tab.bounding_box(css("main")), tab.bounding_box("Hurry"))
+    (width, height) = (page.width.to_int_clamped(), page.height.to_int_clamped())
+    expect tab.bounding_box(sea()).height == page.height - height_outside_picture(width)
+    expect hurry.y == tab.bounding_box("Chop").y
+    expect not tab.bounding_boxes(css(".stage, .booking, .navigator")).any(it => it.overlaps(hurry))
+    expect_seven_whole_buttons_in_company(tab, width, height)
+    expect_a_legible_booking(tab)
+  })
+
+  _ = picture_heights(tab)
+}
+
+test "off, on or unavailable, Hurry covers nothing and takes no height from the picture" {
+  set_time_limit(240s)
+  tab = open_show_at(390, 568)
+  expect_hurry_to_be_in_nobodys_way(tab)
+  tab.press("h")
+  expect tab.attribute("Hurry", "aria-pressed") == "true"
+  expect_hurry_to_be_in_nobodys_way(tab)
+  wait_to_land(tab)
+  expect tab.is_disabled("Hurry")
+  expect_hurry_to_be_in_nobodys_way(tab)
 }
 
 fn expect_a_legible_bill_in_the_sky(tab: BrowserTab) {
