@@ -16,6 +16,7 @@ import ./show
 claim never uses Hands.play_tick except [show.run]
 claim never uses Tour.follow except [show.run]
 claim never uses Voyage.advance except [Hands.play_tick]
+claim never uses show.play_tick except [show.play_beat]
 
 // Only the show can find an act or win a pennant, and only the player's yes can forget one.
 claim never uses found.add except [show.run]

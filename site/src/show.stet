@@ -41,10 +41,14 @@ var painted_pennants = List<Island>()
 var pointer: Vector? = none
 
 pub live bill = playbill.for_voyage(@voyage, @tour, @has_played)
-pub live can_hurry = @voyage.leg is :at_sea(_)
 pub live is_over_island = @pointer is some(point) and @voyage.can_lift_island_at(point)
 
+// The tour has a verdict just while the canoe is at the beach.
+pub live can_hurry = @tour.verdict is none
+
 pub fn press(event: PointerEvent) {
+  claim if Hands.press called { not @is_hurrying }
+
   // On a Mac, Ctrl and a click opens a menu, and the button is never heard to lift.
   if event.button != 0 or event.ctrl { return }
   join_in()
@@ -69,6 +73,8 @@ pub fn cancel(event: PointerEvent) {
 }
 
 pub fn demonstrate(rhythm: Rhythm) {
+  claim not @is_hurrying
+
   join_in()
   @hands.demonstrate(rhythm, @voyage)
 }
@@ -80,6 +86,8 @@ pub fn call_off_gloves() {
 }
 
 pub fn push_island(step: Vector) {
+  claim not @is_hurrying
+
   join_in()
   @voyage.push_island(step)
 }
@@ -88,6 +96,12 @@ pub fn toggle_pause() { @is_paused = not @is_paused }
 pub fn set_reading(is_open: Bool) { @is_reading = is_open }
 
 pub fn toggle_hurry() {
+  claim if @tour.verdict is none {
+    @is_hurrying != old @is_hurrying and not @is_paused
+  } else {
+    @is_hurrying == old @is_hurrying and @is_paused == old @is_paused
+  }
+
   if not @can_hurry { return }
   @is_hurrying = not @is_hurrying
   @is_paused = false
@@ -130,10 +144,21 @@ pub fn run(canvas: HTMLCanvasElement) {
 // A beat is a sixtieth of a second by the player's clock. A landfall cuts a hurried one short, so
 // the beach gets its whole time, however many beats the frame has left.
 fn play_beat() {
-  for _ in 0..hurried_ticks_per_beat {
+  claim if not old @is_hurrying { play_tick.calls.size == 1 }
+  claim if old @is_hurrying and @tour.verdict is none { play_tick.calls.size == 4 }
+
+  // The beach ends Hurry, and never gets a second tick out of a beat.
+  claim if @tour.verdict is not none { not @is_hurrying }
+  claim before play_tick() { @tour.verdict is none or play_tick never called }
+
+  ticks = if @is_hurrying { hurried_ticks_per_beat } else { 1 }
+  for played in 0..ticks {
+    invariant play_tick.calls.size == played and (played == 0 or @tour.verdict is none)
     play_tick()
-    if not @can_hurry { @is_hurrying = false }
-    if not @is_hurrying { return }
+    if not @can_hurry {
+      @is_hurrying = false
+      return
+    }
   }
 }
 
