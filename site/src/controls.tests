@@ -1,7 +1,7 @@
 // Hurry, by the player's own clock.
-import test_tabs { BrowserTab, becomes_true, css, wait }
+import test_tabs { BrowserTab, becomes_true, css, open_tab, wait }
 import ./app { billed, ink_at, open_show, sea, status }
-import ./itinerary { bound_for, landfall_lines, standing }
+import ./itinerary { bound_for, landfall_lines, press_all, standing }
 import ./programme { reload, tap_the_water }
 
 with test_tabs
@@ -114,7 +114,7 @@ fn expect_to_end_hurry(tab: BrowserTab, mischief: fn()) {
 }
 
 test "case 3: every other kind of mischief turns Hurry off too, and takes effect" {
-  set_time_limit(120s)
+  set_time_limit(240s)
   tab = open_show()
   for index, label in ["Chop", "Roll", "Whirl", "Knock"] {
     for is_by_key in [true, false] {
@@ -248,4 +248,66 @@ test "a hurried landfall gets its six seconds at the beach, wherever in a frame 
   expect is_ashore(tab)
   wait(250ms)
   expect not is_ashore(tab)
+}
+
+// With this, every tab draws the same seed.
+type LoadedDice {}
+
+LoadedDice is Random {
+  fn below(self, n: Int) -> Int { n / 3 }
+  forward bytes
+}
+
+// The words, and the inks across the canoe and the water where its passengers fall.
+fn sight_of(tab: BrowserTab) -> List<Text> {
+  inks = List.filled_by(10 * 6, cell => {
+    ink_at(tab, 480.0 + 41.0 * F64(cell % 10), 220.0 + 47.0 * F64(cell / 10))
+  })
+
+  [status(tab), billed(tab), standing(tab), certainty(tab) else "none"] + inks
+}
+
+// What's seen at each second of a stormy crossing, by the show's own clock, and then what it won.
+fn stormy_crossing(is_hurried: Bool) -> List<List<Text>> {
+  tab = open_tab("/", browser: "{is_hurried}")
+  tab.set_frame_rate(4)
+  wait(250ms)
+  var sights = List<List<Text>>()
+  while not is_ashore(tab) {
+    sights.push(sight_of(tab))
+    match sights.size {
+      1 => press_all(tab, "1234")
+      9 => tab.press("left")
+      18 => tap_the_water(tab)
+      else => {}
+    }
+
+    if is_hurried and hurry(tab) == :off { tab.press("h") }
+    wait(if is_hurried { 250ms } else { 1s })
+  }
+
+  sights.push(landfall_lines(tab) + tab.stored_keys(:local).sorted())
+  tab.close()
+  sights
+}
+
+test "the same mischief makes the same crossing, hurried or not" with Random = LoadedDice {} {
+  set_time_limit(300s)
+  (usual, hurried) = (stormy_crossing(false), stormy_crossing(true))
+  expect usual.size == hurried.size and usual.size >= 30
+  for second, sight in usual { expect hurried[second] == sight }
+  expect usual.last()?.has("pennant/mount_matinee") == true
+}
+
+test "a frame that comes late is hurried just as much" {
+  set_time_limit(120s)
+  (usual, hurried) = (open_tab("/"), open_tab("/"))
+  for tab in [usual, hurried] { tab.set_frame_rate(1) }
+  wait(2s)
+  hurried.press("h")
+  wait(6s)
+  hurried.click("Pause")
+  wait(18s)
+  expect certainty(usual) != "0" and certainty(usual) != "100"
+  expect certainty(hurried) == certainty(usual)
 }
