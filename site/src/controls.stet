@@ -26,6 +26,7 @@ live commands = Gesture.all.map(gesture => Command {
   + [
     Command { id: Order.call_off_gloves, label: "Call off the gloves", keys: "escape" },
     Command { id: Order.hurry, label: "Hurry", keys: "h" },
+    Command { id: Order.hurry, label: "Hurry", keys: "shift+h" },
     island_command("west", "left", xy(-1.0, 0.0)),
     island_command("east", "right", xy(1.0, 0.0)),
     island_command("north", "up", xy(0.0, -1.0)),

@@ -200,6 +200,12 @@ test "the press that turns Hurry off starts a paused show too" {
   expect hurry(tab) == :off and tab.is_visible("Pause")
 }
 
+test "H works as the capital that the Programme prints, but Ctrl+H is left to the browser" {
+  tab = open_show()
+  tab.press("ctrl+h")
+  expect_to_end_hurry(tab, () => tab.press("shift+h"))
+}
+
 test "H does nothing in either dialog, nor if it's still held when they close" {
   tab = open_show()
   tab.click(css(".programme-button"))
