@@ -57,7 +57,7 @@ The finer points:
 
 **It stays on until you press it again, make new mischief, or land.** New mischief is a press in the picture, a gesture's button or key, or an arrow key, and takes effect as usual. The six seconds at the beach are never hurried, and the next crossing begins at the usual pace. Pause and the Programme still stop the show, and it goes on hurrying afterwards. Hurry belongs to its own tab, and isn't saved.
 
-**It changes how soon things happen, and never what happens.** The other times on this page are by the show's own clock, so a hurried bill or performance is over four times as soon by yours.
+**It changes how soon things happen, and never what happens.** The times in the other sections are by the show's own clock, so a hurried bill or performance is over four times as soon by yours.
 
 The finer points:
 - Any press of Hurry at sea starts a paused show, even the one that turns it off. At the beach, a paused show stays paused.
@@ -128,6 +128,11 @@ The proofs are about the simulation, a tick at a time, with 60 ticks to a second
 **The tour never touches the voyage.** The compiler checks that the tour's rules can only read it.
 - Tested: the picture is the same size whatever the island and its booking, and two tabs on different islands, with the same tap, have the same navigator and sail all the way to the beach.
 
+**Hurry changes how soon things happen, and never what happens.** The frame loop plays a beat for each sixtieth of a second by your clock. The compiler checks that only a beat plays a tick, and the rules of a tick are told nothing of Hurry.
+- Proved: with Hurry off, a beat is one tick. With it on, a beat that ends at sea is four. A beat stops at the first tick that ends at the beach, and Hurry is then off.
+- Proved: at sea, a press of Hurry turns it on or off and starts a paused show, and at the beach it does neither. Putting a hand in the picture, calling a glove or pushing the island turns it off.
+- Tested: that the beats keep time, even when frames come late, that nothing else turns Hurry on or off, and the button, the key, the dialogs, a reload and a second tab. One stormy crossing is played both ways from the same seed. At each second it has the same words, and the same inks at 60 points on and around the canoe, and it finds the same acts and wins the same pennant.
+
 **Escape calls off every glove.**
 - Proved: calling them off leaves none, and leaves the player's own hands as they were.
 - Tested: the key, in and out of a dialog, and that the swells run on.
@@ -136,7 +141,7 @@ The proofs are about the simulation, a tick at a time, with 60 ticks to a second
 - Proved: only the frame loop adds an act or a pennant, and that marks no other and unmarks none. Nothing else writes to the browser's storage but "Start afresh", which only removes, and only after a yes.
 - Tested: that the acts added are those that happened, that what's added is saved, and all the rest: a reload, two tabs at once, a tab that was asleep, nonsense in the list and a full storage.
 
-**The words leave the picture alone.** This is only tested, with one font. On 24 sizes of screen from 320 pixels up, the bills fit in the sky, including each island's Landfall! and each verdict. Each booking is whole, whether open, spoiled or met, in a strip under the picture, and neither it nor the navigator's line ever changes the picture's size. On those and 120 more widths, no button is alone on a row or cut off. On a phone either way up, the invitation covers only open water, and moves to the sky after the first landfall.
+**The words leave the picture alone.** This is only tested, with one font. On 27 sizes of screen from 320 pixels up, the bills fit in the sky, including each island's Landfall! and each verdict. Each booking is whole, whether open, spoiled or met, in a strip under the picture, and neither it nor the navigator's line ever changes the picture's size. On those and 120 more widths, no button is alone on a row or cut off, and Hurry is at least 44 pixels each way. On the 27, whether it's on, off or unavailable, Hurry shares the other buttons' row, covers nothing, and takes no height from the picture. On a phone either way up, the invitation covers only open water, and moves to the sky after the first landfall.
 
 **No sailor covers the navigator's face, or the shoulder that the arm rises from.** This is only tested: by the sailors' outlines, on every degree of course and however the canoe leans, and by pixels on the first crossing. The animals, the sail and the arm itself can still come in front. The pennants' outlines are tested in the same way, and keep clear of the navigator's head and body.
 
@@ -150,6 +155,6 @@ Of the rest of the drawing, it's only proved that the arm and the course are dra
 
 - site/src/rules/ is the simulation, with no vars or views. Start at voyage.stet. tour.stet watches the voyage, and booking.stet judges a crossing. mischief.tests and tour.tests play whole games.
 - site/src/art/ draws it on a 2D canvas, and has the page's own alphabet. Start at scene.stet.
-- site/src/show.stet has the state and the frame loop, playbill.stet has the billing, found.stet keeps the acts and the pennants, and the other files there are views.
+- site/src/show.stet has the state, the frame loop and Hurry, playbill.stet has the billing, found.stet keeps the acts and the pennants, and the other files there are views.
 
 The page uses Stet's look, icons, dialog and shortcuts. It leaves out widgets/toasts, since the banner is one placard that keeps the simulation's time and pauses with it, and the booking is always on show. It leaves out extra/gestures, which pans and zooms where this needs a stroke's rhythm, and extra/data_table, since the Programme is a set of pictures with nothing to sort. It saves a key for each act and each pennant, and leaves out `storage.slot`, where two tabs can lose each other's change, `storage.records`, which asks "Leave site?" while the storage is full, and `storage.watch`, which didn't catch up in the test of a sleeping tab.
