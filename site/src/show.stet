@@ -154,6 +154,7 @@ fn play_beat() {
   ticks = if @is_hurrying { hurried_ticks_per_beat } else { 1 }
   for played in 0..ticks {
     invariant play_tick.calls.size == played and (played == 0 or @tour.verdict is none)
+
     play_tick()
     if not @can_hurry {
       @is_hurrying = false
