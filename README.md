@@ -71,65 +71,71 @@ The island sends out faint rings. While one is lifting the hull, the high side i
 
 ## The rules, and how they're kept
 
-The proofs are about the simulation, a tick at a time, with 60 ticks to a second. What a tick may do is set out in site/src/rules/laws.stet. The compiler checks that only the frame loop plays a tick, and only by way of the hands. That the page keeps time, passes on each touch, key and resize, and doesn't swap the voyage for another, is only tested. Some counters and indexes are checked at run time, as is that the arm's lift stays between 0 and 1.
+The show moves in ticks, 60 to a second, and most of the proofs are about what one tick may do. That's set out in site/src/rules/laws.stet. The compiler checks that ticks are played only by the frame loop, which moves and paints the show, and that each takes in the hands and gloves.
+
+One gap is shared by all the rules below: **how the page drives the simulation is mostly just tested.** That covers keeping time, playing no extra tick, passing on each touch, key and resize, adding no mischief of its own, and never swapping the voyage or the tour for another. It also covers telling the tour of every tick, and of which pennants are held.
+
+Some counters and indexes are checked at run time, as is that the arm is never lower than at rest or higher than fully raised.
 
 **The navigator works only from the motion of the hull.**
 - Proved, at each tick:
-  - The hull's motion follows from its earlier motion and the water's where it floats. The water's follows from the height of the surface alone. The island starts a ring every 72 ticks, and each runs for 12 seconds wherever the island then goes.
+  - The hull is moved only by its own earlier motion and by the water under it, and only the height of that water counts. The island starts a ring of its echo every 72 ticks, and each runs for 12 seconds wherever the island then goes.
   - What the navigator believes follows from the earlier belief and the hull's motion alone. It starts blank, and is wiped only on leaving an island, six seconds after the landfall.
   - The arm lies along the navigator's answer and rises, or sinks without turning when there's none.
-  - At sea, the canoe turns by that answer alone, and moves only the way that it's heading, as far as the chart allows. The island can stop it, by being in the way or by being reached.
+  - At sea, the canoe turns by that answer alone, and moves only the way that it's heading, as far as the edge of the sea allows. The island can stop it, by being in the way or by being reached.
   - So if the hull moves the same, the belief, the arm and the heading are the same, wherever the island is and whether or not it's held.
 - Tested: the formulas in those steps, for the waves, the hull, the feeling and the helm, and that the navigator learns of a move only when the new echo arrives.
 
 **Mischief reaches those on board only through the water.**
-- Proved: no stir, touch, move of the island or change of size alters the navigator, the arm, the passengers, the bills, the echo or the time. A change of size moves the canoe only to keep it on the chart, and the others don't touch it. Whatever the hands are doing, the other rules of a tick still hold.
+- Proved: no stir, touch, move of the island or change of size alters the navigator, the arm, the passengers, the bills, the echo or the time. A change of size moves the canoe only to keep it in view, and the others don't move it at all. Whatever the hands are doing, the other rules of a tick still hold.
 
 **Mischief delays the answer.**
-- Proved: a feeling that isn't taken for the echo never brings an answer, changes its bearing or makes the navigator surer. A first answer takes at least 300 readings.
+- Proved: a motion that the navigator doesn't take for the echo never brings an answer, changes its bearing or makes the navigator surer. A first answer takes at least 300 readings of the echo, at one a tick at most.
 - Tested: each of the four rhythms is told apart from the echo, and holds the answer off while it's kept up. In generated runs, on any shape of screen and over several crossings, stirring never turns the answer six degrees from the island.
 
 **A settled sea always yields the right answer.**
-- Proved: a tick with no hand or glove in the sea doesn't stir it, and six seconds after the last stir, no swell is left. Whatever the navigator believed, 360 readings of one bearing, with no confusion between them, make that bearing the answer.
+- Proved: a tick with no hand or glove in the sea doesn't stir it, and six seconds after the last stir, no swell is left. Whatever the navigator believed, 360 readings of one bearing, with no other motion felt between them, make that bearing the answer.
 - Tested: that the hull in a settled sea gives the island's true bearing. Generated games mix three fingers, the gloves, a held island, the arrow keys and changes of size, on any shape of screen. From 21 seconds after the mischief ends, or after a later crossing begins, the arm is up and within a degree of the island at every tick, and the game is followed through three landfalls. All of that depends on floating-point trigonometry, and isn't proved.
 
 **A landfall has to be earned.** It counts only when the bows are at the beach, the arm has finished rising and points within six degrees of where the island now lies, and nobody is holding the island. Until then there are no fireworks, no bill and no count, and the island can still be moved. A canoe that reaches a held island waits off the beach, and may land as soon as it's let go or the touch is interrupted.
-- Proved: nothing declares or counts a landfall unless the bows and the arm are like that, and the arm shows the navigator's own answer, however the island got where it is. A tick that ends like that with the island free does land, and counts once. The fireworks and the landfall's bill never come at sea.
-- Proved: while a hand has the island, no tick makes a landfall or takes it from the hand, and no tick at sea moves it. No other pointer can take it or move it, and a lift or an interruption lets it go.
+- Proved: however the island got where it is, there's no landfall unless the bows are at the beach and the raised arm shows the navigator's own answer, within six degrees of the island. When all that holds and the island is free, the canoe does land, and it counts once. The fireworks and the landfall's bill never come at sea.
+- Proved: while a hand has the island, no tick makes a landfall or takes it from the hand, and no tick at sea moves it. No other finger or mouse can take it or move it, and a lift or an interruption lets it go.
 - Tested: that the angles and the distance in those proofs are measured rightly, that the island ends up under the hand, and that a settled sea does bring a landfall, wherever the island is left.
 
-**The arrow keys take the island round or past the canoe,** until there's no room for it any further that way. This is only tested, for all four keys on any shape of screen, as is that the island stays on the chart and keeps clear of the canoe.
+**The arrow keys take the island round or past the canoe,** until there's no room for it any further that way. This is only tested, for all four keys on any shape of screen, as is that the island stays in view and keeps clear of the canoe.
 
 **Everyone who goes overboard is seen in the water, and gets back on.**
 - Proved: nothing loses a passenger or changes its kind, and one that's overboard is back at its berth within five seconds of play, whatever the sea, the hands or the window do.
 - Tested: the berths are on the deck, and all 21 are standing there again after a storm. On any screen and course, a swimmer is drawn inside the frame and below the horizon, though the canoe or the island may be in front of it. The crew have no way to fall.
 
 **Each kind has its own rhythm.**
-- Proved: no two kinds share one. A passenger is roused just when its own is strong enough where it stands, and swells of the others can't do that. Until it's roused, one that's calm on deck doesn't leave it, for the air, another's back or the sea.
+- Proved: no two kinds share one. A passenger is roused just when its own rhythm is strong enough where it stands, and never when only the others are running. Until it's roused, one that's calm on deck doesn't leave it, for the air, another's back or the sea.
 - Proved: a stir adds its swell and takes none away. It can be ignored only if 24 of that same rhythm are already running.
 - Proved: nobody ever carries more than four riders.
 - Tested: each gesture raises its own swell, in any direction and on screens up to 1890 pixels wide. Each swell does throw its kind and sets no other sliding, and it takes two rhythms to make a stack, which can reach four riders. The gloves stay in the picture when its size changes.
 
 **Each accident is billed.** An accident that comes again within three seconds is part of the same act, as is one whose act is still waiting for the banner. Any other gets a turn of its own, even if its last bill is still up. When many happen at once they take turns, so the banner can run behind.
-- Proved: each tick queues every new accident that's spotted, queues nothing else, and moves the queue on. An act reaches the banner within 101 ticks for each one in the queue, or 303 if the navigator's bills go ahead of it, and stays for at least 100, during which no other bill takes its place. A passenger in the water is always spotted. A hen, dog or coconut is spotted riding just when one is, and a tower just when three hens are in one stack.
-- Tested: spotting the other accidents, that all 13 can be brought about, and what the banner and the Programme say.
+- Proved: every new accident that's spotted joins the queue for the banner, and nothing else does. It waits at most 101 ticks for each act in the queue, or 303 for each if the navigator's bills go ahead of it. Then it has the banner to itself for at least 100.
+- Proved: a passenger who counts as in the water is always spotted. A hen, dog or coconut is spotted riding just when one is, and a tower just when at least three hens are in one stack.
+- Tested: when a passenger counts as in the water, spotting the other accidents, that all 13 can be brought about, and what the banner and the Programme say.
 
 **The navigator gets top billing, and only while it's true.** One Calm Arm is due whenever the arm finishes rising at sea, and Landfall! whenever a landfall is declared. Each goes ahead of every waiting act, once the act on the banner has had its 100 ticks. It stays for at least 100, and then gives way to any waiting act, and doesn't come back. With none waiting, One Calm Arm stays until five seconds after the arm began to rise, and Landfall! until the canoe leaves. One Calm Arm is dropped, shown or not, if the arm starts to sink or a landfall comes.
-- Proved: each tick keeps those rules, but for how long a bill outstays its 100 ticks, and the acts keep their order. Either bill, if it stays true, is up within 101 ticks and stays for 100, so every landfall is billed within two seconds. One Calm Arm is only up while the arm is raised at sea, and Landfall! while the canoe is at the beach.
+- Proved: all of that, except how long a bill stays on when no act is waiting. The acts keep their order. Either bill, if it stays true, is up within 101 ticks and stays for 100, so every landfall is billed within two seconds. One Calm Arm is only up while the arm is raised at sea, and Landfall! while the canoe is at the beach.
 - Tested: how long each stays on when no act is waiting. In generated games, the banner agrees with a plain model at every tick. The page shows each bill ahead of a storm's acts.
 
 **A pennant is won only by landing at its island with the booking met on that crossing, and every such landfall earns it.**
 - Proved, at each tick:
   - A booking is met just as the tour's table and its rules for performances say, going by the acts that are spotted, and then stays met. It stands spoiled just when it isn't met and the performance has an act that the island forbids. Nothing changes at the beach, and each crossing starts clean.
-  - The tour hands over a pennant just when the canoe lands with the booking met, and it's that of the island it was bound for. The frame loop asks to keep each of those, and nothing asks to keep any other.
-  - The islands come in the order given above, and the pennants held change neither the island under way nor its booking. The verdict is the finale just when the booking is met and its pennant is the only one missing, and the finale is drawn for no other verdict.
-- Tested: spotting the acts, as above, that the page starts the tour from the saved pennants and never swaps it for another, and what the words and the Programme say. In generated games, with pennants coming and going, the tour agrees with a plain model. The ticket's recipes are each tried on up to 100 voyages. Plunge Point's works in about 94 of 100, since now and then no hen or no coconut falls in.
+  - A pennant is earned just when the canoe lands with the booking met, and it's that of the island it was bound for. The page tries to save each pennant that's earned, and no other.
+  - The next island is the next in the list without a pennant, and none is skipped once all six are won. The pennants held change neither the island under way nor its booking.
+  - The verdict is the finale just when the booking is met and its pennant is the only one missing, and the finale is drawn for no other verdict.
+- Tested: spotting the acts, as above, that the list is in the table's order, that the page starts the tour from the saved pennants, and what the words and the Programme say. In generated games, with pennants coming and going, the tour agrees with a plain model. A recipe for each booking, given in site/src/rules/tour.tests, is tried on up to 100 voyages. Plunge Point's works in about 94 of 100, since now and then no hen or no coconut falls in.
 
-**The tour never touches the voyage.** The compiler checks that the tour's rules can only read it.
+**The tour never touches the voyage.** The compiler checks that the tour's rules can only read it. That the rest of the page treats every island alike is only tested.
 - Tested: the picture is the same size whatever the island and its booking, and two tabs on different islands, with the same tap, have the same navigator and sail all the way to the beach.
 
-**Hurry changes how soon things happen, and never what happens.** The frame loop plays a beat for each sixtieth of a second by your clock. The compiler checks that only a beat plays a tick, and the rules of a tick are told nothing of Hurry.
-- Proved: with Hurry off, a beat is one tick. With it on, a beat that ends at sea is four. A beat stops at the first tick that ends at the beach, and Hurry is then off.
+**Hurry changes how soon things happen, and never what happens.** That it never changes what happens is only tested, and a hand that's already down is an exception: slowed four times, its circles or its scribble can raise a roll. A beat, here, is a sixtieth of a second by your clock.
+- Proved: a beat plays one tick with Hurry off, and four with it on at sea. A landfall cuts the beat short, and turns Hurry off.
 - Proved: at sea, a press of Hurry turns it on or off and starts a paused show, and at the beach it does neither. Putting a hand in the picture, calling a glove or pushing the island turns it off.
 - Tested: that the beats keep time, even when frames come late, that nothing else turns Hurry on or off, and the button, the key, the dialogs, a reload and a second tab. One stormy crossing is played both ways from the same seed. At each second it has the same words, and the same inks at 60 points on and around the canoe, and it finds the same acts and wins the same pennant.
 
@@ -138,15 +144,15 @@ The proofs are about the simulation, a tick at a time, with 60 ticks to a second
 - Tested: the key, in and out of a dialog, and that the swells run on.
 
 **A found act or a won pennant stays until you start afresh, and the Programme lists no other.** The browser keeps the list, and open tabs share it. The voyage and the count of islands start anew at each reload, and a remembered act is billed only when it happens again. "Start afresh" asks first, and then empties the list, leaving the voyage and the banner alone. What's saved and can't be read counts as not found. If nothing can be saved, this visit's acts and pennants still count. An act is found at any tick when it's happening, so one that's still going on after a fresh start counts again, and one whose bill is merely up or waiting doesn't. A browser that's killed outright may lose its last minute of saves.
-- Proved: only the frame loop adds an act or a pennant, and that marks no other and unmarks none. Nothing else writes to the browser's storage but "Start afresh", which only removes, and only after a yes.
-- Tested: that the acts added are those that happened, that what's added is saved, and all the rest: a reload, two tabs at once, a tab that was asleep, nonsense in the list and a full storage.
+- Proved, of the browser's storage: only the frame loop saves an act or a pennant, and saving one changes no other. Nothing else writes there but "Start afresh", which only removes, and only after a yes.
+- Tested: that the acts added are those that happened, that what's added is saved, that the Programme lists just those, even when they can't be saved, and all the rest: a reload, two tabs at once, a tab that was asleep, nonsense in the list and a full storage.
 
-**The words leave the picture alone.** This is only tested, with one font. On 27 sizes of screen from 320 pixels up, the bills fit in the sky, including each island's Landfall! and each verdict. Each booking is whole, whether open, spoiled or met, in a strip under the picture, and neither it nor the navigator's line ever changes the picture's size. On those and 120 more widths, no button is alone on a row or cut off, and Hurry is at least 44 pixels each way. On the 27, whether it's on, off or unavailable, Hurry shares the other buttons' row, covers nothing, and takes no height from the picture. On a phone either way up, the invitation covers only open water, and moves to the sky after the first landfall.
+**The words leave the picture alone.** This is only tested, with one font at the browser's usual size of type. With larger type the words can overlap, as REVIEWS.md shows. On 27 sizes of screen from 320 pixels up, the bills fit in the sky, including each island's Landfall! and each verdict. Each booking is whole, whether open, spoiled or met, in a strip under the picture, and neither it nor the navigator's line ever changes the picture's size. On those and 120 more widths, no button is alone on a row or cut off, and Hurry is at least 44 pixels each way. On the 27, whether it's on, off or unavailable, Hurry shares the other buttons' row, covers nothing, and takes no height from the picture. On a phone either way up, the invitation covers only open water, and moves to the sky after the first landfall.
 
 **No sailor covers the navigator's face, or the shoulder that the arm rises from.** This is only tested: by the sailors' outlines, on every degree of course and however the canoe leans, and by pixels on the first crossing. The animals, the sail and the arm itself can still come in front. The pennants' outlines are tested in the same way, and keep clear of the navigator's head and body.
 
 **Whenever the title is shown, all of it can be read.** The sail and the island pass behind it.
-- Proved: once the title is drawn, the scene calls none of the four functions in ink.stet that put ink down.
+- Proved: nothing is drawn after the title with the four basic strokes in ink.stet. That leaves out what's drawn straight on the canvas, as the water is.
 - Tested: a row of its pixels stays as it was while the canoe sails under it, on three shapes of screen.
 
 Of the rest of the drawing, it's only proved that the arm and the course are drawn from the voyage's own arm. Page tests read back six different islands, the audience waiting, waving and cheering, each pennant, the finale's garland, the course, the water's ink, the finger pointing at an island in each quarter, pigs in the water on both sides of the canoe and then on deck again, a hen and a dog in the water and then their inks at all ten of their berths, a coconut's pool off the bows, and an island that's carried during a pause. The rest was checked by eye.
