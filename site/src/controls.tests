@@ -317,3 +317,54 @@ test "a frame that comes late is hurried just as much" {
   expect certainty(usual) != "0" and certainty(usual) != "100"
   expect certainty(hurried) == certainty(usual)
 }
+
+// A bill, and when the player saw it come and go.
+data Reading { title: Text, start: Duration, end: Duration }
+
+// Looks at the banner ten times a second until the landfall. Hurry stays as it is until then.
+fn Sitting.read_bills(self) -> List<Reading> {
+  var readings = List<Reading>()
+  button = hurry(@tab)
+  @tab.set_frame_rate(10)
+  while not is_ashore(@tab) {
+    expect hurry(@tab) == button
+    (title, now) = (billed(@tab), Clock.now() - @opened)
+    if readings.last()?.title != title { readings.push(Reading { title, start: now, end: now }) }
+    readings[readings.size - 1].end = now + 100ms
+    wait(100ms)
+  }
+
+  readings.filter(it => it.title != "" and it.title != "Stir the Sea")
+}
+
+fn Sitting.is_about(self, time: Duration, leeway: Duration = 1s) -> Bool {
+  time - leeway <= Clock.now() - @opened <= time + leeway
+}
+
+test "a hurried One Calm Arm stays for two seconds, and the show then hurries again" {
+  set_time_limit(120s)
+  sitting = sit_down()
+  sitting.until(1s)
+  sitting.tab.press("h")
+  [arm] = sitting.read_bills() else panic("an undisturbed crossing has one bill")
+  expect arm.title == "One Calm Arm" and 3s <= arm.start <= 5s
+  expect 2s <= arm.end - arm.start <= 2300ms
+  expect sitting.is_about(9s)
+}
+
+fn bills_of_a_storm(keys: Str, landfall: Duration, leeway: Duration) -> List<Reading> {
+  sitting = sit_down()
+  sitting.until(1s)
+  press_all(sitting.tab, keys)
+  readings = sitting.read_bills()
+  expect sitting.is_about(landfall, leeway: leeway)
+  sitting.tab.close()
+  readings
+}
+
+test "a hurried storm has the same bills, and each can be read" with Random = LoadedDice {} {
+  set_time_limit(300s)
+  hurried = bills_of_a_storm("1234h", 26s, 3s)
+  expect hurried.size >= 10 and hurried.all(it => it.end - it.start >= 1600ms)
+  expect hurried.map(it => it.title) == bills_of_a_storm("1234", 38s, 1s).map(it => it.title)
+}
