@@ -147,6 +147,11 @@ fn play_beat() {
   claim if not old @is_hurrying { play_tick.calls.size == 1 }
   claim if old @is_hurrying and @tour.verdict is none { play_tick.calls.size == 4 }
 
+  // Each tick of a bill's reading time ends its beat, so 100 of them take the player 100 beats.
+  claim before Hands.play_tick(_, voyage) {
+    not voyage.billing.is_being_read() or Hands.play_tick never called
+  }
+
   // The beach ends Hurry, and never gets a second tick out of a beat.
   claim if @tour.verdict is not none { not @is_hurrying }
   claim before play_tick() { @tour.verdict is none or play_tick never called }

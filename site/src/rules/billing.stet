@@ -36,6 +36,11 @@ pub fn Billing.act_on_banner(self) -> Act? {
   if @is_triumph_up() { none } else { @queue.first() }
 }
 
+// A bill is up, and is still in the time that it's given for reading.
+pub fn Billing.is_being_read(self) -> Bool {
+  (@is_triumph_up() or @act_on_banner() is not none) and @ticks_on_banner <= shortest_turn
+}
+
 fn Billing.is_new(self, act: Act, now: Int) -> Bool {
   then = @last_seen.get(act) else return true
   now - then > encore_gap
@@ -210,7 +215,7 @@ fn Billing.advance(edit self, lingers: Bool = false) {
 }
 
 // An act that has a turn coming reaches the banner within 101 ticks for each one that's queued, and
-// stays there for 100. At worst, both triumphs go ahead of each, which makes it 303.
+// is read there for 100. At worst, both triumphs go ahead of each, which makes it 303.
 pub proof fn every_turn_comes(history: [Billing], act: Act) {
   require history.size > 0 and history.size > longest_wait(history, history[0].queue.size)
   require history[0].has_a_turn_coming(act)
@@ -235,8 +240,9 @@ spec fn longest_wait(history: [Billing], acts: Int) -> Int {
 }
 
 spec fn is_shown_from(history: [Billing], act: Act, start: Int) -> Bool {
-  0 <= start <= history.size - 100
-    and every tick in start..start + 100 { history[tick].act_on_banner() == act }
+  0 <= start <= history.size - 100 and every tick in start..start + 100 {
+    history[tick].act_on_banner() == act and history[tick].is_being_read()
+  }
 }
 
 // The tick at which the act that's now at this place in the queue reaches the banner.
@@ -280,6 +286,7 @@ proof fn stays_up(history: [Billing], start: Int, ticks: Int) {
   require every tick in 1..history.size { moves_on(history[tick - 1], history[tick]) }
   claim every tick in start..=start + ticks {
     history[tick].act_on_banner() == history[start].act_on_banner()
+      and history[tick].is_being_read()
   }
 
   claim history[start + ticks].ticks_on_banner <= ticks + 1
@@ -287,7 +294,7 @@ proof fn stays_up(history: [Billing], start: Int, ticks: Int) {
   if ticks > 0 { stays_up(history, start, ticks - 1) }
 }
 
-// A triumph that comes at tick 1, and stays true, is on the banner by tick 102 and stays for 100.
+// A triumph that comes at tick 1, and stays true, is on the banner by tick 102 and is read for 100.
 pub proof fn every_triumph_comes(history: [Billing], triumph: Triumph, lingers: [Bool]) {
   require history.size == 202 and lingers.size == 202
   require history[0].triumph != triumph and history[0].triumph != :landfall
@@ -306,8 +313,9 @@ spec fn goes_on_with(history: [Billing], triumph: Triumph, lingers: [Bool]) -> B
 }
 
 spec fn is_triumph_up_from(history: [Billing], start: Int, ticks: Int) -> Bool {
-  0 <= start <= history.size - ticks
-    and every tick in start..start + ticks { history[tick].is_triumph_up() }
+  0 <= start <= history.size - ticks and every tick in start..start + ticks {
+    history[tick].is_triumph_up() and history[tick].is_being_read()
+  }
 }
 
 spec fn triumph_start(history: [Billing], triumph: Triumph, lingers: [Bool], now: Int) -> Int {
