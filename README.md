@@ -57,7 +57,9 @@ The finer points:
 
 **It stays on until you press it again, make new mischief, or land.** New mischief is a press in the picture, a gesture's button or key, or an arrow key, and takes effect as usual. The six seconds at the beach are never hurried, and the next crossing begins at the usual pace. Pause and the Programme still stop the show, and it goes on hurrying afterwards. Hurry belongs to its own tab, and isn't saved.
 
-**It changes how soon things happen, and never what happens.** The times in the other sections are by the show's own clock, so a hurried bill or performance is over four times as soon by yours.
+**It keeps the usual pace for the first 100 ticks of each act's bill, and of One Calm Arm,** and then hurries again by itself. Hurry stays on meanwhile, and shows as on. The invitation slows nothing.
+
+**It changes how soon things happen, and never what happens.** The times in the other sections are by the show's own clock, so whatever is hurried is over four times as soon by yours.
 
 The finer points:
 - Any press of Hurry at sea starts a paused show, even the one that turns it off. At the beach, a paused show stays paused.
@@ -114,10 +116,11 @@ Some counters and indexes are checked at run time, as is that the arm is never l
 - Proved: nobody ever carries more than four riders.
 - Tested: each gesture raises its own swell, in any direction and on screens up to 1890 pixels wide. Each swell does throw its kind and sets no other sliding, and it takes two rhythms to make a stack, which can reach four riders. The gloves stay in the picture when its size changes.
 
-**Each accident is billed.** An accident that comes again within three seconds is part of the same act, as is one whose act is still waiting for the banner. Any other gets a turn of its own, even if its last bill is still up. When many happen at once they take turns, so the banner can run behind.
+**Each accident is billed, for long enough to read.** Hurried or not, that's at least a second and two thirds by your own clock, to within one of the screen's frames. An accident that comes again within three seconds is part of the same act, as is one whose act is still waiting for the banner. Any other gets a turn of its own, even if its last bill is still up. When many happen at once they take turns, so the banner can run behind.
 - Proved: every new accident that's spotted joins the queue for the banner, and nothing else does. It waits at most 101 ticks for each act in the queue, or 303 for each if the navigator's bills go ahead of it. Then it has the banner to itself for at least 100.
+- Proved: Hurry speeds up none of those 100 ticks, nor those of the navigator's bills.
 - Proved: a passenger who counts as in the water is always spotted. A hen, dog or coconut is spotted riding just when one is, and a tower just when at least three hens are in one stack.
-- Tested: when a passenger counts as in the water, spotting the other accidents, that all 13 can be brought about, and what the banner and the Programme say.
+- Tested: when a passenger counts as in the water, spotting the other accidents, that all 13 can be brought about, what the banner and the Programme say, and how long a hurried storm's bills are up by the clock.
 
 **The navigator gets top billing, and only while it's true.** One Calm Arm is due whenever the arm finishes rising at sea, and Landfall! whenever a landfall is declared. Each goes ahead of every waiting act, once the act on the banner has had its 100 ticks. It stays for at least 100, and then gives way to any waiting act, and doesn't come back. With none waiting, One Calm Arm stays until five seconds after the arm began to rise, and Landfall! until the canoe leaves. One Calm Arm is dropped, shown or not, if the arm starts to sink or a landfall comes.
 - Proved: all of that, except how long a bill stays on when no act is waiting. The acts keep their order. Either bill, if it stays true, is up within 101 ticks and stays for 100, so every landfall is billed within two seconds. One Calm Arm is only up while the arm is raised at sea, and Landfall! while the canoe is at the beach.
@@ -135,9 +138,9 @@ Some counters and indexes are checked at run time, as is that the arm is never l
 - Tested: the picture is the same size whatever the island and its booking, and two tabs on different islands, with the same tap, have the same navigator and sail all the way to the beach.
 
 **Hurry changes how soon things happen, and never what happens.** That it never changes what happens is only tested, and a hand that's already down is an exception: slowed four times, its circles or its scribble can raise a roll. A beat, here, is a sixtieth of a second by your clock.
-- Proved: a beat plays one tick with Hurry off, and four with it on at sea. A landfall cuts the beat short, and turns Hurry off.
+- Proved: a beat plays one tick with Hurry off, and four with it on at sea. Only a landfall or a bill that's being read cuts the beat short, and a landfall turns Hurry off.
 - Proved: at sea, a press of Hurry turns it on or off and starts a paused show, and at the beach it does neither. Putting a hand in the picture, calling a glove or pushing the island turns it off.
-- Tested: that the beats keep time, even when frames come late, that nothing else turns Hurry on or off, and the button, the key, the dialogs, a reload and a second tab. One stormy crossing is played both ways from the same seed. At each second it has the same words, and the same inks at 60 points on and around the canoe, and it finds the same acts and wins the same pennant.
+- Tested: that the beats keep time, even when frames come late, that a bill slows the show for no longer than it should, that nothing else turns Hurry on or off, and the button, the key, the dialogs, a reload and a second tab. One stormy crossing is played both ways from the same seed. At over 30 of its ticks it has the same words, and the same inks at 60 points on and around the canoe, and it finds the same acts and wins the same pennant.
 
 **Escape calls off every glove.**
 - Proved: calling them off leaves none, and leaves the player's own hands as they were.

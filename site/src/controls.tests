@@ -1,8 +1,11 @@
 // Hurry, by the player's own clock.
 import test_tabs { BrowserTab, becomes_true, css, open_tab, wait }
 import ./app { billed, ink_at, open_show, sea, status }
+import ./art/camera { Camera }
 import ./itinerary { bound_for, landfall_lines, press_all, standing }
 import ./programme { reload, tap_the_water }
+import ./rules/hands { Hands }
+import ./rules/voyage { Voyage }
 
 with test_tabs
 
@@ -273,23 +276,55 @@ fn sight_of(tab: BrowserTab) -> List<Text> {
   [status(tab), billed(tab), standing(tab), certainty(tab) else "none"] + inks
 }
 
-// What's seen at each second of a stormy crossing, by the show's own clock, and then what it won.
+const desktop = Camera { width: 1254.0, height: 708.0 }
+
+// The page's voyage, which says how far a hurried tab should have got. The seed is the one that a
+// page draws with the loaded dice.
+type Twin { voyage: Voyage = Voyage(desktop.chart(), 198_706), hands: Hands = Hands() }
+
+fn Twin.hurry_for(edit self, beats: Int) {
+  for _ in 0..beats {
+    for _ in 0..4 {
+      @hands.play_tick(edit @voyage)
+      if @voyage.landfalls > 0 or @voyage.billing.is_being_read() { break }
+    }
+  }
+}
+
+// Runs as few frames as will bring a tab that isn't hurried to this very tick.
+fn Sitting.catch_up(self, tick: Int) {
+  for rate in [4, 20, 100] {
+    @tab.set_frame_rate(rate)
+    while Clock.now() + 1s / rate <= @opened + 1s * tick / 60 + 5ms { wait(1s / rate) }
+  }
+}
+
+// What's seen at the same ticks of a stormy crossing, and then what it won.
 fn stormy_crossing(is_hurried: Bool) -> List<List<Text>> {
-  tab = open_tab("/", browser: "{is_hurried}")
+  sitting = Sitting { opened: Clock.now(), tab: open_tab("/", browser: "{is_hurried}") }
+  tab = sitting.tab
   tab.set_frame_rate(4)
   wait(250ms)
-  var sights = List<List<Text>>()
+  var sights = List<List<Text>>(), twin = Twin {}
+  for _ in 0..15 { twin.hands.play_tick(edit twin.voyage) }
   while not is_ashore(tab) {
     sights.push(sight_of(tab))
-    match sights.size {
-      1 => press_all(tab, "1234")
-      9 => tab.press("left")
-      18 => tap_the_water(tab)
-      else => {}
+    if sights.size == 1 {
+      press_all(tab, "1234")
+      for rhythm in [Rhythm.chop, :roll, :whirl, :knock] {
+        twin.hands.demonstrate(rhythm, twin.voyage)
+      }
+    } else if sights.size == 11 {
+      tab.press("left")
+      twin.voyage.push_island(xy(-island_step, 0.0))
+    } else if sights.size == 24 {
+      tap_the_water(tab)
+      twin.voyage.stir(:knock, desktop.to_sea(xy(200.0, 600.0)))
     }
 
     if is_hurried and hurry(tab) == :off { tab.press("h") }
-    wait(if is_hurried { 250ms } else { 1s })
+    twin.hurry_for(45)
+    if is_hurried { wait(750ms) } else { sitting.catch_up(twin.voyage.sea.tick) }
   }
 
   sights.push(landfall_lines(tab) + tab.stored_keys(:local).sorted())
@@ -301,7 +336,7 @@ test "the same mischief makes the same crossing, hurried or not" with Random = L
   set_time_limit(300s)
   (usual, hurried) = (stormy_crossing(false), stormy_crossing(true))
   expect usual.size == hurried.size and usual.size >= 30
-  for second, sight in usual { expect hurried[second] == sight }
+  for look, sight in usual { expect hurried[look] == sight }
   expect usual.last()?.has("pennant/mount_matinee") == true
 }
 

@@ -7,6 +7,7 @@ import ./art/scene
 import ./found
 import ./playbill
 import ./rules/acts
+import ./rules/billing { Billing }
 import ./rules/hands { Hands }
 import ./rules/islands { Island }
 import ./rules/ticks { seconds, tick_seconds }
@@ -142,10 +143,13 @@ pub fn run(canvas: HTMLCanvasElement) {
 }
 
 // A beat is a sixtieth of a second by the player's clock. A landfall cuts a hurried one short, so
-// the beach gets its whole time, however many beats the frame has left.
+// the beach gets its whole time, however many beats the frame has left. So does a new bill.
 fn play_beat() {
   claim if not old @is_hurrying { play_tick.calls.size == 1 }
-  claim if old @is_hurrying and @tour.verdict is none { play_tick.calls.size == 4 }
+  claim if old @is_hurrying and @tour.verdict is none {
+    play_tick.calls.size == 4
+      or (1 <= play_tick.calls.size < 4 and last Billing.is_being_read returned true)
+  }
 
   // Each tick of a bill's reading time ends its beat, so 100 of them take the player 100 beats.
   claim before Hands.play_tick(_, voyage) {
@@ -165,6 +169,8 @@ fn play_beat() {
       @is_hurrying = false
       return
     }
+
+    if @voyage.billing.is_being_read() { return }
   }
 }
 
