@@ -1,8 +1,9 @@
 // Hurry, by the player's own clock.
+import math { tau }
 import test_tabs { BrowserTab, becomes_true, css, open_tab, wait }
 import ./app { billed, ink_at, open_show, sea, status }
 import ./art/camera { Camera }
-import ./itinerary { bound_for, landfall_lines, press_all, standing }
+import ./itinerary { bound_for, landfall_lines, open_at, press_all, standing }
 import ./programme { reload, tap_the_water }
 import ./rules/hands { Hands }
 import ./rules/voyage { Voyage }
@@ -402,4 +403,58 @@ test "a hurried storm has the same bills, and each can be read" with Random = Lo
   hurried = bills_of_a_storm("1234h", 26s, 3s)
   expect hurried.size >= 10 and hurried.all(it => it.end - it.start >= 1600ms)
   expect hurried.map(it => it.title) == bills_of_a_storm("1234", 38s, 1s).map(it => it.title)
+}
+
+test "a gesture that's begun before Hurry raises its own rhythm, and no other" {
+  set_time_limit(240s)
+  (act, turns, corner) =
+    each(("spinning_dogs", 1.0, xy(60.0, 60.0)), ("flying_hens", 5.0, xy(50.0, 0.0)))
+  tab = open_at(:good_dog_atoll)
+  wait(750ms)
+  tab.set_frame_rate(20)
+  for step in 0..=80 {
+    angle = tau * turns * F64(step) / 20.0
+    tab.point_at(sea(), 250.0 + corner.x * angle.cos(), 480.0 + corner.y * angle.sin())
+    if step == 0 {
+      tab.pointer_down()
+      tab.press("h")
+    }
+
+    wait(50ms)
+  }
+
+  tab.pointer_up()
+  tab.set_frame_rate(4)
+  wait(1s)
+  found = tab.stored_keys(:local)
+  expect found.has("programme/{act}") and not found.any(key => key.contains("pig"))
+  expect hurry(tab) == :on and (standing(tab) == "Booking open" or act == "flying_hens")
+}
+
+// Left alone, the canoe lands at 29 seconds.
+test "Hurry waits for the last finger to leave the water, whether it lifts or is interrupted" {
+  set_time_limit(120s)
+  sitting = sit_down()
+  tab = sitting.tab
+  sitting.until(16s)
+  for finger in [1, 2] {
+    tab.finger_down(sea(), 200.0 * F64(finger), 650.0, finger: finger)
+  }
+
+  tab.press("h")
+  tab.finger_up(finger: 1)
+  sitting.until(23s)
+  expect hurry(tab) == :on and not is_ashore(tab)
+  if each(true, false) { tab.finger_up(finger: 2) } else { tab.cancel_touch() }
+  expect becomes_true(4s, () => is_ashore(tab))
+}
+
+test "a hand that holds the island slows nothing" {
+  set_time_limit(120s)
+  sitting = sit_down()
+  sitting.until(1s)
+  sitting.tab.point_at(sea(), 180.0, 230.0)
+  sitting.tab.pointer_down()
+  sitting.tab.press("h")
+  sitting.expect_at(4s, () => billed(sitting.tab) == "One Calm Arm")
 }
