@@ -156,6 +156,11 @@ fn play_beat() {
     not voyage.billing.is_being_read() or Hands.play_tick never called
   }
 
+  // A hand moves by the player's clock, so the sea feels it once in a beat, whatever it's doing.
+  claim before Hands.play_tick(hands, _) {
+    hands.strokes.is_empty() or Hands.play_tick never called
+  }
+
   // The beach ends Hurry, and never gets a second tick out of a beat.
   claim if @tour.verdict is not none { not @is_hurrying }
   claim before play_tick() { @tour.verdict is none or play_tick never called }
