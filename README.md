@@ -57,14 +57,14 @@ The finer points:
 
 **It stays on until you press it again, make new mischief, or land.** New mischief is a press in the picture, a gesture's button or key, or an arrow key, and takes effect as usual. The six seconds at the beach are never hurried, and the next crossing begins at the usual pace. Pause and the Programme still stop the show, and it goes on hurrying afterwards. Hurry belongs to its own tab, and isn't saved.
 
-**It keeps the usual pace for the first 100 ticks of each act's bill, and of One Calm Arm,** and then hurries again by itself. Hurry stays on meanwhile, and shows as on. The invitation slows nothing.
+**It keeps the usual pace while you read or stir,** and then hurries again by itself. That's for the first 100 ticks of each act's bill and of One Calm Arm, and while a finger or the mouse is down in the water, until the last one lifts or is interrupted. Hurry stays on meanwhile, and shows as on. The invitation, a glove and a hand that holds the island slow nothing.
 
 **It changes how soon things happen, and never what happens.** The times in the other sections are by the show's own clock, so whatever is hurried is over four times as soon by yours.
 
 The finer points:
 - Any press of Hurry at sea starts a paused show, even the one that turns it off. At the beach, a paused show stays paused.
 - Hurry is no mischief, so the invitation stays up.
-- A glove that's at work, or a hand that's already down, carries on and leaves Hurry on. The sea feels that hand by the show's clock, so it seems four times as slow.
+- A glove that's at work, or a hand that's already down, carries on and leaves Hurry on.
 - Escape leaves Hurry on, and so does a click that the picture ignores, with Ctrl or another button of the mouse.
 
 ## How the navigator does it
@@ -137,10 +137,10 @@ Some counters and indexes are checked at run time, as is that the arm is never l
 **The tour never touches the voyage.** The compiler checks that the tour's rules can only read it. That the rest of the page treats every island alike is only tested.
 - Tested: the picture is the same size whatever the island and its booking, and two tabs on different islands, with the same tap, have the same navigator and sail all the way to the beach.
 
-**Hurry changes how soon things happen, and never what happens.** That it never changes what happens is only tested, and a hand that's already down is an exception: slowed four times, its circles or its scribble can raise a roll. A beat, here, is a sixtieth of a second by your clock.
-- Proved: a beat plays one tick with Hurry off, and four with it on at sea. Only a landfall or a bill that's being read cuts the beat short, and a landfall turns Hurry off.
+**Hurry changes how soon things happen, and never what happens.** That it never changes what happens is only tested. A beat, here, is a sixtieth of a second by your clock.
+- Proved: a beat plays one tick with Hurry off, and four with it on at sea. It's cut short only by a landfall, which turns Hurry off, or when the show needs its usual pace. No beat plays a second tick with a hand in the water.
 - Proved: at sea, a press of Hurry turns it on or off and starts a paused show, and at the beach it does neither. Putting a hand in the picture, calling a glove or pushing the island turns it off.
-- Tested: that the beats keep time, even when frames come late, that a bill slows the show for no longer than it should, that nothing else turns Hurry on or off, and the button, the key, the dialogs, a reload and a second tab. One stormy crossing is played both ways from the same seed. At over 30 of its ticks it has the same words, and the same inks at 60 points on and around the canoe, and it finds the same acts and wins the same pennant.
+- Tested: that the beats keep time, even when frames come late, that only a new bill or a hand in the water needs the usual pace, that circles and a scribble keep their rhythm, that nothing else turns Hurry on or off, and the button, the key, the dialogs, a reload and a second tab. One stormy crossing is played both ways from the same seed. At over 30 of its ticks it has the same words, and the same inks at 60 points on and around the canoe, and it finds the same acts and wins the same pennant.
 
 **Escape calls off every glove.**
 - Proved: calling them off leaves none, and leaves the player's own hands as they were.

@@ -7,7 +7,6 @@ import ./art/scene
 import ./found
 import ./playbill
 import ./rules/acts
-import ./rules/billing { Billing }
 import ./rules/hands { Hands }
 import ./rules/islands { Island }
 import ./rules/ticks { seconds, tick_seconds }
@@ -143,12 +142,12 @@ pub fn run(canvas: HTMLCanvasElement) {
 }
 
 // A beat is a sixtieth of a second by the player's clock. A landfall cuts a hurried one short, so
-// the beach gets its whole time, however many beats the frame has left. So does a new bill.
+// the beach gets its whole time, however many beats the frame has left.
 fn play_beat() {
   claim if not old @is_hurrying { play_tick.calls.size == 1 }
   claim if old @is_hurrying and @tour.verdict is none {
     play_tick.calls.size == 4
-      or (1 <= play_tick.calls.size < 4 and last Billing.is_being_read returned true)
+      or (1 <= play_tick.calls.size < 4 and last needs_usual_pace returned true)
   }
 
   // Each tick of a bill's reading time ends its beat, so 100 of them take the player 100 beats.
@@ -175,8 +174,13 @@ fn play_beat() {
       return
     }
 
-    if @voyage.billing.is_being_read() { return }
+    if needs_usual_pace(@voyage, @hands) { return }
   }
+}
+
+// The player reads and stirs by their own clock. A glove goes by the show's, and slows nothing.
+fn needs_usual_pace(voyage: Voyage, hands: Hands) -> Bool {
+  voyage.billing.is_being_read() or not hands.strokes.is_empty()
 }
 
 fn play_tick() {
