@@ -1,7 +1,12 @@
 // Where swimmers are drawn when the island is near.
+import math { tau }
+import random
+import test_tabs { css }
+import ../app { open_show }
 import ../rules/hands { Hands }
-import ../rules/vector { Vector, xy }
+import ../rules/vector { Vector, toward, xy }
 import ../rules/voyage { Voyage }
+import ../rules/waves { Rhythm }
 import ./camera { Camera, project }
 import ./pose { Pose }
 
@@ -11,7 +16,7 @@ const desktop = Camera { width: 1254.0, height: 708.0 }
 // with its foam, and all that stands above it.
 fn is_on_island(point: Vector) -> Bool {
   xy(point.x / 116.0, (point.y - 4.0) / 60.0).length() <= 1.0
-    or (point.y + 50.0).abs() <= 54.0 and point.x.abs() <= 112.0
+    or (point.y + 50.0).abs() <= 54.0 and point.x.abs() <= 118.0
 }
 
 type Game { voyage: Voyage, hands: Hands = Hands(), swims: Int = 0 }
@@ -85,4 +90,47 @@ test "an island to the south has no pig on it or behind it" {
   game.expect_landfall_at(34)
   game.play_until(48)
   expect game.swims > 0
+}
+
+fn any_screen(edit rng: random.Rng) -> Camera {
+  Camera { width: 290.0 + 1600.0 * rng.float(), height: 150.0 + 900.0 * rng.float() }
+}
+
+// The island is dropped close by on any side, so the canoe turns and lands with swimmers out.
+test "on any screen and any course, wherever the island lies, nobody swims on it or behind it" (
+  seed: u32,
+) {
+  set_time_limit(120s)
+  var rng = random.new(seed)
+  var game = Game { voyage: Voyage(any_screen(edit rng).chart(), seed) }
+  for _ in 0..4 {
+    if rng.chance(0.3) { game.voyage.resize(any_screen(edit rng).chart()) }
+    way = toward(tau * rng.float()) * (300.0 + 250.0 * rng.float())
+    game.voyage.move_island(game.voyage.canoe.position + way)
+    for _ in 0..rng.below(15 * 60) { game.tick() }
+    for _ in 0..8 * 60 {
+      for rhythm in Rhythm.all { game.hands.demonstrate(rhythm, game.voyage) }
+      game.tick()
+    }
+  }
+
+  expect game.swims > 0
+}
+
+// The Programme paints each island as the sea does, on a clear canvas of 250 by 190.
+test "none of the six islands is drawn outside the outline that these tests use" with test_tabs {
+  set_time_limit(120s)
+  tab = open_show()
+  tab.click(css(".programme-button"))
+  for stop in 1..=6 {
+    canvas = css(".islands li:nth-child({stop}) canvas")
+    scale = tab.bounding_box(canvas).width / 250.0
+    expect tab.color_at(canvas, 125.0 * scale, 122.0 * scale).a == 255
+    for degrees in 0..360 by 6 {
+      step = toward(F64(degrees).to_radians()) * 3.0
+      var point = step
+      while is_on_island(point) { point += step }
+      expect tab.color_at(canvas, (125.0 + point.x) * scale, (122.0 + point.y) * scale).a == 0
+    }
+  }
 }
