@@ -106,9 +106,9 @@ Some counters and indexes are checked at run time, as is that the arm is never l
 
 **The arrow keys take the island round or past the canoe,** until there's no room for it any further that way. This is only tested, for all four keys on any shape of screen, as is that the island stays in view and keeps clear of the canoe.
 
-**Everyone who goes overboard is seen in the water, and gets back on.**
+**Everyone who goes overboard is seen in the water, and gets back on.** Wherever the island lies, they splash down and are hauled in through open water, neither on the island nor hidden by it. A dive that would end there, or behind the sail or a hull, goes to the nearest clear side of the canoe. The one exception is an island that's moved onto a swimmer, who is on it or under it until the show's next tick, and then jumps clear. Only the drawing knows of this, so it changes nothing about who goes overboard, when, or for how long.
 - Proved: nothing loses a passenger or changes its kind, and one that's overboard is back at its berth within five seconds of play, whatever the sea, the hands or the window do.
-- Tested: the berths are on the deck, and all 21 are standing there again after a storm. On any screen and course, a swimmer is drawn inside the frame and below the horizon, though the canoe or the island may be in front of it. The crew have no way to fall.
+- Tested: the berths are on the deck, and all 21 are standing there again after a storm. On any screen and course, a swimmer is drawn inside the frame and below the horizon, and clear of an outline that holds all six islands. It's clear of the sail and the hulls for at least half a second, though a sailor or another passenger may be in front of it. The crew have no way to fall.
 
 **Each kind has its own rhythm.**
 - Proved: no two kinds share one. A passenger is roused just when its own rhythm is strong enough where it stands, and never when only the others are running. Until it's roused, one that's calm on deck doesn't leave it, for the air, another's back or the sea.
@@ -158,7 +158,7 @@ Some counters and indexes are checked at run time, as is that the arm is never l
 - Proved: nothing is drawn after the title with the four basic strokes in ink.stet. That leaves out what's drawn straight on the canvas, as the water is.
 - Tested: a row of its pixels stays as it was while the canoe sails under it, on three shapes of screen.
 
-Of the rest of the drawing, it's only proved that the arm and the course are drawn from the voyage's own arm. Page tests read back six different islands, the audience waiting, waving and cheering, each pennant, the finale's garland, the course, the water's ink, the finger pointing at an island in each quarter, pigs in the water on both sides of the canoe and then on deck again, a hen and a dog in the water and then their inks at all ten of their berths, a coconut's pool off the bows, and an island that's carried during a pause. The rest was checked by eye.
+Of the rest of the drawing, it's only proved that the arm and the course are drawn from the voyage's own arm. Page tests read back six different islands, the audience waiting, waving and cheering, each pennant, the finale's garland, the course, the water's ink, the finger pointing at an island in each quarter, pigs in the water on both sides of the canoe and then on deck again, a hen and a dog in the water and then their inks at all ten of their berths, a coconut's pool off the bows, a pig in the water beside the island, and an island that's carried during a pause. The rest was checked by eye.
 
 ## The code
 

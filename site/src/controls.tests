@@ -260,10 +260,11 @@ test "a hurried landfall gets its six seconds at the beach, wherever in a frame 
   expect not is_ashore(tab)
 }
 
-// With this, every tab draws the same seed.
-type LoadedDice {}
+// With these, every tab draws this seed.
+pub data LoadedDice {}
+pub const loaded_seed = 198_706
 
-LoadedDice is Random {
+pub LoadedDice is Random {
   fn below(self, n: Int) -> Int { n / 3 }
   forward bytes
 }
@@ -279,9 +280,8 @@ fn sight_of(tab: BrowserTab) -> List<Text> {
 
 const desktop = Camera { width: 1254.0, height: 708.0 }
 
-// The page's voyage, which says how far a hurried tab should have got. The seed is the one that a
-// page draws with the loaded dice.
-type Twin { voyage: Voyage = Voyage(desktop.chart(), 198_706), hands: Hands = Hands() }
+// The page's voyage, which says how far a hurried tab should have got.
+type Twin { voyage: Voyage = Voyage(desktop.chart(), loaded_seed), hands: Hands = Hands() }
 
 fn Twin.hurry_for(edit self, beats: Int) {
   for _ in 0..beats {

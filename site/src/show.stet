@@ -4,6 +4,7 @@ import ./art/camera { Camera }
 import ./art/ink
 import ./art/masthead { Masthead }
 import ./art/scene
+import ./art/swimmers { Swimmers }
 import ./found
 import ./playbill
 import ./rules/acts
@@ -25,6 +26,7 @@ pub var voyage = Voyage(@camera.chart(), 0)
 pub var hands = Hands()
 pub var tour = Tour(found.pennants)
 pub var has_played = false
+var swimmers = Swimmers()
 
 // The show stands still while it's paused, and while the programme is being read.
 pub var is_paused = false
@@ -193,6 +195,7 @@ fn play_tick() {
   claim after Tour.follow returned some(island) { found.add_pennant(island) called }
 
   @hands.play_tick(edit @voyage)
+  @swimmers.follow(@voyage)
   for act in acts.happening(@voyage.troupe.passengers) { found.add(act) }
   if @tour.follow(@voyage, found.pennants) is some(island) { found.add_pennant(island) }
 }
@@ -214,6 +217,7 @@ fn paint(canvas: HTMLCanvasElement, masthead: Masthead) {
     @camera,
     if @bill is none { masthead } else { none },
     @voyage,
+    @swimmers,
     @hands,
     @tour,
     found.pennants,

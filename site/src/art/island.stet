@@ -12,6 +12,12 @@ table beach(island: Island) -> Str {
   :big_top        => "M-92 6C-92-40 92-40 92 6Q92 28 62 28Q54 42 24 38Q0 50-24 38Q-54 42-62 28Q-92 28-92 6Z"
 }
 
+// How far a point is from the box that holds any of the six, with its reef and its audience.
+pub fn distance_from(point: Vector) -> F64 {
+  offset = point - xy(0.0, -20.0)
+  offset.distance_to(offset.kept_within(xy(118.0, 84.0)))
+}
+
 // All six have the same reef, round the origin, so that they're alike to pick up and to land at.
 pub fn draw(pen: Pen, island: Island, time: F64) {
   draw_reef(pen, time)

@@ -32,6 +32,12 @@ pub fn Pose.at(self, along: F64, across: F64, up: F64) -> Vector {
   @middle + @forward * along + @starboard * across - xy(0.0, up)
 }
 
+// The spot, measured from the canoe, whose water is at a point of the picture.
+pub fn Pose.water_at(self, point: Vector) -> Vector {
+  offset = point - @at(0.0, 0.0, -deck.height)
+  xy(offset.cross(@starboard), @forward.cross(offset)) / @forward.cross(@starboard)
+}
+
 // A dive falls short where it would end beyond the frame or the horizon, with room for its pool.
 pub fn Pose.feet_of(self, passenger: Passenger) -> Vector {
   body = passenger.body

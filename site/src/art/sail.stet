@@ -16,9 +16,19 @@ pub fn sheet_end(pose: Pose) -> Vector {
   pose.at(spot.x, spot.y, 0.0) + xy(-89.0 * spread(pose), -92.0)
 }
 
+// How much of its full width is seen. It's negative if the bows are to the left.
+fn breadth(pose: Pose) -> F64 { max(spread(pose).abs(), 0.3) * pose.facing() }
+
+// Whether a point of the picture is behind the sail, or close to its mast or its boom.
+pub fn covers(pose: Pose, point: Vector) -> Bool {
+  offset = point - pose.at(spot.x, spot.y, 0.0)
+  forward = offset.x / breadth(pose)
+  -150.0 <= forward <= 30.0 and -272.0 <= offset.y <= 0.9 * min(forward, 0.0) + 20.0
+}
+
 pub fn draw(pen: Pen, pose: Pose, time: F64) {
   ink.at(pen, pose.at(spot.x, spot.y, 0.0), () => {
-    pen.scale(max(spread(pose).abs(), 0.3) * pose.facing(), 1)
+    pen.scale(breadth(pose), 1)
 
     // On a southerly course the sail is in front of the deck, so the show is seen through it.
     pen.global_alpha = 1.0 - 0.6 * ink.eased((pose.heading.y - 0.35) * 3.0)

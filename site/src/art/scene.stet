@@ -13,6 +13,7 @@ import ./ink { Pen, eased }
 import ./island
 import ./masthead { Masthead }
 import ./sky
+import ./swimmers { Swimmers }
 import ./vessel
 import ./wakes
 import ./water
@@ -23,6 +24,7 @@ pub fn draw(
   camera: Camera,
   masthead: Masthead?,
   voyage: Voyage,
+  swimmers: Swimmers,
   hands: Hands,
   tour: Tour,
   pennants: [Island],
@@ -56,7 +58,7 @@ pub fn draw(
 
     is_island_behind = voyage.island.y < voyage.canoe.position.y
     if is_island_behind { draw_island(pen, voyage, tour) }
-    vessel.draw(pen, voyage, pennants)
+    vessel.draw(pen, voyage, swimmers, pennants)
     if not is_island_behind { draw_island(pen, voyage, tour) }
     if voyage.leg is :landed(since) { fireworks.draw(pen, voyage.island, time - seconds(since)) }
     wakes.draw_gloves(pen, hands)

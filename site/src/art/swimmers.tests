@@ -1,14 +1,14 @@
 // Where swimmers are drawn when the island is near.
 import math { tau }
 import random
-import test_tabs { css }
-import ../app { open_show }
+import test_tabs { css, wait }
+import ../app { has_ink, ink_at, open_show }
+import ../controls { LoadedDice, loaded_seed }
 import ../rules/hands { Hands }
-import ../rules/vector { Vector, toward, xy }
-import ../rules/voyage { Voyage }
+import ../rules/vector { toward, xy }
 import ../rules/waves { Rhythm }
-import ./camera { Camera, project }
-import ./pose { Pose }
+import ./camera { Camera }
+import ./ink
 
 const desktop = Camera { width: 1254.0, height: 708.0 }
 
@@ -19,14 +19,50 @@ fn is_on_island(point: Vector) -> Bool {
     or (point.y + 50.0).abs() <= 54.0 and point.x.abs() <= 118.0
 }
 
-type Game { voyage: Voyage, hands: Hands = Hands(), swims: Int = 0 }
+// On the deck or either hull. The spot is measured from the canoe.
+fn is_on_canoe(spot: Vector) -> Bool {
+  (along, across) = (spot.x.abs(), spot.y.abs())
+  (along < 198.0 and across < 122.0)
+    or (across - 122.0).abs() < 38.0 * (1.0 - (along / 275.0).powi(4))
+}
 
-// Neither the middle of a swimmer, nor the top of its back, nor the rim of its pool is on the
-// island.
+// Behind the triangle of the sail's foot and its two tips, or behind the deck or a hull.
+fn is_hidden(point: Vector, pose: Pose) -> Bool {
+  offset = point - pose.at(180.0, 0.0, 0.0)
+  spread = max((pose.heading.x * 12.0).tanh().abs(), 0.3) * pose.facing()
+  (x, y) = (offset.x / spread, offset.y)
+  (x <= 10.0 and y <= 1.1 * x and y >= -262.0 - 0.38 * x and x >= -142.0)
+    or is_on_canoe(pose.water_at(point + xy(0.0, 32.0)))
+}
+
+type Game {
+  voyage: Voyage,
+  hands: Hands = Hands(),
+  swimmers: Swimmers = Swimmers(),
+  swims: Int = 0,
+  ticks_in_sight: Map<Int, Int> = Map(),
+}
+
+// Each swimmer is in sight for half a second or more, and is never on the canoe. Neither the middle
+// of a swimmer, nor the top of its back, nor the rim of its pool is on the island.
 fn Game.tick(edit self) {
   @hands.play_tick(edit @voyage)
-  for swimmer in @voyage.troupe.passengers.filter(it => it.is_wet()) {
-    middle = Pose(@voyage).feet_of(swimmer) - project(@voyage.island, 0.0)
+  @swimmers.follow(@voyage)
+  for index, swimmer in @swimmers.as_seen(@voyage) {
+    if not swimmer.is_wet() {
+      if @ticks_in_sight.swap_remove(index) is some(ticks) { expect ticks >= 30 }
+      continue
+    }
+
+    feet = Pose(@voyage).feet_of(swimmer)
+    @ticks_in_sight.get_or_insert(index, 0) += if is_hidden(feet - xy(0.0, 8.0), Pose(@voyage)) {
+      0
+    } else {
+      1
+    }
+
+    expect not is_on_canoe(Pose(@voyage).water_at(feet))
+    middle = feet - project(@voyage.island, 0.0)
     (across, down) = (swimmer.species.radius + 15.0, 0.3 * swimmer.species.radius + 6.0)
     for (x, y) in [
       (0.0, 0.0),
@@ -115,6 +151,39 @@ test "on any screen and any course, wherever the island lies, nobody swims on it
   }
 
   expect game.swims > 0
+}
+
+test "the page draws a pig that's kept off the island in the water beside it"
+    with test_tabs, Random = LoadedDice {} {
+  set_time_limit(240s)
+  (downs, roll) = each((0, 26), (20, 30))
+  tab = open_show()
+  var game = Game { voyage: Voyage(desktop.chart(), loaded_seed) }, sightings = 0
+  wait(750ms)
+  game.play_until(1)
+  for _ in 0..downs {
+    tab.press("down")
+    game.voyage.push_island(xy(0.0, 45.0))
+  }
+
+  for second in 2..=roll + 12 {
+    wait(1s)
+    game.play_until(second)
+    if second == roll {
+      tab.press("2")
+      game.hands.demonstrate(:roll, game.voyage)
+    }
+
+    for index, pig in game.swimmers.as_seen(game.voyage) {
+      if not pig.is_wet() or game.swimmers.swings.get(index) == 0.0 { continue }
+      feet = desktop.origin() + Pose(game.voyage).feet_of(pig) * desktop.zoom()
+      expect ink_at(tab, feet.x, feet.y + 8.0) == ink.pale_blue
+      expect has_ink(tab, ink.pink, feet - xy(25.0, 10.0), feet + xy(25.0, -10.0))
+      sightings += 1
+    }
+  }
+
+  expect sightings > 0
 }
 
 // The Programme paints each island as the sea does, on a clear canvas of 250 by 190.

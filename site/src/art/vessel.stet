@@ -2,6 +2,7 @@
 import browser
 import ../rules/deck
 import ../rules/islands { Island }
+import ../rules/passenger { Passenger }
 import ../rules/vector { Vector }
 import ../rules/voyage { Voyage }
 import ./crew { Sailor }
@@ -11,15 +12,16 @@ import ./pennants
 import ./pose { Pose }
 import ./pratfalls
 import ./sail
+import ./swimmers { Swimmers }
 import ./wayfinder
 
 type Figure = sail | sailor(Sailor) | passenger(Int)
 
-pub fn draw(pen: Pen, voyage: Voyage, won: [Island]) {
-  pose = Pose(voyage)
-  figures = figures_of(voyage).sorted_by(((_, spot)) => pose.nearness(spot).to_int_clamped())
+pub fn draw(pen: Pen, voyage: Voyage, swimmers: Swimmers, won: [Island]) {
+  (pose, passengers) = (Pose(voyage), swimmers.as_seen(voyage))
+  figures = figures_of(passengers).sorted_by(((_, spot)) => pose.nearness(spot).to_int_clamped())
   for (figure, spot) in figures {
-    if is_behind_hulls(spot, pose) { figure.draw(pen, pose, voyage) }
+    if is_behind_hulls(spot, pose) { figure.draw(pen, pose, voyage, passengers) }
   }
 
   hulls.draw_hull(pen, pose, -hulls.offset * pose.facing())
@@ -28,9 +30,9 @@ pub fn draw(pen: Pen, voyage: Voyage, won: [Island]) {
   is_stern_away = pose.heading.y > 0.3
   if is_stern_away { pennants.draw(pen, pose, won, voyage.sea.time()) }
   wayfinder.draw(pen, pose, voyage.arm)
-  for passenger in voyage.troupe.passengers { pratfalls.draw_shadow(pen, pose, passenger) }
+  for passenger in passengers { pratfalls.draw_shadow(pen, pose, passenger) }
   for (figure, spot) in figures {
-    if not is_behind_hulls(spot, pose) { figure.draw(pen, pose, voyage) }
+    if not is_behind_hulls(spot, pose) { figure.draw(pen, pose, voyage, passengers) }
   }
 
   if not is_stern_away { pennants.draw(pen, pose, won, voyage.sea.time()) }
@@ -38,10 +40,9 @@ pub fn draw(pen: Pen, voyage: Voyage, won: [Island]) {
 }
 
 // Everything that stands up, with where it stands.
-fn figures_of(voyage: Voyage) -> List<(Figure, Vector)> {
+fn figures_of(passengers: [Passenger]) -> List<(Figure, Vector)> {
   var figures: List<(Figure, Vector)> = [(:sail, sail.spot)]
   for sailor in crew.all { figures.push((:sailor(sailor), sailor.spot)) }
-  passengers = voyage.troupe.passengers
   for index in List.filled_by(passengers.size, it => it).sorted_by(it => passengers[it].tier()) {
     // A rider is drawn just after whoever it's standing on.
     base = passengers[index].carrier() else index
@@ -52,15 +53,15 @@ fn figures_of(voyage: Voyage) -> List<(Figure, Vector)> {
 }
 
 fn is_behind_hulls(spot: Vector, pose: Pose) -> Bool {
-  (spot.y.abs() > deck.side.y and spot.y * pose.heading.x < 0.0)
-    or (spot.x.abs() > deck.side.x and spot.x * pose.heading.y < 100.0)
+  if spot.y.abs() > deck.side.y { return spot.y * pose.heading.x < 0.0 }
+  spot.x.abs() > deck.side.x and spot.x * pose.heading.y < 100.0
 }
 
-fn Figure.draw(self, pen: Pen, pose: Pose, voyage: Voyage) {
+fn Figure.draw(self, pen: Pen, pose: Pose, voyage: Voyage, passengers: [Passenger]) {
   time = voyage.sea.time()
   match self {
     :sail => sail.draw(pen, pose, time)
     :sailor(sailor) => sailor.draw(pen, pose, voyage.canoe, time)
-    :passenger(index) => pratfalls.draw(pen, pose, voyage.troupe.passengers[index], index, time)
+    :passenger(index) => pratfalls.draw(pen, pose, passengers[index], index, time)
   }
 }

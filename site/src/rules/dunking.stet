@@ -37,8 +37,16 @@ fn Dunking.water(self, out: F64) -> Vector {
   }
 }
 
+// It splashes down in the one, and is lifted aboard from the other.
+pub fn Dunking.far_water(self) -> Vector { @water(110.0) }
+pub fn Dunking.near_water(self) -> Vector { @water(20.0) }
+
 pub fn Dunking.body(self, berth: Vector) -> Body {
-  (far, near, wet) = (@water(110.0), @water(20.0), -deck.height)
+  @body_by_way_of(@far_water(), @near_water(), berth)
+}
+
+pub fn Dunking.body_by_way_of(self, far: Vector, near: Vector, berth: Vector) -> Body {
+  wet = -deck.height
   match @stage() {
     :falling => @travel(@exit, @exit_height, far, wet, 100.0)
     :floundering => Body { spot: far, height: wet, gaze: near - far }

@@ -12,6 +12,7 @@ pub fn Vector.length(self) -> F64 { (@x * @x + @y * @y).sqrt() }
 pub fn Vector.distance_to(self, other: Vector) -> F64 { (other - self).length() }
 pub fn Vector.angle(self) -> F64 { @y.atan2(@x) }
 pub fn Vector.dot(self, other: Vector) -> F64 { @x * other.x + @y * other.y }
+pub fn Vector.cross(self, other: Vector) -> F64 { @x * other.y - @y * other.x }
 
 pub fn Vector.turned(self, angle: F64) -> Vector {
   unit = toward(angle)
