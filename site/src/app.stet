@@ -1,5 +1,6 @@
 import browser
 import widgets/dialog
+import ./art/ink
 import ./art/masthead
 import ./banner { Banner }
 import ./controls
@@ -23,6 +24,9 @@ claim never uses found.add except [show.run]
 claim never uses found.add_pennant except [show.play_tick]
 claim never uses Storage.set except [found.add, found.add_pennant, found.forget_all]
 claim before found.forget_all() { dialog.confirm returned true }
+
+// No canvas is painted just once, since the browser may wipe it.
+claim never uses ink.pen_for except [ink.keep_painted, show.paint]
 
 view Page() {
   <main on.keydown={controls.press_key(event)}>
