@@ -158,6 +158,10 @@ Some counters and indexes are checked at run time, as is that the arm is never l
 - Proved: nothing is drawn after the title with the four basic strokes in ink.stet. That leaves out what's drawn straight on the canvas, as the water is.
 - Tested: a row of its pixels stays as it was while the canoe sails under it, on three shapes of screen.
 
+**After the browser resets its graphics, everything that was on show comes back,** by the first frame after its recovery. The voyage goes on from where it was, and a paused show stays paused.
+- The compiler checks that every still picture gets its pen from the one function that paints it again.
+- Tested: Chromium's GPU process is ended during play, in a pause, and with the Programme open over a bill. Each canvas then looks as it did before.
+
 Of the rest of the drawing, it's only proved that the arm and the course are drawn from the voyage's own arm. Page tests read back six different islands, the audience waiting, waving and cheering, each pennant, the finale's garland, the course, the water's ink, the finger pointing at an island in each quarter, pigs in the water on both sides of the canoe and then on deck again, a hen and a dog in the water and then their inks at all ten of their berths, a coconut's pool off the bows, a pig in the water beside the island, and an island that's carried during a pause. The rest was checked by eye.
 
 ## The code

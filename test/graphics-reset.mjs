@@ -8,18 +8,21 @@ const gpu = [
   "--ignore-gpu-blocklist", "--enable-gpu-rasterization", "--disable-gpu-process-crash-limit",
 ]
 
-// The words, and a digest of each canvas. Reading a canvas directly would take it off the GPU.
-async function look() {
-  const canvases = []
-  for (const canvas of document.querySelectorAll("canvas")) {
-    const pen = new OffscreenCanvas(canvas.width, canvas.height).getContext("2d", { willReadFrequently: true })
+// The words, and the canvases that are blank or have changed since the last look.
+function look() {
+  const canvases = [...document.querySelectorAll("canvas")]
+  const changed = canvases.filter(canvas => {
+    // Reading a canvas directly would take it off the GPU.
+    const { width, height, lastPixels } = canvas
+    const pen = new OffscreenCanvas(width, height).getContext("2d", { willReadFrequently: true })
     pen.drawImage(canvas, 0, 0)
-    const pixels = pen.getImageData(0, 0, canvas.width, canvas.height).data
-    const digest = new Uint32Array(await crypto.subtle.digest("SHA-256", pixels))[0]
-    canvases.push(pixels.some(it => it > 0) ? digest : "blank")
-  }
+    const pixels = canvas.lastPixels = pen.getImageData(0, 0, width, height).data
 
-  return { words: document.body.innerText, canvases }
+    // Two paintings of the same sea differ by up to 16 in a few dozen pixels, even with no reset.
+    return pixels.every(it => it === 0) || lastPixels?.some((it, at) => Math.abs(it - pixels[at]) > 32)
+  })
+
+  return { words: document.body.innerText, changed: changed.map(it => it.outerHTML) }
 }
 
 // It waits until the browser has given back every canvas that it took, and has one frame.
@@ -40,16 +43,14 @@ async function reset(tab) {
 }
 
 async function expectToSurvive(tab, scene) {
-  const before = await tab.run(look)
-  assert(!before.canvases.includes("blank"), scene)
+  const { words } = await tab.run(look)
   await reset(tab)
-  assert.deepEqual(await tab.run(look), before, `after a reset, ${scene} isn't as it was`)
+  assert.deepEqual(await tab.run(look), { words, changed: [] }, `${scene} isn't as it was`)
 }
 
 async function isMoving(tab) {
-  const before = await tab.run(look)
   await tab.run(() => play(0.25))
-  return (await tab.run(look)).canvases[0] !== before.canvases[0]
+  return (await tab.run(look)).changed.length > 0
 }
 
 const click = (tab, selector) => tab.run(it => (document.querySelector(it).click(), play(0)), selector)

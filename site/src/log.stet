@@ -33,7 +33,7 @@ fn description_of(voyage: Voyage, pennants: Int) -> Text {
 }
 
 fn paint_portrait(canvas: HTMLCanvasElement) {
-  if ink.pen_for(canvas, 64.0, 64.0, 3.0) is some(pen) { wayfinder.draw_portrait(pen) }
+  ink.keep_painted(canvas, 64.0, 64.0, 3.0, wayfinder.draw_portrait)
 }
 
 pub view Navigator() {

@@ -34,7 +34,7 @@ pub var is_reading = false
 
 pub var is_hurrying = false
 
-// A hand that was already down can change the picture while the show stands still.
+// While the show stands still, a hand that was down can change the picture, or the browser wipe it.
 var is_picture_stale = false
 
 // So can a fresh start or another tab, by way of the pennants.
@@ -123,6 +123,12 @@ pub fn run(canvas: HTMLCanvasElement) {
   @voyage = Voyage(@camera.chart(), Random.below(1_000_000))
   @is_paused = Window.matches_media("(prefers-reduced-motion: reduce)")
   masthead = Masthead()
+
+  // After a reset of the graphics, the title may come back later than the canvas that it's put on.
+  for part in [canvas] + masthead.canvases() {
+    part.on_contextrestored(_ => @is_picture_stale = true)
+  }
+
   paint(canvas, masthead)
   var last_frame = await Window.next_frame(), seconds_owed = 0.0
   loop {

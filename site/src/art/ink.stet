@@ -42,9 +42,17 @@ pub fn pen_for(canvas: HTMLCanvasElement, width: F64, height: F64, density: F64)
 
 // Paints a picture that never changes. A browser that resets its graphics gives the canvas back
 // blank, so it's painted again each time.
-pub fn keep_painted(canvas: HTMLCanvasElement, width: F64, height: F64, density: F64, draw: later nonblocking fn(Pen)) {
+pub fn keep_painted(
+  canvas: HTMLCanvasElement,
+  width: F64,
+  height: F64,
+  density: F64,
+  draw: later nonblocking fn(Pen),
+) {
   if pen_for(canvas, width, height, density) is some(pen) { draw(pen) }
-  canvas.on_contextrestored(_ => if pen_for(canvas, width, height, density) is some(pen) { draw(pen) })
+  canvas.on_contextrestored(_ => if pen_for(canvas, width, height, density) is some(pen) {
+    draw(pen)
+  })
 }
 
 pub fn fill(pen: Pen, path: Str, color: Str) {

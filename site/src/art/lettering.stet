@@ -24,8 +24,10 @@ pub fn paint(canvas: HTMLCanvasElement, words: Str, style: Style, density: F64) 
   letters = words.upper_ascii().bytes.filter_map(alphabet.letter_for)
   width = letters.sum(letter => letter.width + spacing) + 2.0 * margin
   height = letter_height + style.arch + 2.0 * margin + 8.0
-  pen = ink.pen_for(canvas, width, height, density) else return
+  ink.keep_painted(canvas, width, height, density, pen => draw_line(pen, letters, style, width))
+}
 
+fn draw_line(pen: Pen, letters: [Letter], style: Style, width: F64) {
   var placed = List<(Letter, Vector)>(), x = margin + spacing / 2.0 - 4.0
   for letter in letters {
     from_middle = (2.0 * x + letter.width) / width - 1.0

@@ -18,6 +18,8 @@ pub fn Masthead.new() -> Masthead {
   }
 }
 
+pub fn Masthead.canvases(self) -> List<HTMLCanvasElement> { [@whole, @upper, @lower] }
+
 fn lettered(words: Str) -> HTMLCanvasElement {
   canvas = document.create_element("canvas")
   lettering.paint(canvas, words, :masthead, 1.0)

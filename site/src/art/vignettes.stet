@@ -6,7 +6,7 @@ import ../rules/species { Species }
 import ../rules/vector { xy }
 import ./animals { Look }
 import ./audience
-import ./ink
+import ./ink { Pen }
 import ./island
 import ./pennants
 
@@ -41,7 +41,10 @@ table zoom(act: Act) -> F64 {
 }
 
 pub fn paint(canvas: HTMLCanvasElement, act: Act) {
-  pen = ink.pen_for(canvas, 144.0, 144.0, 1.25) else return
+  ink.keep_painted(canvas, 144.0, 144.0, 1.25, pen => draw_act(pen, act))
+}
+
+fn draw_act(pen: Pen, act: Act) {
   pen.translate(72, 72)
   pen.scale(zoom(act), zoom(act))
   pen.translate(0, if act == :coconut_overboard { 32 } else { 48 })
@@ -58,7 +61,10 @@ pub fn paint(canvas: HTMLCanvasElement, act: Act) {
 }
 
 pub fn paint_island(canvas: HTMLCanvasElement, stop: Island, is_won: Bool) {
-  pen = ink.pen_for(canvas, 250.0, 190.0, 1.0) else return
+  ink.keep_painted(canvas, 250.0, 190.0, 1.0, pen => draw_island(pen, stop, is_won))
+}
+
+fn draw_island(pen: Pen, stop: Island, is_won: Bool) {
   pen.translate(125, 122)
   if is_won {
     ink.limb(pen, "M-108 0V-114", ink.gold, 4.0)
