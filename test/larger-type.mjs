@@ -1,0 +1,95 @@
+#!/usr/bin/env node
+// Measures the words under the picture with larger type, which is a setting of the browser's.
+import assert from "node:assert/strict"
+import { withTab } from "./chromium.mjs"
+
+const islands = ["mount_matinee", "good_dog_atoll", "breakfast_bay", "hush_rock", "plunge_point", "big_top"]
+
+// The page is opened in a frame, which is much quicker to resize than a window.
+async function openAt(won) {
+  localStorage.clear()
+  for (const island of won) localStorage.setItem(`pennant/${island}`, "found")
+  const frame = Object.assign(document.createElement("iframe"), { src: "/", width: 320, height: 568 })
+  document.body.replaceChildren(frame)
+  await new Promise(resolve => frame.onload = resolve)
+  await frames[0].play(1)
+}
+
+async function playUntil(keys, words) {
+  frames[0].press(keys)
+  for (let second = 0; !frames[0].document.querySelector("footer").innerText.includes(words); second++) {
+    if (second > 90) throw new Error(`the page never says "${words}"`)
+    await frames[0].play(1)
+  }
+}
+
+// What's wrong in a window of each size, and how large the picture and the words are there.
+function measure(sizes) {
+  const frame = document.querySelector("iframe"), page = frame.contentDocument, root = page.documentElement
+  const shown = selector => [...page.querySelectorAll(selector)].filter(it => it.checkVisibility({ visibilityProperty: true }))
+  const box = element => element.getBoundingClientRect()
+  const overlap = (a, b) => a.left < b.right && b.left < a.right && a.top < b.bottom && b.top < a.bottom
+  const holds = (a, b) => a.left <= b.left && b.right <= a.right && a.top <= b.top && b.bottom <= a.bottom
+  const results = sizes.map(([width, height]) => {
+    Object.assign(frame, { width, height })
+    const faults = [], buttons = shown("footer button")
+    const parts = [...shown(".stage, .booking p, .navigator :is(canvas, p, progress)"), ...buttons]
+    const name = element => element.innerText || element.className || element.tagName
+    const whole = new DOMRect(0, 0, root.clientWidth, root.scrollHeight)
+    if (root.scrollWidth > root.clientWidth) faults.push("the page scrolls sideways")
+    if (height >= 800 && root.scrollHeight > height) faults.push("a tall window scrolls")
+    if (buttons.length !== 7 || shown(".booking p, .navigator p, progress").length !== 4) faults.push("something is missing")
+    for (const part of parts) {
+      if (!holds(whole, box(part))) faults.push(`${name(part)} is off the page`)
+      if (part.tagName === "P" && part.scrollWidth > part.clientWidth) faults.push(`${name(part)} is cut off`)
+      for (const other of parts.slice(parts.indexOf(part) + 1)) {
+        if (overlap(box(part), box(other))) faults.push(`${name(part)} overlaps ${name(other)}`)
+      }
+    }
+
+    for (const button of buttons) {
+      if ([...button.children].some(it => it.checkVisibility() && !holds(box(button), box(it)))) faults.push(`${name(button)} is cut off`)
+      if (buttons.filter(it => box(it).top === box(button).top).length === 1) faults.push(`${name(button)} is alone`)
+    }
+
+    const picture = box(page.querySelector(".sea"))
+    if (picture.height < 150) faults.push("the picture is too short")
+    const words = shown(".booking p, .navigator p, footer button b")
+    const type = words.map(it => parseFloat(frames[0].getComputedStyle(it).fontSize))
+    return { faults, picture: [picture.width, picture.height], type }
+  })
+
+  Object.assign(frame, { width: 320, height: 568 })
+  return results
+}
+
+const typeSizes = [16, 20, 24]
+const sizes = [[1280, 800], [320, 568], [568, 320]]
+
+await withTab([], async tab => {
+  const first = new Map()
+
+  async function expectLegible(scene) {
+    for (const type of typeSizes) {
+      await tab.send("Page.setFontSizes", { fontSizes: { standard: type } })
+      const results = await tab.run(measure, sizes)
+      if (!first.has(type)) first.set(type, results)
+      for (const [index, size] of sizes.entries()) {
+        const where = `${scene}, with type of ${type} in a window of ${size.join(" by ")}`
+        const result = results[index], usual = first.get(16)[index]
+        assert.deepEqual(result.faults, [], where)
+        assert.deepEqual(result.picture, first.get(type)[index].picture, `the picture changed ${where}`)
+        assert(result.type.every((it, at) => it >= usual.type[at] * type / 16 - 0.01), `the words are small ${where}`)
+      }
+    }
+
+    await tab.send("Page.setFontSizes", { fontSizes: { standard: 16 } })
+  }
+
+  await tab.visit("/blank")
+  await tab.run(openAt, [])
+  await expectLegible("as the page opens")
+  await tab.run(openAt, islands.slice(0, 4))
+  await tab.run(playUntil, "1234", "spoiled by someone riding")
+  await expectLegible("when Plunge Point's performance is spoiled")
+})
