@@ -15,10 +15,11 @@ async function openAt(won) {
   await frames[0].play(1)
 }
 
+// The keys are pressed each second.
 async function playUntil(keys, words) {
-  frames[0].press(keys)
   for (let second = 0; !frames[0].document.querySelector("footer").innerText.includes(words); second++) {
     if (second > 90) throw new Error(`the page never says "${words}"`)
+    frames[0].press(keys)
     await frames[0].play(1)
   }
 }
@@ -63,8 +64,12 @@ function measure(sizes) {
   return results
 }
 
-const typeSizes = [16, 20, 24]
-const sizes = [[1280, 800], [320, 568], [568, 320]]
+const typeSizes = [16, 17, 18, 19, 20, 21, 22, 23, 24]
+
+// Each side of every width at which the styles change, and others between, both short and tall.
+const widths = [479, 480, 525, 526, 620, 621, 740, 741, 1100, 1101, 1279, 1920]
+for (let width = 320; width < 1600; width += Math.floor(width / 16)) widths.push(width)
+const sizes = [[1280, 800], [320, 568], [568, 320], ...widths.flatMap(it => [[it, 320], [it, 800]])]
 
 await withTab([], async tab => {
   const first = new Map()
@@ -87,9 +92,15 @@ await withTab([], async tab => {
   }
 
   await tab.visit("/blank")
-  await tab.run(openAt, [])
-  await expectLegible("as the page opens")
-  await tab.run(openAt, islands.slice(0, 4))
-  await tab.run(playUntil, "1234", "spoiled by someone riding")
-  await expectLegible("when Plunge Point's performance is spoiled")
+  for (const [won, island] of islands.entries()) {
+    await tab.run(openAt, islands.slice(0, won))
+    await expectLegible(`as the page opens at ${island}`)
+    await tab.run(playUntil, "1234", island === "hush_rock" ? "uproar" : "spoiled")
+    await expectLegible(`in a storm at ${island}`)
+  }
+
+  for (const words of ["13 of 13 acts", "points", "Landfall"]) {
+    await tab.run(playUntil, words === "13 of 13 acts" ? "1234" : "", words)
+    await expectLegible(`when the page says "${words}"`)
+  }
 })
