@@ -150,7 +150,10 @@ Some counters and indexes are checked at run time, as is that the arm is never l
 - Proved, of the browser's storage: only the frame loop saves an act or a pennant, and saving one changes no other. Nothing else writes there but "Start afresh", which only removes, and only after a yes.
 - Tested: that the acts added are those that happened, that what's added is saved, that the Programme lists just those, even when they can't be saved, and all the rest: a reload, two tabs at once, a tab that was asleep, nonsense in the list and a full storage.
 
-**The words leave the picture alone.** This is only tested, with one font at the browser's usual size of type. With larger type the words can overlap, as REVIEWS.md shows. On 27 sizes of screen from 320 pixels up, the bills fit in the sky, including each island's Landfall! and each verdict. Each booking is whole, whether open, spoiled or met, in a strip under the picture, and neither it nor the navigator's line ever changes the picture's size. On those and 120 more widths, no button is alone on a row or cut off, and Hurry is at least 44 pixels each way. On the 27, whether it's on, off or unavailable, Hurry shares the other buttons' row, covers nothing, and takes no height from the picture. On a phone either way up, the invitation covers only open water, and moves to the sky after the first landfall.
+**The words leave the picture alone.** This is only tested, with one font, and first at the browser's usual size of type. On 27 sizes of screen from 320 pixels up, the bills fit in the sky, including each island's Landfall! and each verdict. Each booking is whole, whether open, spoiled or met, in a strip under the picture, and neither it nor the navigator's line ever changes the picture's size. On those and 120 more widths, no button is alone on a row or cut off, and Hurry is at least 44 pixels each way. On the 27, whether it's on, off or unavailable, Hurry shares the other buttons' row, covers nothing, and takes no height from the picture. On a phone either way up, the invitation covers only open water, and moves to the sky after the first landfall.
+
+**Larger type leaves the words whole.** With type from 16 to 24 pixels, in windows from 320 wide, the booking, how it stands, the navigator's line, the meter and the buttons grow with the setting and keep clear of each other. The buttons may take a row or two of their own. The picture is then shorter, down to about 150 pixels, but never changes size as the words change. A short window may scroll down, and neither the page nor the Programme scrolls sideways. The bills go by the picture's size, and don't grow.
+- Tested, with one font: each whole size of type, at all six islands and with each kind of line from the navigator. The gate shares 81 windows out among the sizes, and slow/larger-type.sh tries them all with each.
 
 **No sailor covers the navigator's face, or the shoulder that the arm rises from.** This is only tested: by the sailors' outlines, on every degree of course and however the canoe leans, and by pixels on the first crossing. The animals, the sail and the arm itself can still come in front. The pennants' outlines are tested in the same way, and keep clear of the navigator's head and body.
 

@@ -18,9 +18,8 @@ body { background: var(--paper); }
 
 main {
   display: grid;
-  grid-template: minmax(0, 1fr) auto / minmax(0, 1fr);
-  height: 100dvh;
-  min-height: 20rem;
+  grid-template: minmax(157px, 1fr) auto / minmax(0, 1fr);
+  min-height: max(100dvh, min(20rem, 320px));
   padding: 10px 10px 0;
   color: var(--navy);
 }
@@ -39,20 +38,28 @@ main {
 .sea.can-lift { cursor: grab; }
 .sea.carrying { cursor: grabbing; }
 
-main > footer {
-  display: grid;
-  grid-template-columns: minmax(0, 1fr) repeat(4, auto);
+/* With larger type, the buttons drop below the navigator, and then split into two rows. */
+main > footer, .buttons {
+  display: flex;
+  flex-wrap: wrap;
   align-items: center;
-  gap: 2px 8px;
-  padding: 7px 0 5px;
+  justify-content: center;
 }
 
-/* Like the navigator's line, this keeps its height whatever it says. */
+main > footer { gap: 2px 8px; padding: 7px 0 5px; }
+.buttons { gap: 5px; column-gap: inherit; }
+.box-office { display: flex; column-gap: inherit; }
+
+/* The picture gets whatever height is left, so that mustn't follow the words. Unseen copies of the
+   longest ones lie in the same place, and keep the room that they need in any type. */
+.understudy { visibility: hidden; }
+.bookings { display: grid; width: 100%; }
+
 .booking {
   display: flex;
-  grid-column: 1 / -1;
+  flex-wrap: wrap;
+  grid-area: 1 / 1;
   column-gap: 0.8em;
-  height: 1.125rem;
   font-size: 0.9rem;
   line-height: 1.125rem;
 }
@@ -67,7 +74,7 @@ main > footer {
 
 .ticket {
   gap: 8px;
-  height: 44px;
+  height: max(44px, 2.3rem);
   padding: 0 11px;
   border: 2px solid var(--navy);
   background: var(--gold);
@@ -85,14 +92,14 @@ main > footer {
 .ticket small { display: block; color: inherit; font-size: 0.75rem; font-style: italic; }
 .gestures svg { width: 28px; height: 24px; fill: none; stroke: currentColor; stroke-width: 2.4; stroke-linecap: round; stroke-linejoin: round; }
 
-/* The picture gets whatever height is left, so this one mustn't follow the words. */
 .navigator {
   display: grid;
+  flex: 1 1 11rem;
   grid-template-columns: auto minmax(0, 1fr);
   align-content: center;
   gap: 2px 10px;
-  height: 44px;
   min-width: 0;
+  min-height: 44px;
 }
 
 .navigator canvas {
@@ -104,9 +111,12 @@ main > footer {
   background: var(--blue);
 }
 
-.navigator p { align-self: end; margin: 0; font-size: 0.95rem; font-weight: 700; line-height: 1.15; }
+.navigator :is(p, .understudy) { font-size: 0.95rem; font-weight: 700; line-height: 1.15; text-wrap: pretty; }
+.navigator p { grid-area: 1 / -2; align-self: end; margin: 0; }
+.navigator .understudy { grid-area: 1 / -2 / span 2; padding-bottom: 14px; }
 
 .navigator progress {
+  grid-area: 2 / -2;
   width: min(100%, 22rem);
   height: 12px;
   border: 2px solid var(--navy);
@@ -259,20 +269,20 @@ dialog.confirm { border: 6px double var(--red); background: var(--paper); color-
 dialog.confirm :is(h2, p) { color: var(--navy); }
 
 @media (width < 1280px) {
-  .navigator p { font-size: 0.8rem; }
+  .navigator :is(p, .understudy) { font-size: 0.8rem; }
 }
 
 @media (max-width: 1100px) {
   .gestures small { display: none; }
   main > footer { column-gap: 6px; }
-  .booking { flex-direction: column; align-items: center; height: 1.875rem; font-size: 0.78rem; line-height: 0.9375rem; text-align: center; }
+  .booking { flex-flow: column; align-items: center; font-size: 0.78rem; line-height: 0.9375rem; text-align: center; }
   .gestures .ticket { flex: 1; flex-direction: column; gap: 0; padding: 0 6px; }
   .ticket b { font-size: 0.72rem; }
   .programme-button svg { display: none; }
 }
 
 @media (620px < width <= 740px) {
-  .navigator { grid-template-columns: minmax(0, 1fr); }
+  .navigator { flex-basis: 8rem; grid-template-columns: minmax(0, 1fr); }
   .navigator canvas { display: none; }
   .gestures { gap: 4px; }
   .gestures .ticket, .ticket.programme-button { padding: 0 3px; }
@@ -280,24 +290,26 @@ dialog.confirm :is(h2, p) { color: var(--navy); }
 }
 
 @media (max-width: 620px) {
-  main > footer { grid-template-columns: minmax(0, 1fr) repeat(3, auto); column-gap: 4px; }
-  .navigator { grid-column: 1 / -1; }
-  .gestures { gap: 4px; }
+  main > footer { column-gap: 4px; }
+  .buttons { width: 100%; }
+  .gestures { flex: auto; gap: 4px; }
   .gestures .ticket { padding: 0; }
-  footer > .ticket { padding: 0 4px; }
-  .ticket b { font-size: min(0.72rem, 2.6vw); letter-spacing: 0; }
-  .ticket small { font-size: min(0.75rem, 2.9vw); }
+  :where(.box-office) > .ticket { padding: 0 4px; }
+
+  /* The labels shrink to fit one row, but still get whatever larger type adds. */
+  .ticket b { font-size: min(0.72rem, 2.6vw + 0.72 * max(0px, 1rem - 16px)); letter-spacing: 0; }
+  .ticket small { font-size: min(0.75rem, 2.9vw + 0.75 * max(0px, 1rem - 16px)); }
 }
 
 /* A phone on its side has room for the navigator's words on one line, and no height to spare. */
 @media (526px <= width <= 620px) {
-  .navigator { height: 30px; }
+  .navigator { min-height: 30px; }
   .navigator canvas { width: 30px; height: 30px; }
 }
 
 @media (width < 526px) {
   main > footer { row-gap: 4px; }
-  .booking { justify-content: center; height: 2.8125rem; font-size: 0.75rem; }
+  .booking { justify-content: center; min-height: 2.8125rem; font-size: 0.75rem; }
   .standing.spoiled { font-weight: 400; }
 }
 
@@ -305,7 +317,15 @@ dialog.confirm :is(h2, p) { color: var(--navy); }
 @media (width < 480px) {
   main > footer, .gestures { column-gap: 3px; }
   main > footer { margin-inline: -4px; }
-  .booking, .navigator { margin-inline: 4px; }
+  .bookings, .navigator { margin-inline: 4px; }
   .gestures .ticket { flex: auto; }
   .ticket.programme-button, .ticket.hurry { padding: 0 1px; }
+}
+
+/* With larger type, a phone has no room for the Programme's words beside its pictures. */
+@media (width < 20em) {
+  dialog.programme { padding-inline: 16px; }
+  .programme h2 .lettering { padding-inline: 40px; }
+  .programme li, .programme .islands li { grid-template-columns: minmax(0, 1fr); }
+  .programme li > :first-child { width: 5.4rem; }
 }

@@ -81,10 +81,14 @@ export async function withTab(flags, use) {
       return reply.result.value
     }
 
+    async function visit(path) {
+      await send("Page.navigate", { url: `http://127.0.0.1:${process.env.PORT}${path}` })
+      await run(() => document.readyState === "complete" || new Promise(it => onload = () => it()))
+    }
+
     await send("Page.enable")
     await send("Page.addScriptToEvaluateOnNewDocument", { source: `(${takeOverFrames})()` })
     await send("Emulation.setDeviceMetricsOverride", { width: 1280, height: 800, deviceScaleFactor: 1, mobile: false })
-    const visit = path => send("Page.navigate", { url: `http://127.0.0.1:${process.env.PORT}${path}` })
     await use({ command, send, run, visit })
   } finally {
     command("Browser.close")

@@ -33,11 +33,11 @@ function measure(sizes) {
   const holds = (a, b) => a.left <= b.left && b.right <= a.right && a.top <= b.top && b.bottom <= a.bottom
   const results = sizes.map(([width, height]) => {
     Object.assign(frame, { width, height })
-    const faults = [], buttons = shown("footer button")
+    const faults = [], buttons = shown("footer button:not(dialog *)")
     const parts = [...shown(".stage, .booking p, .navigator :is(canvas, p, progress)"), ...buttons]
     const name = element => element.innerText || element.className || element.tagName
     const whole = new DOMRect(0, 0, root.clientWidth, root.scrollHeight)
-    if (root.scrollWidth > root.clientWidth) faults.push("the page scrolls sideways")
+    if ([root, ...shown("dialog")].some(it => it.scrollWidth > it.clientWidth)) faults.push("it scrolls sideways")
     if (height >= 800 && root.scrollHeight > height) faults.push("a tall window scrolls")
     if (buttons.length !== 7 || shown(".booking p, .navigator p, progress").length !== 4) faults.push("something is missing")
     for (const part of parts) {
@@ -69,26 +69,39 @@ const typeSizes = [16, 17, 18, 19, 20, 21, 22, 23, 24]
 // Each side of every width at which the styles change, and others between, both short and tall.
 const widths = [479, 480, 525, 526, 620, 621, 740, 741, 1100, 1101, 1279, 1920]
 for (let width = 320; width < 1600; width += Math.floor(width / 16)) widths.push(width)
-const sizes = [[1280, 800], [320, 568], [568, 320], ...widths.flatMap(it => [[it, 320], [it, 800]])]
+const windows = widths.flatMap(it => [[it, 320], [it, 800]])
+
+// Each size of type gets a different share of those. slow/larger-type.sh gives each them all.
+const shares = Number(process.argv[2] ?? typeSizes.length)
+
+function sizesFor(type) {
+  return [[1280, 800], [320, 568], [568, 320], ...windows.filter((_, at) => (at + type) % shares === 0)]
+}
 
 await withTab([], async tab => {
-  const first = new Map()
+  async function measureAt(type, sizes) {
+    await tab.send("Page.setFontSizes", { fontSizes: { standard: type } })
+    return tab.run(measure, sizes)
+  }
+
+  const first = new Map(), usual = new Map()
 
   async function expectLegible(scene) {
     for (const type of typeSizes) {
-      await tab.send("Page.setFontSizes", { fontSizes: { standard: type } })
-      const results = await tab.run(measure, sizes)
-      if (!first.has(type)) first.set(type, results)
-      for (const [index, size] of sizes.entries()) {
-        const where = `${scene}, with type of ${type} in a window of ${size.join(" by ")}`
-        const result = results[index], usual = first.get(16)[index]
+      const sizes = sizesFor(type), results = await measureAt(type, sizes)
+      if (!first.has(type)) {
+        first.set(type, results)
+        usual.set(type, await measureAt(16, sizes))
+      }
+
+      for (const [index, result] of results.entries()) {
+        const where = `${scene}, with type of ${type} in a window of ${sizes[index].join(" by ")}`
+        const least = usual.get(type)[index].type.map(it => it * type / 16 - 0.01)
         assert.deepEqual(result.faults, [], where)
         assert.deepEqual(result.picture, first.get(type)[index].picture, `the picture changed ${where}`)
-        assert(result.type.every((it, at) => it >= usual.type[at] * type / 16 - 0.01), `the words are small ${where}`)
+        assert(least.every((it, at) => result.type[at] >= it), `the words are small ${where}`)
       }
     }
-
-    await tab.send("Page.setFontSizes", { fontSizes: { standard: 16 } })
   }
 
   await tab.visit("/blank")
@@ -103,4 +116,7 @@ await withTab([], async tab => {
     await tab.run(playUntil, words === "13 of 13 acts" ? "1234" : "", words)
     await expectLegible(`when the page says "${words}"`)
   }
+
+  await tab.run(() => (frames[0].document.querySelector(".programme-button").click(), frames[0].play(0)))
+  await expectLegible("with the Programme open")
 })

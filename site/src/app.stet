@@ -38,10 +38,14 @@ view Page() {
     <footer>
       <itinerary.Booking/>
       <log.Navigator/>
-      <controls.Gestures/>
-      <Programme/>
-      <controls.Hurry/>
-      <controls.Pause/>
+      <div class="buttons">
+        <controls.Gestures/>
+        <div class="box-office">
+          <Programme/>
+          <controls.Hurry/>
+          <controls.Pause/>
+        </div>
+      </div>
     </footer>
     <dialog.ConfirmDialog/>
   </main>

@@ -1,7 +1,7 @@
 // What the ringmaster calls things.
 import ./art/alphabet
 import ./rules/acts { Act }
-import ./rules/islands { Island }
+import ./rules/islands { Island, Spoiler }
 import ./rules/tour { Tour, Verdict }
 import ./rules/voyage { Voyage }
 
@@ -118,10 +118,14 @@ pub fn standing(tour: Tour) -> Str {
   match tour.booking.standing() {
     :met => "Booking met"
     :open => if tour.verdict is none { "Booking open" } else { "Booking missed" }
-    :spoiled(:overboard) => "Performance spoiled by someone overboard"
-    :spoiled(:hen_or_pig) => "Performance spoiled by a hen or a pig"
-    :spoiled(:riding) => "Performance spoiled by someone riding"
+    :spoiled(spoiler) => complaint(spoiler)
   }
+}
+
+pub table complaint(spoiler: Spoiler) -> Str {
+  :overboard  => "Performance spoiled by someone overboard"
+  :hen_or_pig => "Performance spoiled by a hen or a pig"
+  :riding     => "Performance spoiled by someone riding"
 }
 
 test "no booking gives away an act's title" {
