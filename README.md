@@ -5,7 +5,7 @@ A circus poster that you can stir. A double canoe, crowded with pigs, dogs, hens
 It's a web page written in Stet, whose pages are experimental. It has only been tried in Chromium.
 
     stet run --watch    # serves the page, and needs Node 22.15 or later
-    stet test           # the page's tests need Chromium
+    stet test --scripts # the page's tests and the scripts need Chromium
     stet prove
 
 ## How to play
@@ -21,7 +21,14 @@ Each kind of passenger answers to one of those. Keep one going, or mix two, to f
 
 Drag the island, or move it with the arrow keys. Leave the sea alone, and the navigator will find it. After each landfall the tour goes on. If your device asks for reduced motion, the page starts paused.
 
-A swell dies with distance, so a roll from the far end of a very wide screen may move no pig. The arrow keys move the island even while it's held.
+The arrow keys move the island even while it's held.
+
+The limits:
+- A swell dies with distance, so a roll from the far end of a very wide screen may move no pig. That includes the Roll button's glove on a phone on its side.
+- A gesture has to grow with a very large screen. At 3840 pixels wide, a scribble of 50 pixels raises a knock, and one of 60 a chop.
+- In a window under 320 pixels high, or a short one with larger type, the buttons may be out of view. A swipe on the picture stirs the sea, so the page scrolls only from the strip below it.
+- Where the picture is very short, as on half of a phone's screen or a small phone with larger type, a bill can reach below the sky and cover part of the island and the sail.
+- If the browser never reports a mouse's release, that hand stays down until the next click. Until then it keeps hold of the island, or keeps Hurry to the usual pace.
 
 ## The tour
 
@@ -146,7 +153,7 @@ Some counters and indexes are checked at run time, as is that the arm is never l
 - Proved: calling them off leaves none, and leaves the player's own hands as they were.
 - Tested: the key, in and out of a dialog, and that the swells run on.
 
-**A found act or a won pennant stays until you start afresh, and the Programme lists no other.** The browser keeps the list, and open tabs share it. The voyage and the count of islands start anew at each reload, and a remembered act is billed only when it happens again. "Start afresh" asks first, and then empties the list, leaving the voyage and the banner alone. What's saved and can't be read counts as not found. If nothing can be saved, this visit's acts and pennants still count. An act is found at any tick when it's happening, so one that's still going on after a fresh start counts again, and one whose bill is merely up or waiting doesn't. A browser that's killed outright may lose its last minute of saves.
+**A found act or a won pennant stays until you start afresh, and the Programme lists no other.** The browser keeps the list, and open tabs share it. The voyage and the count of islands start anew at each reload, and a remembered act is billed only when it happens again. "Start afresh" asks first, and then empties the list, leaving the voyage and the banner alone. What's saved and can't be read counts as not found. If nothing can be saved, this visit's acts and pennants still count, with no warning. A pennant that wasn't saved isn't saved later when there's room, so a reload loses it. An act is found at any tick when it's happening, so one that's still going on after a fresh start counts again, as a storm's do at once, and one whose bill is merely up or waiting doesn't. A browser that's killed outright may lose its last minute of saves.
 - Proved, of the browser's storage: only the frame loop saves an act or a pennant, and saving one changes no other. Nothing else writes there but "Start afresh", which only removes, and only after a yes.
 - Tested: that the acts added are those that happened, that what's added is saved, that the Programme lists just those, even when they can't be saved, and all the rest: a reload, two tabs at once, a tab that was asleep, nonsense in the list and a full storage.
 
@@ -170,7 +177,8 @@ Of the rest of the drawing, it's only proved that the arm and the course are dra
 ## The code
 
 - site/src/rules/ is the simulation, with no vars or views. Start at voyage.stet. tour.stet watches the voyage, and booking.stet judges a crossing. mischief.tests and tour.tests play whole games.
-- site/src/art/ draws it on a 2D canvas, and has the page's own alphabet. Start at scene.stet.
+- site/src/art/ draws it on a 2D canvas, and has the page's own alphabet. Start at scene.stet. swimmers.stet watches the voyage, to keep swimmers in open water.
 - site/src/show.stet has the state, the frame loop and Hurry, playbill.stet has the billing, found.stet keeps the acts and the pennants, and the other files there are views.
+- test/ has scripts that drive Chromium itself, for larger type and a reset of the graphics.
 
 The page uses Stet's look, icons, dialog and shortcuts. It leaves out widgets/toasts, since the banner is one placard that keeps the simulation's time and pauses with it, and the booking is always on show. It leaves out extra/gestures, which pans and zooms where this needs a stroke's rhythm, and extra/data_table, since the Programme is a set of pictures with nothing to sort. It saves a key for each act and each pennant, and leaves out `storage.slot`, where two tabs can lose each other's change, `storage.records`, which asks "Leave site?" while the storage is full, and `storage.watch`, which didn't catch up in the test of a sleeping tab.
