@@ -2,4 +2,4 @@
 # Tries every window with every size of type, which takes a few minutes. Run it from the project's top.
 set -e
 stet build
-SITE=site/tmp/site PORT="${PORT:-8123}" test/larger-type.mjs 1
+SITE=site/tmp/site test/larger-type.mjs 1

@@ -56,7 +56,7 @@ function takeOverFrames() {
 
 // Calls `use` with a blank tab of 1280 by 800, in a browser of its own that has nothing saved.
 export async function withTab(flags, use) {
-  const server = createServer(serve).listen(process.env.PORT, "127.0.0.1")
+  const server = createServer(serve).listen(0, "127.0.0.1")
   const profile = await mkdtemp(join(tmpdir(), "chromium-"))
   const browser = spawn(
     process.env.CHROME_PATH ?? "chromium",
@@ -82,7 +82,7 @@ export async function withTab(flags, use) {
     }
 
     async function visit(path) {
-      await send("Page.navigate", { url: `http://127.0.0.1:${process.env.PORT}${path}` })
+      await send("Page.navigate", { url: `http://127.0.0.1:${server.address().port}${path}` })
       await run(() => document.readyState === "complete" || new Promise(it => onload = () => it()))
     }
 

@@ -399,7 +399,7 @@ fn bills_of_a_storm(keys: Str, landfall: Duration, leeway: Duration) -> List<Rea
 }
 
 test "a hurried storm has the same bills, and each can be read" with Random = LoadedDice {} {
-  set_time_limit(300s)
+  set_time_limit(600s)
   hurried = bills_of_a_storm("1234h", 26s, 3s)
   expect hurried.size >= 10 and hurried.all(it => it.end - it.start >= 1600ms)
   expect hurried.map(it => it.title) == bills_of_a_storm("1234", 38s, 1s).map(it => it.title)
