@@ -2,11 +2,9 @@
 import math { tau }
 import test_tabs { BrowserTab, becomes_true, css, open_tab, wait }
 import ./app { billed, ink_at, open_show, sea, status }
-import ./art/camera { Camera }
 import ./itinerary { bound_for, landfall_lines, open_at, press_all, standing }
 import ./programme { reload, tap_the_water }
-import ./rules/hands { Hands }
-import ./rules/voyage { Voyage }
+import ./testing/game { Game, desktop_game, step_of }
 
 with test_tabs
 
@@ -278,15 +276,11 @@ fn sight_of(tab: BrowserTab) -> List<Text> {
   [status(tab), billed(tab), standing(tab), certainty(tab) else "none"] + inks
 }
 
-const desktop = Camera { width: 1254.0, height: 708.0 }
-
-// The page's voyage, which says how far a hurried tab should have got.
-type Twin { voyage: Voyage = Voyage(desktop.chart(), loaded_seed), hands: Hands = Hands() }
-
-fn Twin.hurry_for(edit self, beats: Int) {
+// A plain model of Hurry's pace, which says how far a hurried tab should have got.
+fn Game.hurry_for(edit self, beats: Int) {
   for _ in 0..beats {
     for _ in 0..4 {
-      @hands.play_tick(edit @voyage)
+      @tick()
       if @voyage.landfalls > 0 or @voyage.billing.is_being_read() { break }
     }
   }
@@ -306,21 +300,19 @@ fn stormy_crossing(is_hurried: Bool) -> List<List<Text>> {
   tab = sitting.tab
   tab.set_frame_rate(4)
   wait(250ms)
-  var sights = List<List<Text>>(), twin = Twin {}
-  for _ in 0..15 { twin.hands.play_tick(edit twin.voyage) }
+  var sights = List<List<Text>>(), twin = desktop_game(loaded_seed)
+  twin.play(15)
   while not is_ashore(tab) {
     sights.push(sight_of(tab))
     if sights.size == 1 {
       press_all(tab, "1234")
-      for rhythm in [Rhythm.chop, :roll, :whirl, :knock] {
-        twin.hands.demonstrate(rhythm, twin.voyage)
-      }
+      twin.demonstrate([:chop, :roll, :whirl, :knock])
     } else if sights.size == 11 {
       tab.press("left")
-      twin.voyage.push_island(xy(-island_step, 0.0))
+      twin.voyage.push_island(step_of(:left))
     } else if sights.size == 24 {
       tap_the_water(tab)
-      twin.voyage.stir(:knock, desktop.to_sea(xy(200.0, 600.0)))
+      twin.tap_the_water()
     }
 
     if is_hurried and hurry(tab) == :off { tab.press("h") }

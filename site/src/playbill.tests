@@ -1,13 +1,10 @@
 // What the banner says, tick by tick, in voyages that are played as the page plays them.
 import math { tau }
 import random
-import ./art/camera { Camera }
 import ./rules/hands { Hands }
 import ./rules/vector { toward, xy }
 import ./rules/waves { Rhythm }
-
-// The picture in a window of 1280 by 800.
-const desktop = Camera { width: 1254.0, height: 708.0 }
+import ./testing/game { desktop }
 
 // The tour only changes Landfall!'s small lines, so these tests leave it where it starts.
 const any_tour = Tour([])

@@ -4,6 +4,7 @@ import ../rules/hands { Hands }
 import ../rules/vector { toward }
 import ../rules/voyage { Voyage }
 import ../rules/waves { Rhythm }
+import ../testing/game { any_screen }
 
 // The rhythms that a pointer raises, on a path that's given in pixels from the middle of the sea.
 fn Camera.rhythms_from(self, ticks: Int, path: fn(F64) -> Vector) -> Set<Rhythm> {
@@ -21,7 +22,7 @@ fn Camera.rhythms_from(self, ticks: Int, path: fn(F64) -> Vector) -> Set<Rhythm>
 test "the same gesture raises the same rhythm, on any screen and in any direction" (seed: u32) {
   set_time_limit(120s)
   var rng = random.new(seed)
-  screen = Camera { width: 290.0 + 1600.0 * rng.float(), height: 180.0 + 900.0 * rng.float() }
+  screen = any_screen(edit rng)
   (way, vigor) = (toward(tau * rng.float()), rng.float())
 
   tap = screen.rhythms_from(6, t => way * (10.0 * vigor * t / 0.1))

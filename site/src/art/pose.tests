@@ -1,7 +1,7 @@
 import random
 import ../rules/hands { Hands }
 import ../rules/waves { Rhythm }
-import ./camera { Camera }
+import ../testing/game { any_screen, desktop }
 import ./swimmers { Swimmers }
 
 test "on any screen and any course, each swimmer's pool is between the frame and the horizon" (
@@ -9,7 +9,7 @@ test "on any screen and any course, each swimmer's pool is between the frame and
 ) {
   set_time_limit(120s)
   var rng = random.new(seed)
-  screen = Camera { width: 290.0 + 1600.0 * rng.float(), height: 180.0 + 900.0 * rng.float() }
+  screen = any_screen(edit rng)
   var voyage = Voyage(screen.chart(), seed), hands = Hands(), swimmers = Swimmers(), sightings = 0
   for _ in 0..rng.below(120 * 60) { hands.play_tick(edit voyage) }
   for _ in 0..15 * 60 {
@@ -29,7 +29,7 @@ test "on any screen and any course, each swimmer's pool is between the frame and
 }
 
 test "the water that's drawn at a spot is found at that spot" (seed: u8) {
-  var voyage = Voyage(Camera { width: 1254.0, height: 708.0 }.chart(), seed)
+  var voyage = Voyage(desktop.chart(), seed)
   voyage.stir(:roll, xy(300.0, 200.0))
   for _ in 0..seed { voyage.advance() }
   drawn = Pose(voyage).at(310.0, -90.0, -deck.height)

@@ -4,13 +4,10 @@ import random
 import test_tabs { css, wait }
 import ../app { has_ink, ink_at, open_show }
 import ../controls { LoadedDice, loaded_seed }
-import ../rules/hands { Hands }
 import ../rules/vector { toward, xy }
 import ../rules/waves { Rhythm }
-import ./camera { Camera }
+import ../testing/game { Game, any_screen, desktop, desktop_game, step_of }
 import ./ink
-
-const desktop = Camera { width: 1254.0, height: 708.0 }
 
 // Whether any of the six islands may have ink at a point, measured from its middle. That's the reef
 // with its foam, and all that stands above it.
@@ -35,9 +32,8 @@ fn is_hidden(point: Vector, pose: Pose) -> Bool {
     or is_on_canoe(pose.water_at(point + xy(0.0, 32.0)))
 }
 
-type Game {
-  voyage: Voyage,
-  hands: Hands = Hands(),
+// Watches a game's swimmers at every tick.
+type Lifeguard {
   swimmers: Swimmers = Swimmers(),
   swims: Int = 0,
   ticks_in_sight: Map<Int, Int> = Map(),
@@ -45,24 +41,21 @@ type Game {
 
 // Each swimmer is in sight for half a second or more, and is never on the canoe. Neither the middle
 // of a swimmer, nor the top of its back, nor the rim of its pool is on the island.
-fn Game.tick(edit self) {
-  @hands.play_tick(edit @voyage)
-  @swimmers.follow(@voyage)
-  for index, swimmer in @swimmers.as_seen(@voyage) {
+fn Lifeguard.watch_tick(edit self, edit game: Game) {
+  game.tick()
+  @swimmers.follow(game.voyage)
+  for index, swimmer in @swimmers.as_seen(game.voyage) {
     if not swimmer.is_wet() {
       if @ticks_in_sight.swap_remove(index) is some(ticks) { expect ticks >= 30 }
       continue
     }
 
-    feet = Pose(@voyage).feet_of(swimmer)
-    @ticks_in_sight.get_or_insert(index, 0) += if is_hidden(feet - xy(0.0, 8.0), Pose(@voyage)) {
-      0
-    } else {
-      1
-    }
-
-    expect not is_on_canoe(Pose(@voyage).water_at(feet))
-    middle = feet - project(@voyage.island, 0.0)
+    pose = Pose(game.voyage)
+    feet = pose.feet_of(swimmer)
+    is_seen = not is_hidden(feet - xy(0.0, 8.0), pose)
+    @ticks_in_sight.get_or_insert(index, 0) += if is_seen { 1 } else { 0 }
+    expect not is_on_canoe(pose.water_at(feet))
+    middle = feet - project(game.voyage.island, 0.0)
     (across, down) = (swimmer.species.radius + 15.0, 0.3 * swimmer.species.radius + 6.0)
     for (x, y) in [
       (0.0, 0.0),
@@ -78,27 +71,27 @@ fn Game.tick(edit self) {
   }
 }
 
-fn Game.play_until(edit self, second: Int) {
-  while @voyage.sea.tick < 60 * second { @tick() }
+fn Lifeguard.watch_until(edit self, edit game: Game, second: Int) {
+  while game.voyage.sea.tick < 60 * second { @watch_tick(edit game) }
 }
 
-fn Game.expect_landfall_at(edit self, second: Int) {
-  @play_until(second - 1)
-  expect @voyage.landfalls == 0
-  @play_until(second + 1)
-  expect @voyage.landfalls == 1
+fn Lifeguard.expect_landfall_at(edit self, edit game: Game, second: Int) {
+  @watch_until(edit game, second - 1)
+  expect game.voyage.landfalls == 0
+  @watch_until(edit game, second + 1)
+  expect game.voyage.landfalls == 1
 }
 
 test "a roll just before the landfall puts the same pigs overboard, and none on the beach" {
   set_time_limit(120s)
   var dry_voyages = List<Int>()
   for seed in 0..20 {
-    var game = Game { voyage: Voyage(desktop.chart(), seed) }, is_billed = false
-    game.play_until(26)
-    game.hands.demonstrate(:roll, game.voyage)
-    game.expect_landfall_at(30)
+    var game = desktop_game(seed), lifeguard = Lifeguard {}, is_billed = false
+    lifeguard.watch_until(edit game, 26)
+    game.demonstrate([:roll])
+    lifeguard.expect_landfall_at(edit game, 30)
     while game.voyage.sea.tick < 45 * 60 {
-      game.tick()
+      lifeguard.watch_tick(edit game)
       if game.voyage.billing.act_on_banner() == :pig_overboard { is_billed = true }
     }
 
@@ -110,26 +103,22 @@ test "a roll just before the landfall puts the same pigs overboard, and none on 
 
 test "a knock just before the landfall puts no coconut on the beach" {
   set_time_limit(120s)
-  var game = Game { voyage: Voyage(desktop.chart(), each(0..20)) }
-  game.play_until(27)
-  game.hands.demonstrate(:knock, game.voyage)
-  game.play_until(45)
+  var game = desktop_game(each(0..20)), lifeguard = Lifeguard {}
+  lifeguard.watch_until(edit game, 27)
+  game.demonstrate([:knock])
+  lifeguard.watch_until(edit game, 45)
 }
 
 test "an island to the south has no pig on it or behind it" {
   set_time_limit(120s)
-  var game = Game { voyage: Voyage(desktop.chart(), each(0..20)) }
-  game.play_until(1)
-  for _ in 0..20 { game.voyage.push_island(xy(0.0, 45.0)) }
-  game.play_until(30)
-  game.hands.demonstrate(:roll, game.voyage)
-  game.expect_landfall_at(34)
-  game.play_until(48)
-  expect game.swims > 0
-}
-
-fn any_screen(edit rng: random.Rng) -> Camera {
-  Camera { width: 290.0 + 1600.0 * rng.float(), height: 150.0 + 900.0 * rng.float() }
+  var game = desktop_game(each(0..20)), lifeguard = Lifeguard {}
+  lifeguard.watch_until(edit game, 1)
+  for _ in 0..20 { game.voyage.push_island(step_of(:down)) }
+  lifeguard.watch_until(edit game, 30)
+  game.demonstrate([:roll])
+  lifeguard.expect_landfall_at(edit game, 34)
+  lifeguard.watch_until(edit game, 48)
+  expect lifeguard.swims > 0
 }
 
 // The island is dropped close by on any side, so the canoe turns and lands with swimmers out.
@@ -138,19 +127,23 @@ test "on any screen and any course, wherever the island lies, nobody swims on it
 ) {
   set_time_limit(120s)
   var rng = random.new(seed)
-  var game = Game { voyage: Voyage(any_screen(edit rng).chart(), seed) }
+  var game = Game(Voyage(any_screen(edit rng, shortest: 150.0).chart(), seed))
+  var lifeguard = Lifeguard {}
   for _ in 0..4 {
-    if rng.chance(0.3) { game.voyage.resize(any_screen(edit rng).chart()) }
+    if rng.chance(0.3) {
+      game.voyage.resize(any_screen(edit rng, shortest: 150.0).chart())
+    }
+
     way = toward(tau * rng.float()) * (300.0 + 250.0 * rng.float())
     game.voyage.move_island(game.voyage.canoe.position + way)
-    for _ in 0..rng.below(15 * 60) { game.tick() }
+    for _ in 0..rng.below(15 * 60) { lifeguard.watch_tick(edit game) }
     for _ in 0..8 * 60 {
-      for rhythm in Rhythm.all { game.hands.demonstrate(rhythm, game.voyage) }
-      game.tick()
+      game.demonstrate(Rhythm.all)
+      lifeguard.watch_tick(edit game)
     }
   }
 
-  expect game.swims > 0
+  expect lifeguard.swims > 0
 }
 
 test "the page draws a pig that's kept off the island in the water beside it"
@@ -158,24 +151,24 @@ test "the page draws a pig that's kept off the island in the water beside it"
   set_time_limit(240s)
   (downs, roll) = each((0, 26), (20, 30))
   tab = open_show()
-  var game = Game { voyage: Voyage(desktop.chart(), loaded_seed) }, sightings = 0
+  var game = desktop_game(loaded_seed), lifeguard = Lifeguard {}, sightings = 0
   wait(750ms)
-  game.play_until(1)
+  lifeguard.watch_until(edit game, 1)
   for _ in 0..downs {
     tab.press("down")
-    game.voyage.push_island(xy(0.0, 45.0))
+    game.voyage.push_island(step_of(:down))
   }
 
   for second in 2..=roll + 12 {
     wait(1s)
-    game.play_until(second)
+    lifeguard.watch_until(edit game, second)
     if second == roll {
       tab.press("2")
-      game.hands.demonstrate(:roll, game.voyage)
+      game.demonstrate([:roll])
     }
 
-    for index, pig in game.swimmers.as_seen(game.voyage) {
-      if not pig.is_wet() or game.swimmers.swings.get(index) == 0.0 { continue }
+    for index, pig in lifeguard.swimmers.as_seen(game.voyage) {
+      if not pig.is_wet() or lifeguard.swimmers.swings.get(index) == 0.0 { continue }
       feet = desktop.origin() + Pose(game.voyage).feet_of(pig) * desktop.zoom()
       expect ink_at(tab, feet.x, feet.y + 8.0) == ink.pale_blue
       expect has_ink(tab, ink.pink, feet - xy(25.0, 10.0), feet + xy(25.0, -10.0))

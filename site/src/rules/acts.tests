@@ -1,11 +1,9 @@
 import math { tau }
-import ./chart { Chart }
+import ../testing/game { Game, new_voyage }
 import ./dunking { Dunking }
-import ./hands { Hands }
 import ./passenger { Place }
 import ./stacking { Perch }
 import ./vector { xy }
-import ./voyage { Voyage }
 import ./waves { Rhythm }
 
 fn performer(species: Species, place: Place) -> Passenger {
@@ -45,13 +43,13 @@ test "pandemonium takes all four kinds" {
 }
 
 fn acts_from(rhythms: [Rhythm], seed: Int) -> Set<Act> {
-  var voyage = Voyage(Chart(xy(630.0, 430.0)), seed), hands = Hands()
+  var game = Game(new_voyage(seed: seed))
   for _ in 0..20 * 60 {
-    for rhythm in rhythms { hands.demonstrate(rhythm, voyage) }
-    hands.play_tick(edit voyage)
+    game.demonstrate(rhythms)
+    game.tick()
   }
 
-  Set.of(Act.all.filter(act => voyage.billing.has_seen(act)))
+  game.found
 }
 
 test "every act can be brought about, and none happens in a calm" {
@@ -71,48 +69,45 @@ test "every act can be brought about, and none happens in a calm" {
 }
 
 test "one hand can stack hens on pigs, with a slow drag and then a scribble" {
-  var voyage = Voyage(Chart(xy(630.0, 430.0)), each(0..5)), hands = Hands()
-  hands.press(1, xy(-300.0, 300.0), voyage)
+  var game = Game(new_voyage(seed: each(0..5)))
+  game.hands.press(1, xy(-300.0, 300.0), game.voyage)
   for tick in 0..300 {
     time = F64(tick) / 60.0
     x = if time < 2.0 { 150.0 * time - 300.0 } else { 60.0 * (tau * 4.0 * time).sin() }
-    hands.move(1, xy(x, 300.0), edit voyage)
-    hands.play_tick(edit voyage)
+    game.hands.move(1, xy(x, 300.0), edit game.voyage)
+    game.tick()
   }
 
-  expect voyage.billing.has_seen(:hen_on_pig)
+  expect game.found.has(:hen_on_pig)
 }
 
 test "a roll gets through to the pigs while four fingers scribble" {
-  var voyage = Voyage(Chart(xy(630.0, 430.0)), 1), hands = Hands()
-  for finger in 0..4 { hands.press(finger, xy(0.0, 300.0), voyage) }
+  var game = Game(new_voyage())
+  for finger in 0..4 { game.hands.press(finger, xy(0.0, 300.0), game.voyage) }
   for tick in 0..20 * 60 {
     x = 60.0 * (tau * 4.0 * F64(tick) / 60.0).sin()
     for finger in 0..4 {
-      hands.move(finger, xy(x, 300.0 + 30.0 * F64(finger)), edit voyage)
+      game.hands.move(finger, xy(x, 300.0 + 30.0 * F64(finger)), edit game.voyage)
     }
 
-    if tick == 7 * 60 { hands.demonstrate(:roll, voyage) }
-    hands.play_tick(edit voyage)
+    if tick == 7 * 60 { game.demonstrate([:roll]) }
+    game.tick()
   }
 
-  expect voyage.billing.has_seen(:sliding_pigs) and voyage.billing.has_seen(:hen_on_pig)
+  expect game.found.has(:sliding_pigs) and game.found.has(:hen_on_pig)
 }
 
 test "in a storm of all four rhythms, every accident that's seen gets its time on the banner" {
   set_time_limit(120s)
-  var voyage = Voyage(Chart(xy(630.0, 430.0)), each(0..3)), hands = Hands()
-  var seen = Set<Act>(), ticks_billed = Map<Act, Int>()
+  var game = Game(new_voyage(seed: each(0..3)))
+  var ticks_billed = Map<Act, Int>()
   for tick in 0..60 * 60 {
-    if tick < 15 * 60 {
-      for rhythm in Rhythm.all { hands.demonstrate(rhythm, voyage) }
-    }
-
-    hands.play_tick(edit voyage)
-    for act in happening(voyage.troupe.passengers) { seen.add(act) }
-    if voyage.billing.act_on_banner() is some(act) { ticks_billed.get_or_insert(act, 0) += 1 }
+    if tick < 15 * 60 { game.demonstrate(Rhythm.all) }
+    game.tick()
+    if game.voyage.billing.act_on_banner() is some(act) { ticks_billed.get_or_insert(act, 0) += 1 }
   }
 
-  expect seen.size >= 11 and Set.of(ticks_billed.keys()) == seen
-  expect ticks_billed.all((_, ticks) => ticks >= 100) and voyage.billing.act_on_banner() is none
+  expect game.found.size >= 11 and Set.of(ticks_billed.keys()) == game.found
+  expect ticks_billed.all((_, ticks) => ticks >= 100)
+    and game.voyage.billing.act_on_banner() is none
 }

@@ -1,3 +1,5 @@
+import ../testing/game { Bytes, chart_of, point_within }
+
 fn point(pair: (i16, i16)) -> Vector { xy(F64(pair.0), F64(pair.1)) }
 
 test "the island stays on the chart and off the canoe" (
@@ -18,17 +20,12 @@ test "an island that's dropped on the canoe goes to the nearest side" {
   expect chart.place_island(xy(400.0, 50.0), Vector {}) == xy(400.0, 50.0)
 }
 
-// Two bytes pick any point in the box that reaches from -corner to corner.
-fn within(corner: Vector, bytes: (u8, u8)) -> Vector {
-  xy((F64(bytes.0) / 127.5 - 1.0) * corner.x, (F64(bytes.1) / 127.5 - 1.0) * corner.y)
-}
-
 // How far there's room for the island in one direction, by trying a grid of places.
 fn furthest_room(chart: Chart, canoe: Vector, way: Vector) -> F64 {
   var furthest = -1e9
   for across in 0..=255 {
     for down in 0..=255 {
-      spot = within(chart.island_room(), (u8(across), u8(down)))
+      spot = point_within(chart.island_room(), (u8(across), u8(down)))
       if spot.distance_to(canoe) >= 370.0 { furthest = max(furthest, spot.dot(way)) }
     }
   }
@@ -37,16 +34,16 @@ fn furthest_room(chart: Chart, canoe: Vector, way: Vector) -> F64 {
 }
 
 test "each push gains a whole step, or all the room that's left, and keeps clear of the canoe" (
-  size: (u8, u8),
-  canoe_at: (u8, u8),
-  island_at: (u8, u8),
+  size: Bytes,
+  canoe_at: Bytes,
+  island_at: Bytes,
 ) {
   set_time_limit(120s)
-  chart = Chart(xy(330.0 + 3.1 * F64(size.0), 420.0 + 1.9 * F64(size.1)))
-  canoe = within(chart.canoe_room(), canoe_at)
+  chart = chart_of(size)
+  canoe = point_within(chart.canoe_room(), canoe_at)
   for way in [xy(1.0, 0.0), xy(-1.0, 0.0), xy(0.0, 1.0), xy(0.0, -1.0)] {
     furthest = furthest_room(chart, canoe, way)
-    var island = chart.place_island(within(chart.corner, island_at), canoe)
+    var island = chart.place_island(point_within(chart.corner, island_at), canoe)
     for _ in 0..50 {
       ahead = (island + way * 45.0).kept_within(chart.island_room())
       island = chart.push_island(island, way * 45.0, canoe)

@@ -1,6 +1,5 @@
+import ../testing/game { new_voyage }
 import ./chart { Chart }
-
-fn new_voyage() -> Voyage { Voyage(Chart(xy(630.0, 430.0)), 1) }
 
 test "each glove raises its own rhythm and no other, and then leaves" {
   rhythm = each(Rhythm.all)

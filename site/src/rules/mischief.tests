@@ -1,14 +1,13 @@
 // Whole games, played through the hands as the page plays them, and watched at every tick.
 import random
+import ../testing/game { Arrow, Bytes, Game, chart_of, point_within, step_of }
 import ./chart { Chart }
 import ./deck
-import ./hands { Hands }
 import ./vector { Vector, toward, xy }
-import ./voyage { Arrow, Voyage }
+import ./voyage { Voyage }
 import ./waves { Rhythm }
 
 type Finger = first | second | third
-type Bytes = (u8, u8)
 
 type Prank =
   | touch(Finger, at: Bytes)
@@ -21,17 +20,10 @@ type Prank =
   | resize(Bytes)
   | wait(tenths: u8)
 
-type Game { voyage: Voyage, hands: Hands = Hands(), fingers: Map<Finger, Vector> = Map() }
+// Where each finger is, while it's down.
+type Fingers = Map<Finger, Vector>
 
-// Two bytes pick any shape of chart, from the smallest to the largest.
-fn chart_of(size: Bytes) -> Chart {
-  Chart(xy(330.0 + 3.1 * F64(size.0), 420.0 + 1.9 * F64(size.1)))
-}
-
-fn Game.point(self, bytes: Bytes) -> Vector {
-  corner = @voyage.chart.corner
-  xy((F64(bytes.0) / 127.5 - 1.0) * corner.x, (F64(bytes.1) / 127.5 - 1.0) * corner.y)
-}
+fn Game.point(self, bytes: Bytes) -> Vector { point_within(@voyage.chart.corner, bytes) }
 
 // This doesn't use `turn_between`, since the rules do.
 fn Game.degrees_off_island(self, angle: F64) -> F64 {
@@ -51,9 +43,9 @@ fn Game.check(self) {
   }
 }
 
-fn Game.tick(edit self) {
+fn Game.checked_tick(edit self) {
   landfalls = @voyage.landfalls
-  @hands.play_tick(edit @voyage)
+  @tick()
   @check()
   expect @hands.gloves.all((_, glove) => glove.stroke.position.is_within(@voyage.chart.corner))
   if @voyage.landfalls == landfalls { return }
@@ -63,40 +55,38 @@ fn Game.tick(edit self) {
   expect @voyage.island.distance_to(@voyage.canoe.position) < 372.0
 }
 
-fn Game.touch(edit self, finger: Finger, point: Vector) {
-  if @fingers.has(finger) { return }
-  @fingers[finger] = point
+fn Game.touch(edit self, finger: Finger, point: Vector, edit fingers: Fingers) {
+  if fingers.has(finger) { return }
+  fingers[finger] = point
   @hands.press(Int(finger), point, @voyage)
 }
 
-fn Game.lift(edit self, finger: Finger) {
-  _ = @fingers.swap_remove(finger)
-  @hands.lift(Int(finger), edit @voyage)
-}
-
-fn Game.play(edit self, prank: Prank) {
+fn Game.play_prank(edit self, prank: Prank, edit fingers: Fingers) {
   match prank {
-    :touch(finger, at) => @touch(finger, @point(at))
-    :touch_island(finger) => @touch(finger, @voyage.island)
-    :drag(finger, to, ticks) => if @fingers.get(finger) is some(start) {
+    :touch(finger, at) => @touch(finger, @point(at), edit fingers)
+    :touch_island(finger) => @touch(finger, @voyage.island, edit fingers)
+    :drag(finger, to, ticks) => if fingers.get(finger) is some(start) {
       end = @point(to)
       for step in 0..=Int(ticks) {
         point = start + (end - start) * (F64(step + 1) / (F64(ticks) + 1.0))
         @hands.move(Int(finger), point, edit @voyage)
-        @tick()
+        @checked_tick()
       }
 
-      @fingers[finger] = end
+      fingers[finger] = end
     }
-    :lift(finger) => @lift(finger)
+    :lift(finger) => {
+      _ = fingers.swap_remove(finger)
+      @hands.lift(Int(finger), edit @voyage)
+    }
     :interrupt(finger) => {
-      _ = @fingers.swap_remove(finger)
+      _ = fingers.swap_remove(finger)
       @hands.cancel(Int(finger))
     }
     :glove(rhythm) => @hands.demonstrate(rhythm, @voyage)
-    :press(arrow, times) => for _ in 0..times { @voyage.push_island(xy(arrow.x, arrow.y)) }
+    :press(arrow, times) => for _ in 0..times { @voyage.push_island(step_of(arrow)) }
     :resize(size) => @voyage.resize(chart_of(size))
-    :wait(tenths) => for _ in 0..6 * Int(tenths) { @tick() }
+    :wait(tenths) => for _ in 0..6 * Int(tenths) { @checked_tick() }
   }
 
   @check()
@@ -107,7 +97,7 @@ fn Game.play(edit self, prank: Prank) {
 fn Game.finish_crossing(edit self, grace: Int) {
   var ticks = 0
   while @voyage.leg is :at_sea(_) {
-    @tick()
+    @checked_tick()
     ticks += 1
     expect ticks < 180 * 60
     if ticks > grace * 60 {
@@ -116,11 +106,11 @@ fn Game.finish_crossing(edit self, grace: Int) {
     }
   }
 
-  while @voyage.leg is :landed(_) { @tick() }
+  while @voyage.leg is :landed(_) { @checked_tick() }
 }
 
 fn Game.leave_alone(edit self) {
-  for finger in Finger.all { @lift(finger) }
+  for finger in Finger.all { @hands.lift(Int(finger), edit @voyage) }
   found = @voyage.landfalls - (if @voyage.leg is :landed(_) { 1 } else { 0 })
 
   // The gloves go on for 5 seconds and their swells for 6, which is also time for a new echo to
@@ -139,8 +129,8 @@ test "after any mix of mischief on any chart, the arm stays right, and three lan
   pranks: Pranks,
 ) {
   set_time_limit(120s)
-  var game = Game { voyage: Voyage(chart_of(size), seed) }
-  for prank in pranks { game.play(prank) }
+  var game = Game(Voyage(chart_of(size), seed)), fingers = Fingers()
+  for prank in pranks { game.play_prank(prank, edit fingers) }
   game.leave_alone()
 }
 
@@ -165,8 +155,8 @@ fn any_prank(edit rng: random.Rng) -> Prank {
 test "the same holds after a long game, with mischief both at sea and at the beach" (seed: u32) {
   set_time_limit(120s)
   var rng = random.new(seed)
-  var game = Game { voyage: Voyage(chart_of(any_bytes(edit rng)), seed) }
-  for _ in 0..60 { game.play(any_prank(edit rng)) }
+  var game = Game(Voyage(chart_of(any_bytes(edit rng)), seed)), fingers = Fingers()
+  for _ in 0..60 { game.play_prank(any_prank(edit rng), edit fingers) }
   game.leave_alone()
 }
 
@@ -175,13 +165,13 @@ test "on any chart and any crossing, stirring never turns the raised arm six deg
 ) {
   set_time_limit(120s)
   var rng = random.new(seed)
-  var game = Game { voyage: Voyage(chart_of(any_bytes(edit rng)), seed) }
+  var game = Game(Voyage(chart_of(any_bytes(edit rng)), seed)), fingers = Fingers()
   game.voyage.move_island(game.point(any_bytes(edit rng)))
   for _ in 0..150 * 60 {
     rhythm = Rhythm.all[rng.below(4)]
-    if rng.chance(0.0005) { game.play(:glove(rhythm)) }
+    if rng.chance(0.0005) { game.play_prank(:glove(rhythm), edit fingers) }
     if rng.chance(0.001) { game.voyage.stir(rhythm, game.point(any_bytes(edit rng))) }
-    game.tick()
+    game.checked_tick()
     if game.voyage.navigator.answer() is not none {
       expect game.degrees_off_island(game.voyage.arm.angle) < 6.0
     }
@@ -190,11 +180,11 @@ test "on any chart and any crossing, stirring never turns the raised arm six deg
 
 test "the echo carries from one corner of the largest chart to the other" {
   set_time_limit(120s)
-  var game = Game { voyage: Voyage(Chart(xy(9000.0, 9000.0)), 1) }
-  game.play(:touch_island(:first))
-  game.play(:drag(:first, (0, 0), 0))
-  for _ in 0..90 * 60 { game.tick() }
-  game.play(:drag(:first, (255, 255), 0))
+  var game = Game(Voyage(Chart(xy(9000.0, 9000.0)), 1)), fingers = Fingers()
+  game.play_prank(:touch_island(:first), edit fingers)
+  game.play_prank(:drag(:first, (0, 0), 0), edit fingers)
+  for _ in 0..90 * 60 { game.checked_tick() }
+  game.play_prank(:drag(:first, (255, 255), 0), edit fingers)
   expect game.voyage.island.distance_to(game.voyage.canoe.position) > 2150.0
   game.leave_alone()
 }

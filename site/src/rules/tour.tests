@@ -1,65 +1,50 @@
 // The tour, in voyages that are played as the page plays them in a window of 1280 by 800.
 import math { tau }
 import random
-import ../art/camera { Camera }
+import ../testing/game { Game, desktop_game }
 import ./acts { Act }
 import ./booking { Standing, pleases_by_the_ticket, spoiler_by_the_ticket }
-import ./hands { Hands }
 import ./vector { toward, xy }
 import ./waves { Rhythm }
 
-const desktop = Camera { width: 1254.0, height: 708.0 }
-
-pub data Visit { voyage: Voyage, hands: Hands = Hands(), tour: Tour, pennants: List<Island> }
-
-pub fn visit_with(pennants: [Island], seed: Int) -> Visit {
-  Visit { voyage: Voyage(desktop.chart(), seed), tour: Tour(pennants), pennants }
+fn game_at(island: Island, seed: Int) -> Game {
+  desktop_game(seed, pennants: Island.all[..Int(island)])
 }
 
-fn visit_at(island: Island, seed: Int) -> Visit { visit_with(Island.all[..Int(island)], seed) }
-
-pub fn Visit.tick(edit self) {
-  @hands.play_tick(edit @voyage)
-  if @tour.follow(@voyage, @pennants) is some(island) and not @pennants.has(island) {
-    @pennants.push(island)
-  }
-}
-
-// Plays on to that second of the visit, and says how the booking stands.
-fn Visit.until(edit self, second: F64) -> Standing {
+// Plays on to that second of the game, and says how the booking stands.
+fn Game.until(edit self, second: F64) -> Standing {
   while F64(@voyage.sea.tick) < second * 60.0 { @tick() }
   @tour.booking.standing()
 }
 
-fn Visit.tap(edit self, second: F64) {
+fn Game.tap(edit self, second: F64) {
   _ = @until(second)
-  @hands.press(1, desktop.to_sea(xy(200.0, 600.0)), @voyage)
-  @hands.lift(1, edit @voyage)
+  @tap_the_water()
 }
 
-fn Visit.press(edit self, second: F64, keys: [Int]) {
+fn Game.press(edit self, second: F64, keys: [Int]) {
   _ = @until(second)
   for key in keys {
     @hands.demonstrate([Rhythm.chop, :roll, :whirl, :knock][key - 1], @voyage)
   }
 }
 
-fn Visit.escape(edit self, second: F64) {
+fn Game.escape(edit self, second: F64) {
   _ = @until(second)
   @hands.call_off_gloves()
 }
 
-fn Visit.land(edit self) -> Verdict? {
+fn Game.land(edit self) -> Verdict? {
   while @voyage.leg is :at_sea(_) { @tick() }
   @tour.verdict
 }
 
-fn Visit.leave(edit self) -> Island {
+fn Game.leave(edit self) -> Island {
   while @voyage.leg is :landed(_) { @tick() }
   @tour.island()
 }
 
-fn Visit.is_about(self, second: F64) -> Bool { @voyage.sea.time().is_near(second, 1.0) }
+fn Game.is_about(self, second: F64) -> Bool { @voyage.sea.time().is_near(second, 1.0) }
 
 // The ticket asks for 95 voyages in 100.
 fn expect_nearly_always(does_it: fn(Int) -> Bool) {
@@ -67,35 +52,35 @@ fn expect_nearly_always(does_it: fn(Int) -> Bool) {
 }
 
 test "case 1: left alone, the tour goes round all six islands and wins nothing" {
-  var visit = visit_with([], each(0..3))
-  expect visit.tour.island() == :mount_matinee and visit.until(1.0) == :open
-  expect visit.land() == :no_pennant and visit.is_about(30.0)
+  var game = desktop_game(each(0..3))
+  expect game.tour.island() == :mount_matinee and game.until(1.0) == :open
+  expect game.land() == :no_pennant and game.is_about(30.0)
   for island in Island.all[1..] + [Island.mount_matinee] {
-    expect visit.leave() == island and visit.land() == :no_pennant
+    expect game.leave() == island and game.land() == :no_pennant
   }
 
-  expect visit.pennants.is_empty()
+  expect game.pennants.is_empty()
 }
 
 test "case 2: one tap meets Mount Matinee's booking, and the landfall wins its pennant" {
-  var visit = visit_with([], each(0..10))
-  visit.tap(1.0)
-  expect visit.until(4.0) == :open and visit.until(7.0) == :met and visit.pennants.is_empty()
-  expect visit.land() == :pennant and visit.is_about(30.0) and visit.pennants == [:mount_matinee]
-  expect visit.leave() == :good_dog_atoll and visit.tour.booking.standing() == :open
+  var game = desktop_game(each(0..10))
+  game.tap(1.0)
+  expect game.until(4.0) == :open and game.until(7.0) == :met and game.pennants.is_empty()
+  expect game.land() == :pennant and game.is_about(30.0) and game.pennants == [:mount_matinee]
+  expect game.leave() == :good_dog_atoll and game.tour.booking.standing() == :open
 }
 
 test "case 3: a storm spoils one performance, but not the next, nor a booking that's met" {
   set_time_limit(120s)
   expect_nearly_always(seed => {
-    var visit = visit_with([], seed)
-    visit.press(1.0, [1, 2, 3, 4])
-    was_spoiled = visit.until(10.0) == :spoiled(:overboard) and visit.until(18.0) == :open
-    visit.tap(18.0)
-    expect visit.until(24.0) == :met
-    visit.press(25.0, [1, 2, 3, 4])
-    expect visit.until(33.0) == :met and visit.land() == :pennant
-    was_spoiled and visit.is_about(45.0)
+    var game = desktop_game(seed)
+    game.press(1.0, [1, 2, 3, 4])
+    was_spoiled = game.until(10.0) == :spoiled(:overboard) and game.until(18.0) == :open
+    game.tap(18.0)
+    expect game.until(24.0) == :met
+    game.press(25.0, [1, 2, 3, 4])
+    expect game.until(33.0) == :met and game.land() == :pennant
+    was_spoiled and game.is_about(45.0)
   })
 }
 
@@ -103,22 +88,22 @@ test "case 3: the four presses alone win nothing, at any island" {
   set_time_limit(120s)
   island = each(Island.all)
   expect_nearly_always(seed => {
-    var visit = visit_at(island, seed)
-    visit.press(1.0, [1, 2, 3, 4])
-    visit.land() == :no_pennant
+    var game = game_at(island, seed)
+    game.press(1.0, [1, 2, 3, 4])
+    game.land() == :no_pennant
   })
 }
 
 test "case 4: Good Dog Atoll doesn't mind a dog overboard" {
-  var visit = visit_at(:good_dog_atoll, each(0..10))
-  visit.press(1.0, [3, 4])
-  expect visit.until(17.0) == :met and visit.voyage.billing.has_seen(:dog_overboard)
+  var game = game_at(:good_dog_atoll, each(0..10))
+  game.press(1.0, [3, 4])
+  expect game.until(17.0) == :met and game.found.has(:dog_overboard)
 }
 
 test "case 4: Breakfast Bay takes an Escape" {
   set_time_limit(120s)
   expect_nearly_always(seed => {
-    var called_off = visit_at(:breakfast_bay, seed)
+    var called_off = game_at(:breakfast_bay, seed)
     called_off.press(1.0, [1, 2])
     var left_on = copy called_off
     called_off.escape(3.0)
@@ -129,7 +114,7 @@ test "case 4: Breakfast Bay takes an Escape" {
 
 test "case 5: Hush Rock takes a tap just as the arm is about to rise" {
   seed = each(0..10)
-  var timely = visit_at(:hush_rock, seed), early = visit_at(:hush_rock, seed)
+  var timely = game_at(:hush_rock, seed), early = game_at(:hush_rock, seed)
   timely.tap(10.25)
   while timely.voyage.arm.lift < 1.0 {
     expect timely.tour.booking.standing() == :open
@@ -146,25 +131,25 @@ test "case 5: Plunge Point takes the rhythms two at a time, whenever all four ki
   set_time_limit(120s)
   var successes = 0
   for seed in 0..100 {
-    var visit = visit_at(:plunge_point, seed)
-    visit.press(1.0, [2, 4])
-    visit.press(4.0, [4])
-    visit.press(11.0, [1, 3])
-    visit.press(15.0, [1])
-    is_met = visit.until(32.0) == :met
-    expect is_met == islands.dives.all(dive => visit.voyage.billing.has_seen(dive))
+    var game = game_at(:plunge_point, seed)
+    game.press(1.0, [2, 4])
+    game.press(4.0, [4])
+    game.press(11.0, [1, 3])
+    game.press(15.0, [1])
+    is_met = game.until(32.0) == :met
+    expect is_met == islands.dives.all(dive => game.found.has(dive))
     if is_met { successes += 1 }
   }
 
   expect successes >= 94
 }
 
-fn short_storm_at_big_top(seed: Int) -> Visit {
-  var visit = visit_at(:big_top, seed)
-  visit.press(1.0, [1, 2, 3, 4])
-  visit.escape(2.25)
-  _ = visit.until(12.0)
-  visit
+fn short_storm_at_big_top(seed: Int) -> Game {
+  var game = game_at(:big_top, seed)
+  game.press(1.0, [1, 2, 3, 4])
+  game.escape(2.25)
+  _ = game.until(12.0)
+  game
 }
 
 test "case 6: Big Top takes a short storm" {
@@ -173,46 +158,46 @@ test "case 6: Big Top takes a short storm" {
 }
 
 test "case 6: the sixth pennant brings the finale, once, and then no island is skipped" {
-  var visit = short_storm_at_big_top(0)
-  expect visit.land() == :finale and visit.is_about(34.0) and visit.pennants.size == 6
-  expect visit.leave() == :mount_matinee
-  visit.tap(visit.voyage.sea.time() + 1.0)
-  expect visit.land() == :encore and visit.pennants.size == 6 and visit.leave() == :good_dog_atoll
-  expect Tour(visit.pennants).island() == :mount_matinee
+  var game = short_storm_at_big_top(0)
+  expect game.land() == :finale and game.is_about(34.0) and game.pennants.size == 6
+  expect game.leave() == :mount_matinee
+  game.tap(game.voyage.sea.time() + 1.0)
+  expect game.land() == :encore and game.pennants.size == 6 and game.leave() == :good_dog_atoll
+  expect Tour(game.pennants).island() == :mount_matinee
 }
 
 test "case 6: the last island without a pennant follows itself" {
-  var visit = visit_with(Island.all.filter(it => it != :breakfast_bay), 0)
-  expect visit.tour.island() == :breakfast_bay
-  expect visit.land() == :no_pennant and visit.leave() == :breakfast_bay
+  var game = desktop_game(0, pennants: Island.all.filter(it => it != :breakfast_bay))
+  expect game.tour.island() == :breakfast_bay
+  expect game.land() == :no_pennant and game.leave() == :breakfast_bay
 }
 
 test "a tap at the beach counts for nothing, unless the coconuts are still up as the canoe leaves" {
   (delay, verdict) = each((0.5, Verdict.no_pennant), (5.5, Verdict.finale))
-  var visit = visit_with(Island.all[1..], 0)
-  expect visit.land() == :no_pennant
-  visit.tap(visit.voyage.sea.time() + delay)
-  expect visit.leave() == :mount_matinee and visit.pennants.size == 5 and visit.land() == verdict
+  var game = desktop_game(0, pennants: Island.all[1..])
+  expect game.land() == :no_pennant
+  game.tap(game.voyage.sea.time() + delay)
+  expect game.leave() == :mount_matinee and game.pennants.size == 5 and game.land() == verdict
 }
 
 test "an arm that's still up from the last island doesn't please Hush Rock" {
-  var visit = visit_at(:breakfast_bay, 0)
-  _ = visit.land()
-  visit.tap(visit.voyage.sea.time() + 5.0)
-  expect visit.leave() == :hush_rock and visit.voyage.arm.lift == 1.0
-  expect not acts.happening(visit.voyage.troupe.passengers).is_empty()
-  expect visit.land() == :no_pennant
+  var game = game_at(:breakfast_bay, 0)
+  _ = game.land()
+  game.tap(game.voyage.sea.time() + 5.0)
+  expect game.leave() == :hush_rock and game.voyage.arm.lift == 1.0
+  expect not acts.happening(game.voyage.troupe.passengers).is_empty()
+  expect game.land() == :no_pennant
 }
 
 test "a performance that the landfall cuts short is judged, and wins" {
-  var visit = visit_with([], 0)
-  visit.tap(27.5)
-  while visit.voyage.leg is :at_sea(_) {
-    expect visit.tour.booking.standing() == :open
-    visit.tick()
+  var game = desktop_game(0)
+  game.tap(27.5)
+  while game.voyage.leg is :at_sea(_) {
+    expect game.tour.booking.standing() == :open
+    game.tick()
   }
 
-  expect visit.tour.verdict == :pennant
+  expect game.tour.verdict == :pennant
 }
 
 // A plain model of a crossing, written from the ticket. It notes when each act was going on, and
@@ -247,7 +232,7 @@ fn island_after(island: Island, pennants: [Island]) -> Island {
 }
 
 // Storms are often cut short, taps favor a rising arm, and other tabs win and forget pennants.
-fn Visit.meddle(edit self, edit rng: random.Rng) {
+fn Game.meddle(edit self, edit rng: random.Rng) {
   if rng.chance(0.001) {
     for rhythm in Rhythm.all {
       if rng.chance(0.6) { @hands.demonstrate(rhythm, @voyage) }
@@ -274,25 +259,25 @@ test "whatever the mischief and whatever other tabs do, the tour agrees with a p
 ) {
   set_time_limit(120s)
   var rng = random.new(seed)
-  var visit = visit_with(any_pennants(edit rng), seed)
-  var crossing = Crossing { island: island_after(:big_top, visit.pennants) }
+  var game = desktop_game(seed, pennants: any_pennants(edit rng))
+  var crossing = Crossing { island: island_after(:big_top, game.pennants) }
   for now in 0..200 * 60 {
-    visit.meddle(edit rng)
-    (was_at_sea, was_raised) = (visit.voyage.leg is :at_sea(_), visit.voyage.arm.lift == 1.0)
-    var pennants = copy visit.pennants
-    visit.tick()
-    is_at_sea = visit.voyage.leg is :at_sea(_)
+    game.meddle(edit rng)
+    (was_at_sea, was_raised) = (game.voyage.leg is :at_sea(_), game.voyage.arm.lift == 1.0)
+    var pennants = copy game.pennants
+    game.tick()
+    is_at_sea = game.voyage.leg is :at_sea(_)
     if is_at_sea and not was_at_sea {
       crossing = Crossing { island: island_after(crossing.island, pennants) }
     }
 
     if is_at_sea or was_at_sea {
-      for act in Set.of(acts.happening(visit.voyage.troupe.passengers)) {
+      for act in Set.of(acts.happening(game.voyage.troupe.passengers)) {
         crossing.sightings.push((now, act))
       }
     }
 
-    if was_at_sea and not was_raised and visit.voyage.arm.lift == 1.0 {
+    if was_at_sea and not was_raised and game.voyage.arm.lift == 1.0 {
       crossing.arm_rises.push(now)
     }
 
@@ -300,14 +285,14 @@ test "whatever the mischief and whatever other tabs do, the tour agrees with a p
       is_met = crossing.standing(now, true) == :met
       is_new = is_met and not pennants.has(crossing.island)
       if is_new { pennants.push(crossing.island) }
-      expect (visit.tour.verdict != :no_pennant) == is_met
-      expect (visit.tour.verdict == :encore) == (is_met and not is_new)
-      expect (visit.tour.verdict == :finale) == (is_new and pennants.size == 6)
+      expect (game.tour.verdict != :no_pennant) == is_met
+      expect (game.tour.verdict == :encore) == (is_met and not is_new)
+      expect (game.tour.verdict == :finale) == (is_new and pennants.size == 6)
     }
 
-    expect visit.tour.island() == crossing.island and visit.pennants == pennants
+    expect game.tour.island() == crossing.island and game.pennants == pennants
     if now % 20 == 0 {
-      expect visit.tour.booking.standing() == crossing.standing(now, not is_at_sea)
+      expect game.tour.booking.standing() == crossing.standing(now, not is_at_sea)
     }
   }
 }

@@ -1,10 +1,8 @@
-import ./chart { Chart }
+import ../testing/game { new_voyage }
 import ./deck
 import ./hands { Hands }
 import ./voyage { Voyage }
 import ./waves { Rhythm }
-
-fn new_voyage(seed: Int) -> Voyage { Voyage(Chart(xy(630.0, 430.0)), seed) }
 
 // Keeps some rhythms going, and shows each passenger to `watch` at each tick.
 fn play(edit voyage: Voyage, rhythms: [Rhythm], seconds: Int, watch: fn(Passenger)) {
@@ -21,7 +19,7 @@ expect Troupe().passengers.all(passenger => passenger.berth.is_within(deck.rail)
 test "each rhythm throws its own kind about and overboard, and no other" {
   (rhythm, species) =
     each((Rhythm.chop, Species.hen), (:roll, :pig), (:whirl, :dog), (:knock, :coconut))
-  var voyage = new_voyage(each(0..5)), thrown = Set<Species>(), soaked = Set<Species>()
+  var voyage = new_voyage(seed: each(0..5)), thrown = Set<Species>(), soaked = Set<Species>()
   play(edit voyage, [rhythm], 20, it => {
     if it.body.height > 0.0 or it.body.velocity.length() > 50.0 { thrown.add(it.species) }
     if it.is_wet() { soaked.add(it.species) }
@@ -32,7 +30,7 @@ test "each rhythm throws its own kind about and overboard, and no other" {
 
 // Who stood on whom while these rhythms ran.
 fn stacks_from(rhythms: [Rhythm], seed: Int) -> Set<(Species, Species)> {
-  var voyage = new_voyage(seed), stacks = Set<(Species, Species)>()
+  var voyage = new_voyage(seed: seed), stacks = Set<(Species, Species)>()
   play(edit voyage, rhythms, 12, it => {
     if it.place is :perched(perch) { stacks.add((it.species, berths[perch.carrier].0)) }
   })
@@ -50,7 +48,7 @@ test "it takes both of their rhythms to stack one kind on another" {
 
 test "after any storm, all 21 are standing on deck again" (seed: u8, rhythms: List<Rhythm>) {
   set_time_limit(120s)
-  var voyage = new_voyage(seed), strays = 0
+  var voyage = new_voyage(seed: seed), strays = 0
   play(edit voyage, rhythms, 10, it => {
     if it.place is not :overboard(_) and not it.body.spot.is_within(deck.rail) { strays += 1 }
     if it.is_wet() and it.body.spot.is_within(deck.side) { strays += 1 }

@@ -1,15 +1,10 @@
+import ../testing/game { Arrow, Bytes, chart_of, new_voyage, point_within, step_of }
 import ./bearing
 import ./vector { toward }
 
-pub fn new_voyage(seed: Int = 1) -> Voyage { Voyage(Chart(xy(630.0, 430.0)), seed) }
-
 pub fn voyage_with(canoe: Canoe) -> Voyage { Voyage { ..new_voyage(), canoe } }
 
-// Two bytes pick any point on the chart.
-fn Voyage.point(self, bytes: (u8, u8)) -> Vector {
-  corner = @chart.corner
-  xy((F64(bytes.0) / 127.5 - 1.0) * corner.x, (F64(bytes.1) / 127.5 - 1.0) * corner.y)
-}
+fn Voyage.point(self, bytes: Bytes) -> Vector { point_within(@chart.corner, bytes) }
 
 // How many degrees the arm is from the island, if it's raised.
 fn Voyage.error(self) -> F64? {
@@ -41,7 +36,7 @@ test "left alone, the navigator points, the canoe comes round and lands, and a n
   expect voyage.island.distance_to(voyage.canoe.position) > 500.0 and voyage.error() is none
 }
 
-test "the canoe reaches any island on any chart" (size: (u8, u8), island: (u8, u8)) {
+test "the canoe reaches any island on any chart" (size: Bytes, island: Bytes) {
   set_time_limit(120s)
   var voyage = Voyage(chart_of(size), 1)
   voyage.move_island(voyage.point(island))
@@ -49,13 +44,13 @@ test "the canoe reaches any island on any chart" (size: (u8, u8), island: (u8, u
   expect voyage.landfalls == 1
 }
 
-type Prank = stir(Rhythm, (u8, u8)) | move_island((u8, u8)) | wait(u8)
+type Upset = stir(Rhythm, Bytes) | move_island(Bytes) | wait(u8)
 
-test "after any mischief, a settled sea gives the right answer" (pranks: List<Prank>) {
+test "after any mischief, a settled sea gives the right answer" (upsets: List<Upset>) {
   set_time_limit(120s)
   var voyage = new_voyage()
-  for prank in pranks {
-    match prank {
+  for upset in upsets {
+    match upset {
       :stir(rhythm, at) => voyage.stir(rhythm, voyage.point(at))
       :move_island(to) => voyage.move_island(voyage.point(to))
       :wait(ticks) => for _ in 0..ticks { voyage.advance() }
@@ -71,25 +66,15 @@ fn Voyage.aim(self) -> F64 {
   toward(@arm.angle).dot((@island - @canoe.position).with_length(1.0))
 }
 
-// Two bytes pick any shape of screen.
-fn chart_of(size: (u8, u8)) -> Chart { Chart(xy(F64(size.0), F64(size.1)) * 5.0) }
-
-pub table Arrow | x: F64 | y: F64 {
-  left          | -45.0  | 0.0
-  right         | 45.0   | 0.0
-  up            | 0.0    | -45.0
-  down          | 0.0    | 45.0
-}
-
 // A drop alongside is so many degrees to starboard of the bows.
-type Shift = drop((u8, u8)) | drop_alongside(i8) | press(Arrow, times: u8) | resize((u8, u8))
+type Shift = drop(Bytes) | drop_alongside(i8) | press(Arrow, times: u8) | resize(Bytes)
 
 fn Voyage.shift(edit self, shift: Shift) {
   match shift {
     :drop(to) => @move_island(@point(to))
     :drop_alongside(degrees) =>
       @move_island(@canoe.to_sea(toward(F64(degrees).to_radians()) * 300.0))
-    :press(arrow, times) => for _ in 0..times { @push_island(xy(arrow.x, arrow.y)) }
+    :press(arrow, times) => for _ in 0..times { @push_island(step_of(arrow)) }
     :resize(size) => @resize(chart_of(size))
   }
 }
@@ -97,7 +82,7 @@ fn Voyage.shift(edit self, shift: Shift) {
 type Shifts = List<(Shift, u8)> where it.size <= 6
 
 test "however the island is moved under a raised arm, a landfall comes, with the arm on it" (
-  size: (u8, u8),
+  size: Bytes,
   shifts: Shifts,
 ) {
   set_time_limit(120s)
@@ -116,9 +101,7 @@ test "however the island is moved under a raised arm, a landfall comes, with the
   expect 369.99 < voyage.island.distance_to(voyage.canoe.position) < 372.0
 }
 
-test "stirring never makes the navigator point the wrong way" (
-  stirs: List<(Rhythm, (u8, u8), u8)>,
-) {
+test "stirring never makes the navigator point the wrong way" (stirs: List<(Rhythm, Bytes, u8)>) {
   set_time_limit(120s)
   var voyage = new_voyage()
   for (rhythm, at, pause) in stirs {
