@@ -1,33 +1,12 @@
-import test_tabs { BrowserTab, becomes_true, css, open_blank_tab, open_tab, wait }
+import test_tabs { BrowserTab, becomes_true, css, open_blank_tab, wait }
 import ./art/ink
 import ./rules/vector { Vector, toward, xy }
+import ./testing/page {
+  billed, certainty, gloves_at_work, has_ink, ink_at, is_ashore, is_sand, open_show, open_show_at,
+  press_all, press_often, sea, status,
+}
 
 with test_tabs
-
-pub fn sea() -> Text { css(".sea") }
-
-// Every frame has to be painted, so these tests have few of them.
-fn with_few_frames(tab: BrowserTab) -> BrowserTab {
-  tab.set_frame_rate(4)
-  wait(250ms)
-  tab
-}
-
-pub fn open_show() -> BrowserTab { with_few_frames(open_tab("/")) }
-
-// The page draws a different seed this way, so the passengers fall differently.
-pub fn open_show_at(width: Int, height: Int) -> BrowserTab {
-  tab = open_blank_tab()
-  tab.resize(width, height)
-  tab.visit("/")
-  with_few_frames(tab)
-}
-
-pub fn status(tab: BrowserTab) -> Text { tab.texts(css(".navigator p")).join("") }
-
-pub fn billed(tab: BrowserTab) -> Text { tab.texts(css(".banner h2")).join("") }
-
-fn has_landed(tab: BrowserTab) -> Bool { status(tab) == "Landfall! 1 island found, eyes shut." }
 
 // Drags the pointer along a path through the water for a second and a half.
 fn trace_path(tab: BrowserTab, path: fn(F64) -> (F64, F64)) {
@@ -41,20 +20,6 @@ fn trace_path(tab: BrowserTab, path: fn(F64) -> (F64, F64)) {
 
   tab.pointer_up()
   tab.set_frame_rate(4)
-}
-
-pub fn ink_at(tab: BrowserTab, x: F64, y: F64) -> Text {
-  color = tab.color_at(sea(), x, y)
-  "#{color.r.hex(2)}{color.g.hex(2)}{color.b.hex(2)}"
-}
-
-fn is_sand(tab: BrowserTab, x: F64, y: F64) -> Bool { ink_at(tab, x, y) == ink.pale_gold }
-
-// Whether an ink shows anywhere along a line of pixels.
-pub fn has_ink(tab: BrowserTab, color: Str, from: Vector, to: Vector) -> Bool {
-  List
-    .filled_by(25, step => from + (to - from) * (F64(step) / 24.0))
-    .any(it => ink_at(tab, it.x, it.y) == color)
 }
 
 test "the sky is gold and the sea is blue" {
@@ -99,9 +64,12 @@ test "an island dropped off the bows is no landfall until the navigator points a
   tab.pointer_down()
   tab.point_at(sea(), 1000.0, 430.0)
   tab.pointer_up()
-  expect not becomes_true(5s, () => has_landed(tab) or billed(tab) == "Landfall!")
+  expect not becomes_true(5s, () => is_ashore(tab) or billed(tab) == "Landfall!")
   expect becomes_true(14s, () => status(tab) == "The navigator points east.")
-  expect becomes_true(15s, () => has_landed(tab) and billed(tab) == "Landfall!")
+  expect becomes_true(
+    15s,
+    () => status(tab) == "Landfall! 1 island found, eyes shut." and billed(tab) == "Landfall!",
+  )
 }
 
 test "an island dragged past the bows stays in the hand" {
@@ -119,7 +87,7 @@ test "an island dragged past the bows stays in the hand" {
   tab.pointer_up()
   tab.set_frame_rate(4)
   wait(250ms)
-  expect not has_landed(tab) and is_sand(tab, 1100.0, 625.0)
+  expect not is_ashore(tab) and is_sand(tab, 1100.0, 625.0)
   expect tab.name_of(sea()).ends_with("The island lies south-east.")
   expect becomes_true(18s, () => status(tab) == "The navigator points south-east.")
 }
@@ -133,21 +101,16 @@ test "the canoe waits off a held island, and lands when it's let go" {
   wait(750ms)
   tab.point_at(sea(), 180.0, 230.0)
   if hold == :mouse { tab.pointer_down() } else { tab.finger_down(sea(), 180.0, 230.0) }
-  expect not becomes_true(44s, () => has_landed(tab))
+  expect not becomes_true(44s, () => is_ashore(tab))
   expect status(tab) == "The navigator points north-west." and tab.count(css(".carrying")) == 1
   if hold == :mouse { tab.pointer_up() } else { tab.cancel_touch() }
-  expect becomes_true(2s, () => has_landed(tab))
+  expect becomes_true(2s, () => status(tab) == "Landfall! 1 island found, eyes shut.")
 }
 
 test "the arrow keys move the island" {
   tab = open_show()
   for _ in 0..6 { tab.press("down") }
   expect tab.name_of(sea()).ends_with("The island lies west.")
-}
-
-fn press_often(tab: BrowserTab, key: Str, times: Int) {
-  for _ in 0..times { tab.press(key) }
-  wait(250ms)
 }
 
 // The beach only comes this near to the side of the picture when the island is at the sea's edge.
@@ -235,7 +198,7 @@ test "a triumph reaches the banner ahead of a storm's acts, which then go on" {
   (storm, title, deadline) = each((1s, "One Calm Arm", 21s), (28s, "Landfall!", 34s))
   tab = open_show()
   wait(storm - 250ms)
-  for key in ["1", "2", "3", "4"] { tab.press(key) }
+  press_all(tab, "1234")
   wait(deadline - storm - 3s)
   expect billed(tab) != title and billed(tab) != ""
   expect becomes_true(3s, () => billed(tab) == title)
@@ -245,8 +208,6 @@ test "a triumph reaches the banner ahead of a storm's acts, which then go on" {
   expect billed(tab) != title and billed(tab) != ""
 }
 
-fn gloves_at_work(tab: BrowserTab) -> Int { tab.count(css(".working")) }
-
 // Its palm is about here after half a second.
 fn is_roll_glove_drawn(tab: BrowserTab) -> Bool {
   has_ink(tab, ink.paper, xy(1100.0, 535.0), xy(1160.0, 535.0))
@@ -254,7 +215,7 @@ fn is_roll_glove_drawn(tab: BrowserTab) -> Bool {
 
 test "Escape calls off every glove at once, and a paused show stays paused" {
   tab = open_show()
-  for key in ["1", "2", "3", "4"] { tab.press(key) }
+  press_all(tab, "1234")
   wait(500ms)
   tab.click("Pause")
   expect gloves_at_work(tab) == 4 and is_roll_glove_drawn(tab)
@@ -279,8 +240,6 @@ test "in a dialog, Escape only closes the dialog, even if it's held" {
   tab.press("escape")
   expect gloves_at_work(tab) == 0
 }
-
-fn certainty(tab: BrowserTab) -> Text? { tab.attribute(css("progress"), "value") }
 
 test "the programme names the acts that have been seen, and hints at the rest" {
   tab = open_show()
@@ -606,9 +565,9 @@ test "an undisturbed crossing keeps its time, and the sail doesn't hide the titl
   wait(1500ms)
   expect status(tab) == "The navigator points north-west."
   wait(17s)
-  expect hidden_marks(tab, marks) == 0 and not has_landed(tab)
+  expect hidden_marks(tab, marks) == 0 and not is_ashore(tab)
   wait(2s)
-  expect has_landed(tab)
+  expect status(tab) == "Landfall! 1 island found, eyes shut."
 }
 
 test "on a phone, the title stays whole as the canoe sails up to an island on the horizon" {
@@ -621,7 +580,7 @@ test "on a phone, the title stays whole as the canoe sails up to an island on th
   expect marks.size >= 20
   press_often(tab, "up", 10)
   var looks = 0
-  while not has_landed(tab) {
+  while not is_ashore(tab) {
     if billed(tab) == "" {
       expect hidden_marks(tab, marks) == 0
       looks += 1

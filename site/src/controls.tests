@@ -1,22 +1,14 @@
 // Hurry, by the player's own clock.
 import math { tau }
 import test_tabs { BrowserTab, becomes_true, css, open_tab, wait }
-import ./app { billed, ink_at, open_show, sea, status }
-import ./itinerary { bound_for, landfall_lines, open_at, press_all, standing }
-import ./programme { reload, tap_the_water }
 import ./testing/game { Game, desktop_game, step_of }
-
-with test_tabs
-
-// A tab, and when its page opened.
-data Sitting { tab: BrowserTab, opened: Moment }
-
-fn sit_down() -> Sitting {
-  opened = Clock.now()
-  Sitting { tab: open_show(), opened }
+import ./testing/page {
+  LoadedDice, Sitting, billed, bound_for, certainty, hurry, ink_at, is_ashore, landfall_lines,
+  loaded_seed, open_at, open_show, press_all, reload, sea, sit_down, standing, status,
+  tap_the_water,
 }
 
-fn Sitting.until(self, time: Duration) { wait(@opened + time - Clock.now()) }
+with test_tabs
 
 // The ticket's times may be a second out.
 fn Sitting.expect_at(self, time: Duration, has_come: fn() -> Bool) {
@@ -24,22 +16,6 @@ fn Sitting.expect_at(self, time: Duration, has_come: fn() -> Bool) {
   expect not has_come()
   expect becomes_true(2s, () => has_come())
 }
-
-fn is_ashore(tab: BrowserTab) -> Bool { status(tab).starts_with("Landfall!") }
-
-type Button = off | on | unavailable
-
-// This is what a screen reader is told, and the styles go by the same attributes.
-fn hurry(tab: BrowserTab) -> Button {
-  match (tab.attribute("Hurry", "aria-pressed") else "unsaid", tab.is_disabled("Hurry")) {
-    ("false", false) => :off
-    ("true", false) => :on
-    ("false", true) => :unavailable
-    else => panic("Hurry is neither on, off nor unavailable")
-  }
-}
-
-fn certainty(tab: BrowserTab) -> Text? { tab.attribute(css("progress"), "value") }
 
 test "case 1: Hurry brings the landfall and its pennant sooner, and ends there" {
   set_time_limit(120s)
@@ -256,15 +232,6 @@ test "a hurried landfall gets its six seconds at the beach, wherever in a frame 
   expect is_ashore(tab)
   wait(250ms)
   expect not is_ashore(tab)
-}
-
-// With these, every tab draws this seed.
-pub data LoadedDice {}
-pub const loaded_seed = 198_706
-
-pub LoadedDice is Random {
-  fn below(self, n: Int) -> Int { n / 3 }
-  forward bytes
 }
 
 // The words, and the inks across the canoe and the water where its passengers fall.

@@ -1,35 +1,15 @@
 // The tour, as the page plays it. rules/tour.tests tries the same cases on many more voyages.
 import test_tabs { BrowserTab, becomes_true, css, open_tab, wait }
-import ./app { billed, has_ink, ink_at, open_show, open_show_at, sea, status }
 import ./art/ink
-import ./programme { ask_to_start_afresh, reload, tap_the_water }
 import ./rules/islands { Island }
 import ./rules/vector { Vector, xy }
+import ./testing/page {
+  ask_to_start_afresh, bound_for, certainty, has_ink, ink_at, is_ashore, landfall_lines,
+  meet_the_booking, open_at, open_show, open_show_at, pennant_keys, press_all, reload, sea,
+  standing, status, tap_the_water, wait_to_land, wait_to_leave,
+}
 
 with test_tabs
-
-// Players' browsers hold these keys, so an island that's renamed has to keep its own.
-const keys: List<Text> = [
-  "pennant/mount_matinee", "pennant/good_dog_atoll", "pennant/breakfast_bay", "pennant/hush_rock",
-  "pennant/plunge_point", "pennant/big_top",
-]
-
-// The page opens with the earlier islands' pennants saved, and a quarter of a second passes.
-pub fn open_at(island: Island) -> BrowserTab {
-  tab = open_show()
-  for key in keys[..Int(island)] { tab.store(:local, key, "found") }
-  reload(tab)
-  tab
-}
-
-pub fn bound_for(tab: BrowserTab) -> Text { tab.texts(css(".booking b")).join("") }
-pub fn standing(tab: BrowserTab) -> Text { tab.texts(css(".standing")).join("") }
-
-// The small lines of Landfall!, once it has the banner.
-pub fn landfall_lines(tab: BrowserTab) -> List<Text> {
-  expect becomes_true(2s, () => billed(tab) == "Landfall!")
-  tab.texts(css(".placard p"))
-}
 
 fn saved_pennants(tab: BrowserTab) -> List<Text> {
   tab.stored_keys(:local).filter(key => key.starts_with("pennant/"))
@@ -64,63 +44,6 @@ fn won_in_programme(tab: BrowserTab) -> List<Text> {
   Island.all.filter(it => prizes[Int(it)] == "Pennant won").map(it => Text(it.title))
 }
 
-pub fn press_all(tab: BrowserTab, digits: Str) {
-  for digit in digits.chars { tab.press("{digit}") }
-}
-
-pub fn wait_to_land(tab: BrowserTab) {
-  expect becomes_true(90s, () => status(tab).starts_with("Landfall!"))
-}
-
-fn wait_to_leave(tab: BrowserTab) {
-  expect becomes_true(7s, () => not status(tab).starts_with("Landfall!"))
-}
-
-// These are the ticket's recipes and deadlines, for a page that has just opened.
-pub fn meet_the_booking(tab: BrowserTab, island: Island) {
-  wait(750ms)
-  time_left = match island {
-    :mount_matinee => {
-      tap_the_water(tab)
-      wait(3s)
-      3s
-    }
-    :good_dog_atoll => {
-      press_all(tab, "34")
-      16s
-    }
-    :breakfast_bay => {
-      press_all(tab, "12")
-      wait(2s)
-      tab.press("escape")
-      11s
-    }
-    :hush_rock => {
-      wait(9250ms)
-      tap_the_water(tab)
-      wait(750ms)
-      2s
-    }
-    :plunge_point => {
-      for (digits, pause) in [("24", 3s), ("4", 7s), ("13", 4s), ("1", 0s)] {
-        press_all(tab, digits)
-        wait(pause)
-      }
-
-      17s
-    }
-    :big_top => {
-      press_all(tab, "1234")
-      wait(1250ms)
-      tab.press("escape")
-      9750ms
-    }
-  }
-
-  expect standing(tab) == "Booking open"
-  expect becomes_true(time_left, () => standing(tab) == "Booking met")
-}
-
 test "the page opens on the first island without a pennant, and says so to a screen reader too" {
   set_time_limit(120s)
   tab = open_show()
@@ -133,7 +56,7 @@ test "the page opens on the first island without a pennant, and says so to a scr
     "Big Top Stir up all four kinds at once, with nobody overboard.",
   ] {
     expect tab.texts(css("[role=status] p")) == [words, "Booking open"]
-    tab.store(:local, keys[index], "found")
+    tab.store(:local, pennant_keys[index], "found")
     reload(tab)
   }
 
@@ -144,7 +67,7 @@ test "each pennant flies as soon as it's saved, and not after a fresh start, eve
   set_time_limit(120s)
   tab = open_show()
   tab.click("Pause")
-  for index, key in keys {
+  for index, key in pennant_keys {
     expect flying(tab, opening_stern) == Island.all[..index]
     tab.store(:local, key, "found")
     wait(250ms)
@@ -242,7 +165,7 @@ test "case 2: a met booking is lost by a reload, but the pennant that its landfa
   expect saved_pennants(tab).is_empty()
   wait_to_land(tab)
   expect landfall_lines(tab) == ["Mount Matinee, as indicated", "Loud cheers! The pennant is won."]
-  expect saved_pennants(tab) == keys[..1] and flying(tab, landed_stern) == [:mount_matinee]
+  expect saved_pennants(tab) == pennant_keys[..1] and flying(tab, landed_stern) == [:mount_matinee]
   expect won_in_programme(tab) == ["Mount Matinee"]
   reload(tab)
   expect flying(tab, opening_stern) == [:mount_matinee]
@@ -265,7 +188,7 @@ test "case 3: a spoiled booking opens again, and a met one stays met" {
   press_all(tab, "1234")
   expect not becomes_true(19s, () => standing(tab) != "Booking met")
   wait_to_land(tab)
-  expect saved_pennants(tab) == keys[..1]
+  expect saved_pennants(tab) == pennant_keys[..1]
 }
 
 fn has_garland(tab: BrowserTab) -> Bool {
@@ -311,7 +234,7 @@ test "case 7: a fresh start at sea forgets the pennants, but not the island or i
   tab = open_at(:good_dog_atoll)
   meet_the_booking(tab, :good_dog_atoll)
   ask_to_start_afresh(tab, "Keep them")
-  expect saved_pennants(tab) == keys[..1]
+  expect saved_pennants(tab) == pennant_keys[..1]
   ask_to_start_afresh(tab, "Forget them")
   wait(1s)
   expect saved_pennants(tab).is_empty()
@@ -319,7 +242,7 @@ test "case 7: a fresh start at sea forgets the pennants, but not the island or i
   wait_to_land(tab)
   wait_to_leave(tab)
   expect won_in_programme(tab) == ["Good Dog Atoll"]
-  expect saved_pennants(tab) == keys[1..2] and bound_for(tab) == "Breakfast Bay"
+  expect saved_pennants(tab) == pennant_keys[1..2] and bound_for(tab) == "Breakfast Bay"
   reload(tab)
   expect bound_for(tab) == "Mount Matinee"
 }
@@ -328,7 +251,7 @@ test "case 8: with nonsense saved or the storage full, a pennant still flies for
   set_time_limit(240s)
   is_full = each(false, true)
   tab = open_show()
-  for index, key in keys {
+  for index, key in pennant_keys {
     if not is_full {
       tab.store(:local, key, ["", "\{\"", "true", "[1]", "null", "won"][index])
     }
@@ -349,11 +272,11 @@ test "case 8: with nonsense saved or the storage full, a pennant still flies for
 test "a landfall saves its pennant even if a fresh start went unheard, and does so only once" {
   set_time_limit(240s)
   tab = open_show()
-  tab.store(:local, keys[0], "found")
+  tab.store(:local, pennant_keys[0], "found")
   meet_the_booking(tab, :mount_matinee)
-  tab.store(:local, keys[0], none, is_heard: false)
+  tab.store(:local, pennant_keys[0], none, is_heard: false)
   wait_to_land(tab)
-  expect saved_pennants(tab) == keys[..1]
+  expect saved_pennants(tab) == pennant_keys[..1]
   ask_to_start_afresh(tab, "Forget them")
   wait_to_leave(tab)
   expect saved_pennants(tab).is_empty()
@@ -363,7 +286,7 @@ test "a landfall saves its pennant even if a fresh start went unheard, and does 
 // are below that row, and so are the passengers, since each tab has its own seed.
 fn reading_of(tab: BrowserTab) -> (Text, Text?, List<Text>) {
   inks = List.filled_by(12, step => ink_at(tab, 350.0 + 45.0 * F64(step), 175.0))
-  (status(tab), tab.attribute(css("progress"), "value"), inks)
+  (status(tab), certainty(tab), inks)
 }
 
 test "the same mischief makes the same voyage, whatever the island, the booking or the pennants" {
@@ -371,7 +294,7 @@ test "the same mischief makes the same voyage, whatever the island, the booking 
 
   // The two browsers share no storage.
   (first, last) = (open_tab("/", browser: "one"), open_tab("/", browser: "other"))
-  for key in keys[..5] { last.store(:local, key, "found") }
+  for key in pennant_keys[..5] { last.store(:local, key, "found") }
   for tab in [first, last] {
     tab.reload()
     tab.set_frame_rate(4)
@@ -379,7 +302,7 @@ test "the same mischief makes the same voyage, whatever the island, the booking 
 
   wait(1s)
   for tab in [first, last] { tap_the_water(tab) }
-  while not status(first).starts_with("Landfall!") {
+  while not is_ashore(first) {
     expect reading_of(first) == reading_of(last)
     wait(1s)
   }

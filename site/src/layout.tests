@@ -1,10 +1,11 @@
 // What the page's words do to the picture, on every size of screen.
 import test_tabs { BrowserTab, becomes_true, css, wait }
 import ./art/ink
-import ./app { billed, ink_at, open_show, open_show_at, sea, status }
-import ./itinerary { landfall_lines, meet_the_booking, open_at, press_all, standing, wait_to_land }
-import ./programme { reload }
 import ./rules/islands { Island }
+import ./testing/page {
+  billed, ink_at, landfall_lines, meet_the_booking, open_at, open_show, open_show_at, press_all,
+  reload, sea, standing, status, wait_to_land,
+}
 
 with test_tabs
 
@@ -171,9 +172,7 @@ test "the bills of all 13 acts and both triumphs fit in the sky" {
   tab.set_reduced_motion(true)
   var measured = Set<Text>()
   while measured.size < 15 {
-    if not tab.is_visible("Programme, 13 of 13 acts") {
-      for key in ["1", "2", "3", "4"] { tab.press(key) }
-    }
+    if not tab.is_visible("Programme, 13 of 13 acts") { press_all(tab, "1234") }
 
     wait(1500ms)
     if billed(tab) == "" or measured.has(billed(tab)) { continue }

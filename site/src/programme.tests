@@ -1,18 +1,9 @@
 import test_tabs { BrowserTab, becomes_true, css, wait }
-import ./app { billed, open_show, open_show_at, sea }
+import ./testing/page {
+  ask_to_start_afresh, billed, certainty, open_show, open_show_at, reload, tap_the_water,
+}
 
 with test_tabs
-
-pub fn tap_the_water(tab: BrowserTab) {
-  tab.finger_down(sea(), 200.0, 600.0)
-  tab.finger_up()
-}
-
-pub fn reload(tab: BrowserTab) {
-  tab.reload()
-  tab.set_frame_rate(4)
-  wait(250ms)
-}
 
 fn tally_of(tab: BrowserTab) -> Text { tab.texts(css(".programme-button small")).join("") }
 
@@ -35,7 +26,7 @@ test "a found act outlasts a reload, and is billed only when it happens again" {
   expect tally_of(tab) == "1 of 13 acts"
 
   reload(tab)
-  expect named_in(tab) == [nuts] and tab.attribute(css("progress"), "value") == "0"
+  expect named_in(tab) == [nuts] and certainty(tab) == "0"
   wait(1s)
   expect billed(tab) == "Stir the Sea"
   tap_the_water(tab)
@@ -101,13 +92,6 @@ test "with the storage full, this visit's acts still count, and one is saved onc
   expect named_in(tab) == [hendinis, nuts]
 }
 
-pub fn ask_to_start_afresh(tab: BrowserTab, answer: Str) {
-  tab.click(css(".programme-button"))
-  tab.click("Start afresh")
-  if answer == "escape" { tab.press(answer) } else { tab.click(answer) }
-  tab.click("Close")
-}
-
 test "Start afresh asks first, and then empties the list for good" {
   set_time_limit(120s)
   tab = open_show()
@@ -132,10 +116,10 @@ test "Start afresh leaves the voyage and the banner alone, and the act can be fo
   wait(5s)
   tap_the_water(tab)
   wait(3s)
-  certainty = tab.attribute(css("progress"), "value")
-  expect billed(tab) == nuts and named_in(tab) == [nuts] and certainty != "0"
+  before = certainty(tab)
+  expect billed(tab) == nuts and named_in(tab) == [nuts] and before != "0"
   ask_to_start_afresh(tab, "Forget them")
-  expect tab.attribute(css("progress"), "value") == certainty
+  expect certainty(tab) == before
 
   // Its bill is still up, which finds nothing.
   wait(250ms)

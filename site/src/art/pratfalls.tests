@@ -1,10 +1,10 @@
 // Reads swimmers back from the page. Who falls where depends on the page's seed, but the canoe's
 // pose doesn't, so a twin of the voyage says where the water and the berths are.
 import test_tabs { BrowserTab, wait }
-import ../app { ink_at, open_show }
 import ../rules/deck
 import ../rules/species { Species }
 import ../testing/game { Game, desktop, desktop_game }
+import ../testing/page { ink_at, open_show }
 
 with test_tabs
 

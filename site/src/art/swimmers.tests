@@ -2,11 +2,10 @@
 import math { tau }
 import random
 import test_tabs { css, wait }
-import ../app { has_ink, ink_at, open_show }
-import ../controls { LoadedDice, loaded_seed }
 import ../rules/vector { toward, xy }
 import ../rules/waves { Rhythm }
 import ../testing/game { Game, any_screen, desktop, desktop_game, step_of }
+import ../testing/page { LoadedDice, has_ink, ink_at, loaded_seed, open_show }
 import ./ink
 
 // Whether any of the six islands may have ink at a point, measured from its middle. That's the reef

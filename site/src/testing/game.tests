@@ -1,4 +1,4 @@
-// What the tests share for playing the rules with no page. page.tests has the same for the page.
+// What the tests share for playing the rules with no page.
 import random
 import ../art/camera { Camera }
 import ../rules/acts { Act }
