@@ -10,14 +10,14 @@ import ./testing/page {
 
 with test_tabs
 
-// The ticket's times may be a second out.
+// It comes about within a second of that time, either way.
 fn Sitting.expect_at(self, time: Duration, has_come: fn() -> Bool) {
   @until(time - 1s)
   expect not has_come()
   expect becomes_true(2s, () => has_come())
 }
 
-test "case 1: Hurry brings the landfall and its pennant sooner, and ends there" {
+test "Hurry brings the landfall and its pennant sooner, and ends there" {
   set_time_limit(120s)
   sitting = sit_down()
   tab = sitting.tab
@@ -41,7 +41,7 @@ test "case 1: Hurry brings the landfall and its pennant sooner, and ends there" 
   expect hurry(tab) == :on
 }
 
-test "case 2: two seconds of Hurry save six, even if H is held down" {
+test "two seconds of Hurry save six, even if H is held down" {
   set_time_limit(120s)
   sitting = sit_down()
   tab = sitting.tab
@@ -71,7 +71,7 @@ fn hurry_at_17() -> Sitting {
   sitting
 }
 
-test "case 3: a tap turns Hurry off, and still wins the pennant" {
+test "a tap turns Hurry off, and still wins the pennant" {
   set_time_limit(120s)
   sitting = hurry_at_17()
   tab = sitting.tab
@@ -91,7 +91,7 @@ fn expect_to_end_hurry(tab: BrowserTab, mischief: fn()) {
   expect hurry(tab) == :off
 }
 
-test "case 3: every other kind of mischief turns Hurry off too, and takes effect" {
+test "a gesture's key or button, or an arrow key, turns Hurry off and takes effect" {
   set_time_limit(240s)
   tab = open_show()
   for index, label in ["Chop", "Roll", "Whirl", "Knock"] {
@@ -116,7 +116,7 @@ test "case 3: every other kind of mischief turns Hurry off too, and takes effect
   }
 }
 
-test "case 3: the mouse, Escape, a glove at work and a hand that was down all leave Hurry on" {
+test "the mouse, Escape, a glove at work and a hand that was down all leave Hurry on" {
   set_time_limit(120s)
   tab = open_show()
   tab.press("3")
@@ -135,7 +135,7 @@ test "case 3: the mouse, Escape, a glove at work and a hand that was down all le
   expect hurry(tab) == :on and tab.count(css(".working")) == 0
 }
 
-test "case 4: Pause and the Programme stop a hurried show, which then goes on hurrying" {
+test "Pause and the Programme stop a hurried show, which then goes on hurrying" {
   set_time_limit(120s)
   (stop, start) = each(("Pause", "Play"), ("Programme, 0 of 13 acts", "Close"))
   sitting = hurry_at_17()
@@ -154,7 +154,7 @@ fn waves(tab: BrowserTab) -> List<Text> {
   List.filled_by(40, step => ink_at(tab, 1200.0, 160.0 + 3.0 * F64(step)))
 }
 
-test "case 4: Hurry starts a paused show, but not at the beach" {
+test "Hurry starts a paused show, but not at the beach" {
   set_time_limit(120s)
   sitting = sit_down()
   tab = sitting.tab
@@ -196,7 +196,7 @@ test "H does nothing in either dialog, nor if it's still held when they close" {
   expect hurry(tab) == :off
 }
 
-test "case 5: Hurry belongs to its own tab, and isn't saved" {
+test "Hurry belongs to its own tab, and isn't saved" {
   set_time_limit(120s)
   (one, other) = (open_show(), open_show())
   wait(500ms)
@@ -212,7 +212,7 @@ test "case 5: Hurry belongs to its own tab, and isn't saved" {
   sitting.expect_at(29s, () => is_ashore(one))
 }
 
-test "case 6: a finger can press Hurry on a phone, either way up, and on a desktop" {
+test "a finger can press Hurry on a phone, either way up, and on a desktop" {
   tab = open_show()
   for (width, height) in [(320, 568), (568, 320), (800, 390), (1280, 800)] {
     tab.resize(width, height)

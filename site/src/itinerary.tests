@@ -1,4 +1,4 @@
-// The tour, as the page plays it. rules/tour.tests tries the same cases on many more voyages.
+// The tour, as the page plays it. rules/tour.tests tries its rules on many more voyages.
 import test_tabs { BrowserTab, becomes_true, css, open_tab, wait }
 import ./art/ink
 import ./rules/islands { Island }
@@ -136,7 +136,7 @@ test "the page says what has spoiled a performance" {
   expect becomes_true(6s, () => standing(tab) == "Performance spoiled by {culprit}")
 }
 
-test "case 1: left alone, the tour names each island in turn, and no pennant is ever won" {
+test "left alone, the tour names each island in turn, and no pennant is ever won" {
   set_time_limit(600s)
   tab = open_show_at(390, 568)
   for title in [
@@ -152,7 +152,7 @@ test "case 1: left alone, the tour names each island in turn, and no pennant is 
   expect bound_for(tab) == "Mount Matinee" and saved_pennants(tab).is_empty()
 }
 
-test "case 2: a met booking is lost by a reload, but the pennant that its landfall wins is kept" {
+test "a met booking is lost by a reload, but the pennant that its landfall wins is kept" {
   set_time_limit(240s)
   tab = open_show()
   meet_the_booking(tab, :mount_matinee)
@@ -172,7 +172,7 @@ test "case 2: a met booking is lost by a reload, but the pennant that its landfa
   expect bound_for(tab) == "Good Dog Atoll" and standing(tab) == "Booking open"
 }
 
-test "case 3: a spoiled booking opens again, and a met one stays met" {
+test "a spoiled booking opens again, and a met one stays met" {
   set_time_limit(240s)
   tab = open_show()
   wait(750ms)
@@ -195,7 +195,7 @@ fn has_garland(tab: BrowserTab) -> Bool {
   pennant_inks.all(color => has_ink(tab, color, xy(900.0, 632.0), xy(1200.0, 632.0)))
 }
 
-test "case 6: the sixth pennant brings the finale, and a seventh met booking only cheers" {
+test "the sixth pennant brings the finale, and a seventh met booking only cheers" {
   set_time_limit(240s)
   tab = open_at(:big_top)
   meet_the_booking(tab, :big_top)
@@ -216,7 +216,7 @@ test "case 6: the sixth pennant brings the finale, and a seventh met booking onl
   expect bound_for(tab) == "Good Dog Atoll" and saved_pennants(tab).size == 6
 }
 
-test "case 7: another tab's pennant changes neither the island under way nor its booking" {
+test "another tab's pennant changes neither the island under way nor its booking" {
   set_time_limit(240s)
   (paused, other) = (open_show(), open_show())
   paused.click("Pause")
@@ -229,7 +229,7 @@ test "case 7: another tab's pennant changes neither the island under way nor its
   expect bound_for(other) == "Good Dog Atoll" and bound_for(paused) == "Mount Matinee"
 }
 
-test "case 7: a fresh start at sea forgets the pennants, but not the island or its met booking" {
+test "a fresh start at sea forgets the pennants, but not the island or its met booking" {
   set_time_limit(240s)
   tab = open_at(:good_dog_atoll)
   meet_the_booking(tab, :good_dog_atoll)
@@ -247,7 +247,7 @@ test "case 7: a fresh start at sea forgets the pennants, but not the island or i
   expect bound_for(tab) == "Mount Matinee"
 }
 
-test "case 8: with nonsense saved or the storage full, a pennant still flies for that visit" {
+test "with nonsense saved or the storage full, a pennant still flies for that visit" {
   set_time_limit(240s)
   is_full = each(false, true)
   tab = open_show()

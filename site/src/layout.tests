@@ -84,7 +84,7 @@ test "each booking can be read whole, open, met or spoiled, and the picture keep
     expect picture_heights(tab) == heights
   }
 
-  // The small screens have moved the island, and the ticket's recipes count on its first place.
+  // The small screens have moved the island, and the bookings' recipes count on its first place.
   reload(tab)
   meet_the_booking(tab, island)
   on_every_screen(tab, () => expect_a_legible_booking(tab))
@@ -119,7 +119,7 @@ test "from 320 pixels wide, no button is alone on a row or cut off" {
   for width in 480..1280 by 20 { expect_seven_whole_buttons_in_company(tab, width, 568) }
 }
 
-// How much of the window's height the picture went without, before there was a Hurry button.
+// The height that the frame and the footer take at the usual type. A narrower footer has more rows.
 table height_outside_picture(width: Int) -> F64 {
   0..=525    => 169.0
   526..=620  => 136.0
@@ -141,7 +141,7 @@ fn expect_hurry_to_be_in_nobodys_way(tab: BrowserTab) {
   _ = picture_heights(tab)
 }
 
-test "off, on or unavailable, Hurry covers nothing and takes no height from the picture" {
+test "off, on or unavailable, Hurry covers nothing, and the footer keeps its height" {
   set_time_limit(240s)
   tab = open_show_at(390, 568)
   expect_hurry_to_be_in_nobodys_way(tab)

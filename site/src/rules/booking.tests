@@ -53,10 +53,10 @@ test "only an act at the very tick when the arm has risen pleases Hush Rock, and
   expect booking.is_met == (island == :hush_rock)
 }
 
-// The rest is a plain model of the ticket's table, which goes by the acts' names.
+// The rest is a plain model of README.md's table of bookings, which goes by the acts' names.
 fn is_named(act: Act, words: [Str]) -> Bool { words.any(word => act.name.contains(word)) }
 
-pub fn spoiler_by_the_ticket(island: Island, acts: [Act]) -> Spoiler? {
+pub fn model_spoiler(island: Island, acts: [Act]) -> Spoiler? {
   match island {
     :mount_matinee | :breakfast_bay | :big_top if acts.any(it => is_named(it, ["overboard"])) =>
       :overboard
@@ -67,8 +67,8 @@ pub fn spoiler_by_the_ticket(island: Island, acts: [Act]) -> Spoiler? {
   }
 }
 
-pub fn pleases_by_the_ticket(island: Island, acts: [Act]) -> Bool {
-  spoiler_by_the_ticket(island, acts) is none and match island {
+pub fn model_is_pleased(island: Island, acts: [Act]) -> Bool {
+  model_spoiler(island, acts) is none and match island {
     :mount_matinee => acts.has(:jumping_coconuts)
     :good_dog_atoll => acts.has(:coconut_on_dog)
     :breakfast_bay => acts.has(:hen_on_pig)
@@ -78,7 +78,7 @@ pub fn pleases_by_the_ticket(island: Island, acts: [Act]) -> Bool {
   }
 }
 
-test "at each island, each of the 8,192 sets of acts is judged as the ticket says" {
+test "at each island, each of the 8,192 sets of acts is judged as a plain model says" {
   set_time_limit(120s)
   island = each(Island.all)
   for bits in 0..8192 {
@@ -86,8 +86,8 @@ test "at each island, each of the 8,192 sets of acts is judged as the ticket say
     var booking = Booking(island)
     for act in acts { booking.play([act, act]) }
     expect booking.standing()
-      == (spoiler_by_the_ticket(island, acts).map(it => Standing.spoiled(it)) else :open)
+      == (model_spoiler(island, acts).map(it => Standing.spoiled(it)) else :open)
     booking.play_tick([], false, true)
-    expect booking.is_met == pleases_by_the_ticket(island, acts)
+    expect booking.is_met == model_is_pleased(island, acts)
   }
 }

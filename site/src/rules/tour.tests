@@ -3,7 +3,7 @@ import math { tau }
 import random
 import ../testing/game { Game, desktop_game }
 import ./acts { Act }
-import ./booking { Standing, pleases_by_the_ticket, spoiler_by_the_ticket }
+import ./booking { Standing, model_is_pleased, model_spoiler }
 import ./vector { toward, xy }
 import ./waves { Rhythm }
 
@@ -11,7 +11,7 @@ fn game_at(island: Island, seed: Int) -> Game {
   desktop_game(seed, pennants: Island.all[..Int(island)])
 }
 
-// Plays on to that second of the game, and says how the booking stands.
+// Plays on to that second of the voyage, and says how the booking stands.
 fn Game.until(edit self, second: F64) -> Standing {
   while F64(@voyage.sea.tick) < second * 60.0 { @tick() }
   @tour.booking.standing()
@@ -46,12 +46,12 @@ fn Game.leave(edit self) -> Island {
 
 fn Game.is_about(self, second: F64) -> Bool { @voyage.sea.time().is_near(second, 1.0) }
 
-// The ticket asks for 95 voyages in 100.
+// Who falls where is down to chance, so a recipe only has to work in 95 voyages of 100.
 fn expect_nearly_always(does_it: fn(Int) -> Bool) {
   expect List.filled_by(100, seed => seed).count(seed => does_it(seed)) >= 95
 }
 
-test "case 1: left alone, the tour goes round all six islands and wins nothing" {
+test "left alone, the tour goes round all six islands and wins nothing" {
   var game = desktop_game(each(0..3))
   expect game.tour.island() == :mount_matinee and game.until(1.0) == :open
   expect game.land() == :no_pennant and game.is_about(30.0)
@@ -62,7 +62,7 @@ test "case 1: left alone, the tour goes round all six islands and wins nothing" 
   expect game.pennants.is_empty()
 }
 
-test "case 2: one tap meets Mount Matinee's booking, and the landfall wins its pennant" {
+test "one tap meets Mount Matinee's booking, and the landfall wins its pennant" {
   var game = desktop_game(each(0..10))
   game.tap(1.0)
   expect game.until(4.0) == :open and game.until(7.0) == :met and game.pennants.is_empty()
@@ -70,7 +70,7 @@ test "case 2: one tap meets Mount Matinee's booking, and the landfall wins its p
   expect game.leave() == :good_dog_atoll and game.tour.booking.standing() == :open
 }
 
-test "case 3: a storm spoils one performance, but not the next, nor a booking that's met" {
+test "a storm spoils one performance, but not the next, nor a booking that's met" {
   set_time_limit(120s)
   expect_nearly_always(seed => {
     var game = desktop_game(seed)
@@ -84,7 +84,7 @@ test "case 3: a storm spoils one performance, but not the next, nor a booking th
   })
 }
 
-test "case 3: the four presses alone win nothing, at any island" {
+test "a storm of all four gloves, left to run, wins nothing, at any island" {
   set_time_limit(120s)
   island = each(Island.all)
   expect_nearly_always(seed => {
@@ -94,13 +94,13 @@ test "case 3: the four presses alone win nothing, at any island" {
   })
 }
 
-test "case 4: Good Dog Atoll doesn't mind a dog overboard" {
+test "Good Dog Atoll doesn't mind a dog overboard" {
   var game = game_at(:good_dog_atoll, each(0..10))
   game.press(1.0, [3, 4])
   expect game.until(17.0) == :met and game.found.has(:dog_overboard)
 }
 
-test "case 4: Breakfast Bay takes an Escape" {
+test "a chop and a roll meet Breakfast Bay's booking if they're called off, and else spoil it" {
   set_time_limit(120s)
   expect_nearly_always(seed => {
     var called_off = game_at(:breakfast_bay, seed)
@@ -112,7 +112,7 @@ test "case 4: Breakfast Bay takes an Escape" {
   })
 }
 
-test "case 5: Hush Rock takes a tap just as the arm is about to rise" {
+test "Hush Rock takes a tap just as the arm is about to rise" {
   seed = each(0..10)
   var timely = game_at(:hush_rock, seed), early = game_at(:hush_rock, seed)
   timely.tap(10.25)
@@ -127,7 +127,7 @@ test "case 5: Hush Rock takes a tap just as the arm is about to rise" {
 }
 
 // In 58 voyages of 1,000 every hen or every coconut stays aboard, and so in six of these 100.
-test "case 5: Plunge Point takes the rhythms two at a time, whenever all four kinds fall in" {
+test "Plunge Point takes the rhythms two at a time, whenever all four kinds fall in" {
   set_time_limit(120s)
   var successes = 0
   for seed in 0..100 {
@@ -152,12 +152,12 @@ fn short_storm_at_big_top(seed: Int) -> Game {
   game
 }
 
-test "case 6: Big Top takes a short storm" {
+test "Big Top takes a short storm" {
   set_time_limit(120s)
   expect_nearly_always(seed => short_storm_at_big_top(seed).tour.booking.is_met)
 }
 
-test "case 6: the sixth pennant brings the finale, once, and then no island is skipped" {
+test "the sixth pennant brings the finale, once, and then no island is skipped" {
   var game = short_storm_at_big_top(0)
   expect game.land() == :finale and game.is_about(34.0) and game.pennants.size == 6
   expect game.leave() == :mount_matinee
@@ -166,7 +166,7 @@ test "case 6: the sixth pennant brings the finale, once, and then no island is s
   expect Tour(game.pennants).island() == :mount_matinee
 }
 
-test "case 6: the last island without a pennant follows itself" {
+test "the last island without a pennant follows itself" {
   var game = desktop_game(0, pennants: Island.all.filter(it => it != :breakfast_bay))
   expect game.tour.island() == :breakfast_bay
   expect game.land() == :no_pennant and game.leave() == :breakfast_bay
@@ -200,8 +200,8 @@ test "a performance that the landfall cuts short is judged, and wins" {
   expect game.tour.verdict == :pennant
 }
 
-// A plain model of a crossing, written from the ticket. It notes when each act was going on, and
-// works everything out afresh from that.
+// A plain model of a crossing, written from README.md's rules. It notes when each act was going on,
+// and works everything out afresh from that.
 data Crossing { island: Island, sightings: List<(Int, Act)> = [], arm_rises: List<Int> = [] }
 
 fn Crossing.standing(self, now: Int, has_landed: Bool) -> Standing {
@@ -218,11 +218,11 @@ fn Crossing.standing(self, now: Int, has_landed: Bool) -> Standing {
       has_landed or now - tick >= 180
     }
 
-    if is_over and pleases_by_the_ticket(@island, performance) { return :met }
+    if is_over and model_is_pleased(@island, performance) { return :met }
     if is_over { performance = [] }
   }
 
-  spoiler_by_the_ticket(@island, performance).map(it => Standing.spoiled(it)) else :open
+  model_spoiler(@island, performance).map(it => Standing.spoiled(it)) else :open
 }
 
 fn island_after(island: Island, pennants: [Island]) -> Island {
