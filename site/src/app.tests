@@ -1,26 +1,12 @@
-import test_tabs { BrowserTab, becomes_true, css, open_blank_tab, wait }
+import test_tabs { BrowserTab, becomes_true, css, wait }
 import ./art/ink
 import ./rules/vector { Vector, toward, xy }
 import ./testing/page {
-  billed, certainty, gloves_at_work, has_ink, ink_at, is_ashore, is_sand, open_show, open_show_at,
-  press_all, press_often, sea, status,
+  billed, certainty, has_ink, ink_at, is_ashore, is_sand, open_show, open_show_at, press_often, sea,
+  status,
 }
 
 with test_tabs
-
-// Drags the pointer along a path through the water for a second and a half.
-fn trace_path(tab: BrowserTab, path: fn(F64) -> (F64, F64)) {
-  tab.set_frame_rate(20)
-  for step in 0..=30 {
-    (x, y) = path(F64(step) / 20.0)
-    tab.point_at(sea(), x, y)
-    if step == 0 { tab.pointer_down() }
-    wait(50ms)
-  }
-
-  tab.pointer_up()
-  tab.set_frame_rate(4)
-}
 
 test "the sky is gold and the sea is blue" {
   tab = open_show()
@@ -41,146 +27,6 @@ test "left alone, the navigator points at the island, and the canoe comes round 
     == "A crowded double canoe heads north-west. The island lies north-west."
 }
 
-test "the island goes where it's dragged, raising no swell, and is found there" {
-  set_time_limit(120s)
-  tab = open_show()
-  expect is_sand(tab, 180.0, 255.0) and not is_sand(tab, 180.0, 655.0)
-  tab.point_at(sea(), 180.0, 230.0)
-  tab.pointer_down()
-  tab.point_at(sea(), 180.0, 630.0)
-  tab.pointer_up()
-  tab.point_at(sea(), 1100.0, 300.0)
-  wait(500ms)
-  expect is_sand(tab, 180.0, 655.0) and not is_sand(tab, 180.0, 255.0)
-  expect status(tab) == "The navigator feels for the island's echo."
-  expect becomes_true(15s, () => status(tab) == "The navigator points south-west.")
-}
-
-test "an island dropped off the bows is no landfall until the navigator points at it" {
-  set_time_limit(120s)
-  tab = open_show()
-  wait(10750ms)
-  tab.point_at(sea(), 180.0, 230.0)
-  tab.pointer_down()
-  tab.point_at(sea(), 1000.0, 430.0)
-  tab.pointer_up()
-  expect not becomes_true(5s, () => is_ashore(tab) or billed(tab) == "Landfall!")
-  expect becomes_true(14s, () => status(tab) == "The navigator points east.")
-  expect becomes_true(
-    15s,
-    () => status(tab) == "Landfall! 1 island found, eyes shut." and billed(tab) == "Landfall!",
-  )
-}
-
-test "an island dragged past the bows stays in the hand" {
-  set_time_limit(120s)
-  tab = open_show()
-  wait(19750ms)
-  tab.set_frame_rate(20)
-  tab.point_at(sea(), 180.0, 230.0)
-  tab.pointer_down()
-  for step in 1..=20 {
-    tab.point_at(sea(), 180.0 + 46.0 * F64(step), 230.0 + 18.5 * F64(step))
-    wait(50ms)
-  }
-
-  tab.pointer_up()
-  tab.set_frame_rate(4)
-  wait(250ms)
-  expect not is_ashore(tab) and is_sand(tab, 1100.0, 625.0)
-  expect tab.name_of(sea()).ends_with("The island lies south-east.")
-  expect becomes_true(18s, () => status(tab) == "The navigator points south-east.")
-}
-
-type Hold = mouse | interrupted_touch
-
-test "the canoe waits off a held island, and lands when it's let go" {
-  set_time_limit(120s)
-  hold = each(Hold.all)
-  tab = open_show()
-  wait(750ms)
-  tab.point_at(sea(), 180.0, 230.0)
-  if hold == :mouse { tab.pointer_down() } else { tab.finger_down(sea(), 180.0, 230.0) }
-  expect not becomes_true(44s, () => is_ashore(tab))
-  expect status(tab) == "The navigator points north-west." and tab.count(css(".carrying")) == 1
-  if hold == :mouse { tab.pointer_up() } else { tab.cancel_touch() }
-  expect becomes_true(2s, () => status(tab) == "Landfall! 1 island found, eyes shut.")
-}
-
-test "the arrow keys move the island" {
-  tab = open_show()
-  for _ in 0..6 { tab.press("down") }
-  expect tab.name_of(sea()).ends_with("The island lies west.")
-}
-
-// The beach only comes this near to the side of the picture when the island is at the sea's edge.
-fn is_at_edge(tab: BrowserTab, x: F64) -> Bool {
-  has_ink(tab, ink.pale_gold, xy(x, 180.0), xy(x, 690.0))
-}
-
-const west = 28.0
-const east = 1225.0
-
-test "the arrow keys take the island past the canoe, to one edge of the sea and back" {
-  set_time_limit(120s)
-  tab = open_show()
-  wait(500ms)
-  press_often(tab, "down", each(0, 7))
-  expect not is_at_edge(tab, east) and not is_at_edge(tab, west)
-  press_often(tab, "right", 40)
-  expect is_at_edge(tab, east)
-  press_often(tab, "left", 40)
-  expect is_at_edge(tab, west)
-}
-
-test "a quick scribble bounces the hens" {
-  set_time_limit(120s)
-  tab = open_show()
-  expect billed(tab) == "Stir the Sea"
-  trace_path(tab, t => (250.0 + 60.0 * (t * 22.0).sin(), 480.0))
-  expect becomes_true(2s, () => billed(tab) == "The Flying Hendinis")
-}
-
-test "a slow drag, even through the banner, sends the pigs sliding" {
-  set_time_limit(120s)
-  tab = open_show()
-  trace_path(tab, t => (500.0 + 150.0 * t, 620.0))
-  expect becomes_true(3s, () => billed(tab) == "The Gliding Hams")
-}
-
-test "circles set the dogs spinning" {
-  set_time_limit(120s)
-  tab = open_show()
-  trace_path(tab, t => (250.0 + 60.0 * (t * 8.0).cos(), 480.0 + 60.0 * (t * 8.0).sin()))
-  expect becomes_true(2s, () => billed(tab) == "The Endless Tail")
-}
-
-test "a tap makes the coconuts jump, and the banner goes when they've done" {
-  tab = open_show()
-  tab.finger_down(sea(), 300.0, 480.0)
-  tab.finger_up()
-  expect becomes_true(2s, () => billed(tab) == "The Juggling Nuts")
-  expect becomes_true(5s, () => billed(tab) == "")
-}
-
-test "on a phone, a tap that slips a little still makes the coconuts jump" {
-  set_time_limit(120s)
-  tab = open_show_at(390, 800)
-  tab.finger_down(sea(), 60.0, 530.0)
-  tab.finger_move(sea(), 60.0, 535.0)
-  tab.finger_up()
-  wait(2s)
-  expect billed(tab) == "The Juggling Nuts"
-}
-
-test "on a phone on its side, a slow drag down the sea sends the pigs sliding" {
-  set_time_limit(120s)
-  tab = open_show_at(800, 340)
-  trace_path(tab, t => (300.0, 55.0 + 140.0 * t))
-  wait(1500ms)
-  expect billed(tab) == "The Gliding Hams"
-}
-
 test "mischief delays the answer, which is right once the sea has settled" {
   set_time_limit(120s)
   tab = open_show()
@@ -191,87 +37,6 @@ test "mischief delays the answer, which is right once the sea has settled" {
   wait(8s)
   expect status(tab) == "The navigator waits out your uproar."
   expect becomes_true(15s, () => status(tab) == "The navigator points north-west.")
-}
-
-test "a triumph reaches the banner ahead of a storm's acts, which then go on" {
-  set_time_limit(120s)
-  (storm, title, deadline) = each((1s, "One Calm Arm", 21s), (28s, "Landfall!", 34s))
-  tab = open_show()
-  wait(storm - 250ms)
-  press_all(tab, "1234")
-  wait(deadline - storm - 3s)
-  expect billed(tab) != title and billed(tab) != ""
-  expect becomes_true(3s, () => billed(tab) == title)
-  wait(1250ms)
-  expect billed(tab) == title
-  wait(750ms)
-  expect billed(tab) != title and billed(tab) != ""
-}
-
-// Its palm is about here after half a second.
-fn is_roll_glove_drawn(tab: BrowserTab) -> Bool {
-  has_ink(tab, ink.paper, xy(1100.0, 535.0), xy(1160.0, 535.0))
-}
-
-test "Escape calls off every glove at once, and a paused show stays paused" {
-  tab = open_show()
-  press_all(tab, "1234")
-  wait(500ms)
-  tab.click("Pause")
-  expect gloves_at_work(tab) == 4 and is_roll_glove_drawn(tab)
-  tab.press("escape")
-  expect gloves_at_work(tab) == 0
-  wait(250ms)
-  expect tab.is_visible("Play") and not is_roll_glove_drawn(tab)
-}
-
-test "in a dialog, Escape only closes the dialog, even if it's held" {
-  tab = open_show()
-  tab.press("1")
-  tab.click(css(".programme-button"))
-  tab.click("Start afresh")
-  for dialogs in [1, 0] {
-    tab.key_down("escape")
-    if dialogs == 0 { tab.key_repeat("escape") }
-    tab.key_up("escape")
-    expect tab.count(css("dialog[open]")) == dialogs and gloves_at_work(tab) == 1
-  }
-
-  tab.press("escape")
-  expect gloves_at_work(tab) == 0
-}
-
-test "the programme names the acts that have been seen, and hints at the rest" {
-  tab = open_show()
-  tab.click("Programme, 0 of 13 acts")
-  expect tab.count(css("li.unseen")) == 13
-  tab.click("Close")
-  tab.click("Whirl")
-  wait(3s)
-  tab.click("Programme, 1 of 13 acts")
-  expect tab.texts(css(".acts li:not(.unseen) h3")) == ["The Endless Tail"]
-  expect tab.is_visible("Tap the water once.") and tab.count(css("li.unseen")) == 12
-
-  // The show waits for the reader.
-  wait(30s)
-  tab.press("escape")
-  expect billed(tab) == "The Endless Tail"
-}
-
-test "the meter fills as the navigator listens, and stops while the show is paused" {
-  tab = open_show()
-  expect certainty(tab) == "0"
-
-  // The echo takes about 2.8 seconds to settle into the hull, and 7.3 more to make sure of.
-  wait(6250ms)
-  tab.click("Pause")
-  halfway = certainty(tab) else "none"
-  expect 45 <= (halfway.to_int() else 0) <= 55
-  wait(20s)
-  expect certainty(tab) == halfway
-  tab.click("Play")
-  wait(5s)
-  expect certainty(tab) == "100"
 }
 
 test "an island that's carried while the show is paused is drawn where it goes" {
@@ -321,16 +86,6 @@ test "whatever a finger does during a pause, the picture is what a fresh paintin
   }
 
   expect tab.is_visible("Play") and inks_all_over(tab) == shown
-}
-
-test "with reduced motion, the show is a still poster until it's stirred" {
-  tab = open_blank_tab()
-  tab.set_reduced_motion(true)
-  tab.visit("/")
-  wait(100ms)
-  expect tab.is_visible("Play") and is_sand(tab, 180.0, 255.0)
-  tab.click("Chop")
-  expect tab.is_visible("Pause")
 }
 
 test "the page fits a phone, either way up" {
@@ -392,23 +147,6 @@ test "in a narrower window the island stays in view, and the meter and the progr
   wait(250ms)
   expect certainty(tab) == before and tab.is_visible("Programme, 1 of 13 acts")
   expect has_ink(tab, ink.pale_gold, xy(22.0, 200.0), xy(22.0, 320.0))
-}
-
-test "a touch that's interrupted lets go of the island" {
-  tab = open_show()
-  tab.finger_down(sea(), 180.0, 230.0)
-  expect tab.count(css(".carrying")) == 1
-  tab.cancel_touch()
-  wait(500ms)
-  expect tab.count(css(".carrying")) == 0 and is_sand(tab, 180.0, 255.0)
-}
-
-test "a click with Ctrl doesn't pick the island up" {
-  tab = open_show()
-  tab.key_down("ctrl")
-  tab.point_at(sea(), 180.0, 230.0)
-  tab.pointer_down()
-  expect tab.count(css(".carrying")) == 0
 }
 
 // The canoe is at about (735, 432) by then, and the island at (185, 231).

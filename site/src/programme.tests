@@ -18,6 +18,23 @@ fn named_in(tab: BrowserTab) -> List<Text> {
 const nuts = "The Juggling Nuts"
 const hendinis = "The Flying Hendinis"
 
+test "the programme names the acts that have been seen, and hints at the rest" {
+  tab = open_show()
+  tab.click("Programme, 0 of 13 acts")
+  expect tab.count(css("li.unseen")) == 13
+  tab.click("Close")
+  tab.click("Whirl")
+  wait(3s)
+  tab.click("Programme, 1 of 13 acts")
+  expect tab.texts(css(".acts li:not(.unseen) h3")) == ["The Endless Tail"]
+  expect tab.is_visible("Tap the water once.") and tab.count(css("li.unseen")) == 12
+
+  // The show waits for the reader.
+  wait(30s)
+  tab.press("escape")
+  expect billed(tab) == "The Endless Tail"
+}
+
 test "a found act outlasts a reload, and is billed only when it happens again" {
   set_time_limit(120s)
   tab = open_show()
