@@ -2,9 +2,10 @@
 import test_tabs { BrowserTab, becomes_true, css, wait }
 import ./art/ink
 import ./rules/islands { Island }
+import ./rules/vector { xy }
 import ./testing/page {
-  billed, ink_at, landfall_lines, meet_the_booking, open_at, open_show, open_show_at, press_all,
-  reload, sea, standing, status, wait_to_land,
+  billed, certainty, has_ink, ink_at, landfall_lines, meet_the_booking, open_at, open_show,
+  open_show_at, press_all, reload, sea, standing, status, wait_to_land,
 }
 
 with test_tabs
@@ -40,6 +41,32 @@ fn picture_heights(tab: BrowserTab) -> List<F64> {
   })
 
   heights
+}
+
+test "the page fits a phone, either way up" {
+  tab = open_show()
+  for (width, height) in [(390, 800), (320, 568), (800, 390)] {
+    tab.resize(width, height)
+    wait(250ms)
+    pause = tab.bounding_box("Pause")
+    expect not tab.overflows_horizontally(css("html")) and pause.y + pause.height <= F64(height)
+  }
+}
+
+test "in a narrower window the island stays in view, and the meter and the programme are kept" {
+  set_time_limit(120s)
+  tab = open_show()
+  tab.finger_down(sea(), 300.0, 480.0)
+  tab.finger_up()
+  wait(7s)
+  tab.click("Pause")
+  before = certainty(tab)
+  expect before != "0" and tab.is_visible("Programme, 1 of 13 acts")
+
+  tab.resize(390, 800)
+  wait(250ms)
+  expect certainty(tab) == before and tab.is_visible("Programme, 1 of 13 acts")
+  expect has_ink(tab, ink.pale_gold, xy(22.0, 200.0), xy(22.0, 320.0))
 }
 
 test "whatever the navigator is doing, its line fits, and the picture keeps its size" {
@@ -132,7 +159,7 @@ fn expect_hurry_to_be_in_nobodys_way(tab: BrowserTab) {
     (page, hurry) = (tab.bounding_box(css("main")), tab.bounding_box("Hurry"))
     (width, height) = (page.width.to_int_clamped(), page.height.to_int_clamped())
     expect tab.bounding_box(sea()).height == page.height - height_outside_picture(width)
-    expect hurry.y == tab.bounding_box("Chop").y
+    expect tab.bounding_boxes(css("footer button")).all(button => button.y == hurry.y)
     expect not tab.bounding_boxes(css(".stage, .booking, .navigator")).any(it => it.overlaps(hurry))
     expect_seven_whole_buttons_in_company(tab, width, height)
     expect_a_legible_booking(tab)
@@ -205,6 +232,17 @@ test "each island's Landfall! fits in the sky, and so does each verdict" {
   })
 }
 
+test "on a phone on its side, a bill doesn't hide the island" {
+  set_time_limit(120s)
+  tab = open_show_at(568, 320)
+  tab.click("Knock")
+  wait(3s)
+  placard = tab.bounding_box(css(".placard"))
+  expect billed(tab) == "The Juggling Nuts"
+  expect has_ink(tab, ink.pale_gold, xy(36.0, 58.0), xy(60.0, 58.0))
+  expect placard.y + placard.height < tab.bounding_box(sea()).y + 58.0
+}
+
 // The inks of the reef, the beach, the deck, the hulls and the crew. A calm sea has none of them.
 const solid_inks: List<Text> = [ink.pale_blue, ink.pale_gold, ink.brown, ink.tan]
 
@@ -230,4 +268,14 @@ test "however long the show is only watched, the invitation hides nothing but sk
   expect becomes_true(10s, () => billed(tab) == "Stir the Sea")
   tab.set_reduced_motion(true)
   on_every_screen(tab, () => expect_a_legible_bill_in_the_sky(tab))
+}
+
+test "on a phone that's only watched, the invitation doesn't hide the second island" {
+  set_time_limit(120s)
+  tab = open_show_at(390, 835)
+  wait(58s)
+  (picture, placard) = (tab.bounding_box(sea()), tab.bounding_box(css(".placard")))
+  expect billed(tab) == "Stir the Sea"
+  expect has_ink(tab, ink.pale_gold, xy(20.0, 587.0), xy(100.0, 587.0))
+  expect not (placard.y <= picture.y + 587.0 <= placard.y + placard.height)
 }

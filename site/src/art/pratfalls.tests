@@ -1,10 +1,10 @@
 // Reads swimmers back from the page. Who falls where depends on the page's seed, but the canoe's
 // pose doesn't, so a twin of the voyage says where the water and the berths are.
-import test_tabs { BrowserTab, wait }
+import test_tabs { BrowserTab, becomes_true, wait }
 import ../rules/deck
 import ../rules/species { Species }
 import ../testing/game { Game, desktop, desktop_game }
-import ../testing/page { ink_at, open_show }
+import ../testing/page { billed, has_ink, ink_at, open_show, open_show_at, sea, status }
 
 with test_tabs
 
@@ -92,4 +92,59 @@ test "hens and dogs are seen in the water, and afterwards every one of them on d
   }
 
   expect unseen.size == 0
+}
+
+// Whether a pig sits in a pool of pale water, somewhere in the band of sea that starts at this row.
+fn has_swimming_pig(tab: BrowserTab, top: F64) -> Bool {
+  List
+    .filled_by(20 * 5, cell => xy(520.0 + 20.0 * F64(cell % 20), top + 15.0 * F64(cell / 20)))
+    .any(it => {
+      ink_at(tab, it.x, it.y) == ink.pink and has_ink(tab, ink.pale_blue, it, it + xy(0.0, 48.0))
+    })
+}
+
+const water_to_port = 150.0
+const water_to_starboard = 560.0
+
+test "pigs are drawn in the water on both sides of the canoe, and then all three back on deck" {
+  set_time_limit(120s)
+  tab = open_show()
+  var unseen: List<F64> = [water_to_port, water_to_starboard]
+  expect not unseen.any(side => has_swimming_pig(tab, side))
+  tab.click("Roll")
+  wait(4s)
+  tab.click("Roll")
+  expect becomes_true(5s, () => billed(tab) == "The Salt Pork Plunge")
+  for _ in 0..6 {
+    wait(500ms)
+    unseen.retain(side => not has_swimming_pig(tab, side))
+  }
+
+  expect unseen.is_empty()
+
+  expect becomes_true(10s, () => status(tab) == "The navigator feels for the island's echo.")
+  wait(4s)
+  expect not has_swimming_pig(tab, water_to_port) and not has_swimming_pig(tab, water_to_starboard)
+  for berth in [xy(680.0, 350.0), xy(770.0, 392.0), xy(840.0, 358.0)] {
+    expect has_ink(tab, ink.pink, berth - xy(12.0, 0.0), berth + xy(12.0, 0.0))
+  }
+}
+
+test "on an upright phone, a coconut that goes over the bows bobs inside the picture" {
+  set_time_limit(120s)
+  tab = open_show_at(390, 879)
+  edge = tab.bounding_box(sea()).width - 1.0
+  var sightings = 0
+  for look in 0..18 {
+    if look % 8 == 0 { tab.click("Knock") }
+    wait(500ms)
+    expect not has_pool_off_the_bows(tab, edge)
+    if has_pool_off_the_bows(tab, edge - 16.0) { sightings += 1 }
+  }
+
+  expect sightings > 0
+}
+
+fn has_pool_off_the_bows(tab: BrowserTab, x: F64) -> Bool {
+  has_ink(tab, ink.pale_blue, xy(x, 400.0), xy(x, 496.0))
 }
