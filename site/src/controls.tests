@@ -2,7 +2,9 @@
 import test_tabs { BrowserTab, css, wait }
 import ./art/ink
 import ./rules/vector { xy }
-import ./testing/page { gloves_at_work, has_ink, open_show, press_all, press_often, sea }
+import ./testing/page {
+  gloves_at_work, has_ink, hurry, is_sand, open_show, press_all, press_often, sea, sit_down,
+}
 
 with test_tabs
 
@@ -30,6 +32,36 @@ test "the arrow keys take the island past the canoe, to one edge of the sea and 
   expect is_at_edge(tab, east)
   press_often(tab, "left", 40)
   expect is_at_edge(tab, west)
+}
+
+test "an arrow key moves a held island, and the hand takes it back as soon as it moves" {
+  tab = open_show()
+  wait(750ms)
+  tab.point_at(sea(), 185.0, 231.0)
+  tab.pointer_down()
+  press_often(tab, "down", 8)
+  expect tab.name_of(sea()).ends_with("The island lies west.")
+  tab.point_at(sea(), 186.0, 231.0)
+  wait(250ms)
+  expect tab.name_of(sea()).ends_with("The island lies north-west.") and is_sand(tab, 181.0, 255.0)
+}
+
+test "a glove works for five seconds after the latest press of its key" {
+  set_time_limit(120s)
+  (is_pressed_again, end) = each((false, 6s), (true, 9s))
+  sitting = sit_down()
+  tab = sitting.tab
+  sitting.until(1s)
+  tab.press("1")
+  sitting.until(4s)
+  if is_pressed_again { tab.press("1") }
+  while Clock.now() < sitting.opened + end - 250ms {
+    expect tab.texts(css(".working b")) == ["Chop"]
+    wait(250ms)
+  }
+
+  sitting.until(end + 500ms)
+  expect gloves_at_work(tab) == 0
 }
 
 // Its palm is about here after half a second.
@@ -63,4 +95,16 @@ test "in a dialog, Escape only closes the dialog, even if it's held" {
 
   tab.press("escape")
   expect gloves_at_work(tab) == 0
+}
+
+test "in the Programme, the keys call no glove, move no island and leave Hurry on" {
+  tab = open_show()
+  wait(750ms)
+  tab.press("h")
+  tab.click(css(".programme-button"))
+  press_often(tab, "down", 8)
+  tab.press("1")
+  tab.click("Close")
+  expect gloves_at_work(tab) == 0 and hurry(tab) == :on
+  expect tab.name_of(sea()).ends_with("The island lies north-west.")
 }

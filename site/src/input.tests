@@ -1,6 +1,8 @@
 // Fingers and the mouse, in the water and on the island.
 import test_tabs { BrowserTab, becomes_true, css, wait }
-import ./testing/page { billed, is_ashore, is_sand, open_show, open_show_at, sea, status }
+import ./testing/page {
+  billed, is_ashore, is_sand, open_show, open_show_at, sea, sit_down, standing, status,
+}
 
 with test_tabs
 
@@ -147,4 +149,24 @@ test "a click with Ctrl doesn't pick the island up" {
   tab.point_at(sea(), 180.0, 230.0)
   tab.pointer_down()
   expect tab.count(css(".carrying")) == 0
+}
+
+test "at the beach, a click on the island is a knock, whose act is saved but meets no booking" {
+  set_time_limit(120s)
+  sitting = sit_down()
+  tab = sitting.tab
+  sitting.until(30s)
+  tab.point_at(sea(), 185.0, 231.0)
+  tab.pointer_down()
+  expect is_ashore(tab) and tab.count(css(".carrying")) == 0
+  tab.pointer_up()
+  sitting.until(30500ms)
+  expect billed(tab) == "Landfall!"
+  expect becomes_true(1s, () => billed(tab) == "The Juggling Nuts")
+  while is_ashore(tab) {
+    expect standing(tab) == "Booking missed"
+    wait(250ms)
+  }
+
+  expect tab.stored_keys(:local) == ["programme/jumping_coconuts"]
 }

@@ -1,6 +1,6 @@
 // The navigator's line and the meter.
 import test_tabs { wait }
-import ./testing/page { certainty, open_show }
+import ./testing/page { bound_for, certainty, open_show, status, wait_to_land, wait_to_leave }
 
 with test_tabs
 
@@ -18,4 +18,15 @@ test "the meter fills as the navigator listens, and stops while the show is paus
   tab.click("Play")
   wait(5s)
   expect certainty(tab) == "100"
+}
+
+test "the navigator's line counts the islands that have been found" {
+  set_time_limit(120s)
+  tab = open_show()
+  wait_to_land(tab)
+  expect status(tab) == "Landfall! 1 island found, eyes shut."
+  wait_to_leave(tab)
+  wait_to_land(tab)
+  expect bound_for(tab) == "Good Dog Atoll"
+  expect status(tab) == "Landfall! 2 islands found, eyes shut."
 }

@@ -190,6 +190,23 @@ test "each of the 13 acts is read back from its own key" {
   }
 }
 
+test "the Programme counts the acts that are found, until the whole show has been seen" {
+  tab = open_show()
+  for name in saved_names {
+    if name != "pandemonium" { tab.store(:local, "programme/{name}", "found") }
+  }
+
+  tab.click(css(".programme-button"))
+  expect tab.texts(css(".programme > .boast")).last()
+    == "You have brought about 12 of 13 acts. Each kind of passenger has its own rhythm."
+  expect tab.texts(css(".unseen .boast")) == ["Get all four rhythms going at once."]
+
+  tab.store(:local, "programme/pandemonium", "found")
+  expect tab.texts(css(".programme > .boast")).last()
+    == "You have seen the whole show. The company would like a lie-down too."
+  expect tab.count(css(".unseen")) == 0
+}
+
 test "on the narrowest phone, the words about the keys and Start afresh can both be reached" {
   set_time_limit(120s)
   tab = open_show_at(320, 568)
