@@ -6,7 +6,7 @@ import ./banner { Banner }
 import ./controls
 import ./found
 import ./itinerary
-import ./log
+import ./narration
 import ./programme { Programme }
 import ./rules/hands { Hands }
 import ./rules/tour { Tour }
@@ -20,9 +20,9 @@ claim never uses Voyage.advance except [Hands.play_tick]
 claim never uses show.play_tick except [show.play_beat]
 
 // Only the show can find an act or win a pennant, and only the player's yes can forget one.
-claim never uses found.add except [show.run]
+claim never uses found.add_act except [show.run]
 claim never uses found.add_pennant except [show.play_tick]
-claim never uses Storage.set except [found.add, found.add_pennant, found.forget_all]
+claim never uses Storage.set except [found.add_act, found.add_pennant, found.forget_all]
 claim before found.forget_all() { dialog.confirm returned true }
 
 // No canvas is painted just once, since the browser may wipe it.
@@ -37,7 +37,7 @@ view Page() {
     </div>
     <footer>
       <itinerary.Booking/>
-      <log.Navigator/>
+      <narration.Navigator/>
       <div class="buttons">
         <controls.Gestures/>
         <div class="box-office">
@@ -57,7 +57,7 @@ view Sea() {
     class.can-lift={show.is_over_island}
     class.carrying={show.hands.is_carrying()}
     role="img"
-    aria-label={log.description}
+    aria-label={narration.description}
     on.mount={await show.run(element)}
     on.pointerdown={show.press(event)}
     on.pointermove={show.move(event)}

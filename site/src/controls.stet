@@ -1,6 +1,7 @@
 // The buttons and keys that do what a hand in the water would, and those that set the pace.
 import icons { Icon }
 import widgets/shortcuts { Command }
+import ./programme
 import ./rules/vector { Vector, xy }
 import ./rules/waves { Rhythm }
 import ./show
@@ -39,13 +40,13 @@ fn island_command(name: Str, keys: shortcuts.Keys, direction: Vector) -> Command
 
 pub fn press_key(event: KeyEvent) {
   // An Escape that closes a dialog does nothing else, however long it's held.
-  if event.key == "Escape" and (show.is_reading or event.repeat) { return }
+  if event.key == "Escape" and (programme.is_open or event.repeat) { return }
   order = @listener.press(event, @commands) else return
   match order {
     :raise(rhythm) => show.demonstrate(rhythm)
     :call_off_gloves => show.call_off_gloves()
     :push_island(step) => show.push_island(step)
-    :hurry => if not show.is_reading and not event.repeat { show.toggle_hurry() }
+    :hurry => if not programme.is_open and not event.repeat { show.toggle_hurry() }
   }
 }
 
@@ -73,7 +74,7 @@ pub view Hurry() {
     aria-label="Hurry"
     aria-keyshortcuts="H"
     aria-pressed={show.is_hurrying}
-    aria-disabled={not show.can_hurry}
+    aria-disabled={show.is_ashore}
     on.click={show.toggle_hurry()}
   >
     <Icon name={icons.fast_forward}/>

@@ -44,7 +44,7 @@ fn read_again() {
   @unsaved = @unsaved.filter(find => not @saved.has(find))
 }
 
-pub fn add(act: Act) {
+pub fn add_act(act: Act) {
   // It marks nothing else, and unmarks nothing.
   claim before Storage.set(_, key, value) { key == "programme/{act.name}" and value == "found" }
 

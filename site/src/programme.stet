@@ -8,7 +8,9 @@ import ./found
 import ./playbill
 import ./rules/acts { Act }
 import ./rules/islands { Island }
-import ./show
+
+// The show stands still while the Programme is open.
+pub var is_open = false
 
 live tally = "{found.seen_acts.size} of {Act.all.size} acts"
 
@@ -29,18 +31,18 @@ pub view Programme() {
   <button
     class="ticket programme-button"
     aria-label="Programme, {@tally}"
-    on.click={show.set_reading(true)}
+    on.click={@is_open = true}
   >
     <Icon name={icons.star}/>
     <span><b>"Programme"</b><small>{@tally}</small></span>
   </button>
-  if show.is_reading {
-    <dialog.Dialog class="programme" aria-label="The Programme" on.close={show.set_reading(false)}>
+  if @is_open {
+    <dialog.Dialog class="programme" aria-label="The Programme" on.close={@is_open = false}>
       <h2><Lettering words="The Programme"/></h2>
       <p class="keys">
         "Keys 1 to 4 raise the swells, Escape calls off the gloves, the arrow keys move the island, and H hurries a crossing."
       </p>
-      <button class="ticket close" aria-label="Close" on.click={show.set_reading(false)}>
+      <button class="ticket close" aria-label="Close" on.click={@is_open = false}>
         <Icon name={icons.x}/>
       </button>
       <p class="boast">

@@ -7,6 +7,7 @@ import ./art/scene
 import ./art/swimmers { Swimmers }
 import ./found
 import ./playbill
+import ./programme
 import ./rules/acts
 import ./rules/hands { Hands }
 import ./rules/islands { Island }
@@ -28,10 +29,7 @@ pub var tour = Tour(found.pennants)
 pub var has_played = false
 var swimmers = Swimmers()
 
-// The show stands still while it's paused, and while the programme is being read.
 pub var is_paused = false
-pub var is_reading = false
-
 pub var is_hurrying = false
 
 // While the show stands still, a hand that was down can change the picture, or the browser wipe it.
@@ -43,10 +41,8 @@ var painted_pennants = List<Island>()
 var pointer: Vector? = none
 
 pub live bill = playbill.for_voyage(@voyage, @tour, @has_played)
+pub live is_ashore = @voyage.leg is :landed(_)
 pub live is_over_island = @pointer is some(point) and @voyage.can_lift_island_at(point)
-
-// The tour has a verdict just while the canoe is at the beach.
-pub live can_hurry = @tour.verdict is none
 
 pub fn press(event: PointerEvent) {
   claim if Hands.press called { not @is_hurrying }
@@ -95,16 +91,15 @@ pub fn push_island(step: Vector) {
 }
 
 pub fn toggle_pause() { @is_paused = not @is_paused }
-pub fn set_reading(is_open: Bool) { @is_reading = is_open }
 
 pub fn toggle_hurry() {
-  claim if @tour.verdict is none {
+  claim if not @is_ashore {
     @is_hurrying != old @is_hurrying and not @is_paused
   } else {
     @is_hurrying == old @is_hurrying and @is_paused == old @is_paused
   }
 
-  if not @can_hurry { return }
+  if @is_ashore { return }
   @is_hurrying = not @is_hurrying
   @is_paused = false
 }
@@ -133,7 +128,7 @@ pub fn run(canvas: HTMLCanvasElement) {
   var last_frame = await Window.next_frame(), seconds_owed = 0.0
   loop {
     now = await Window.next_frame()
-    is_still = @is_paused or @is_reading
+    is_still = @is_paused or programme.is_open
     if not is_still {
       seconds_owed += min((now - last_frame) / 1000.0, longest_frame_seconds)
     }
@@ -149,13 +144,12 @@ pub fn run(canvas: HTMLCanvasElement) {
   }
 }
 
-// A beat is a sixtieth of a second by the player's clock. A landfall cuts a hurried one short, so
-// the beach gets its whole time, however many beats the frame has left.
+// A beat is a sixtieth of a second by the player's clock. It plays one tick, or four with Hurry on.
 fn play_beat() {
   claim if not old @is_hurrying { play_tick.calls.size == 1 }
-  claim if old @is_hurrying and @tour.verdict is none {
+  claim if old @is_hurrying {
     play_tick.calls.size == 4
-      or (1 <= play_tick.calls.size < 4 and last needs_usual_pace returned true)
+      or (1 <= play_tick.calls.size < 4 and last ends_the_beat returned true)
   }
 
   // Each tick of a bill's reading time ends its beat, so 100 of them take the player 100 beats.
@@ -169,26 +163,26 @@ fn play_beat() {
   }
 
   // The beach ends Hurry, and never gets a second tick out of a beat.
-  claim if @tour.verdict is not none { not @is_hurrying }
-  claim before play_tick() { @tour.verdict is none or play_tick never called }
+  claim if @is_ashore { not @is_hurrying }
+  claim before play_tick() { not @is_ashore or play_tick never called }
 
   ticks = if @is_hurrying { hurried_ticks_per_beat } else { 1 }
   for played in 0..ticks {
-    invariant play_tick.calls.size == played and (played == 0 or @tour.verdict is none)
+    invariant play_tick.calls.size == played and (played == 0 or not @is_ashore)
 
     play_tick()
-    if not @can_hurry {
-      @is_hurrying = false
-      return
-    }
-
-    if needs_usual_pace(@voyage, @hands) { return }
+    if @voyage.leg is :landed(_) { @is_hurrying = false }
+    if ends_the_beat(@voyage, @hands) { return }
   }
 }
 
-// The player reads and stirs by their own clock. A glove goes by the show's, and slows nothing.
-fn needs_usual_pace(voyage: Voyage, hands: Hands) -> Bool {
-  voyage.billing.is_being_read() or not hands.strokes.is_empty()
+// Three things cut a hurried beat short, since they go by the player's own clock: the time at the
+// beach, a bill that's being read, and a hand in the water. A glove goes by the show's clock.
+fn ends_the_beat(voyage: Voyage, hands: Hands) -> Bool {
+  claim result
+    == (voyage.leg is :landed(_) or voyage.billing.is_being_read() or hands.strokes.size > 0)
+
+  voyage.leg is :landed(_) or voyage.billing.is_being_read() or not hands.strokes.is_empty()
 }
 
 fn play_tick() {
@@ -202,7 +196,7 @@ fn play_tick() {
 
   @hands.play_tick(edit @voyage)
   @swimmers.follow(@voyage)
-  for act in acts.happening(@voyage.troupe.passengers) { found.add(act) }
+  for act in acts.happening(@voyage.troupe.passengers) { found.add_act(act) }
   if @tour.follow(@voyage, found.pennants) is some(island) { found.add_pennant(island) }
 }
 
