@@ -1,6 +1,7 @@
 // The buttons and keys that do what a hand in the water would, and those that set the pace.
 import icons { Icon }
 import widgets/shortcuts { Command }
+import ./pace
 import ./programme
 import ./rules/vector { Vector, xy }
 import ./rules/waves { Rhythm }
@@ -46,7 +47,7 @@ pub fn press_key(event: KeyEvent) {
     :raise(rhythm) => show.demonstrate(rhythm)
     :call_off_gloves => show.call_off_gloves()
     :push_island(step) => show.push_island(step)
-    :hurry => if not programme.is_open and not event.repeat { show.toggle_hurry() }
+    :hurry => if not programme.is_open and not event.repeat { pace.toggle_hurry() }
   }
 }
 
@@ -73,9 +74,9 @@ pub view Hurry() {
     class="ticket hurry"
     aria-label="Hurry"
     aria-keyshortcuts="H"
-    aria-pressed={show.is_hurrying}
+    aria-pressed={pace.is_hurrying}
     aria-disabled={show.is_ashore}
-    on.click={show.toggle_hurry()}
+    on.click={pace.toggle_hurry()}
   >
     <Icon name={icons.fast_forward}/>
     <b>"Hurry"</b>
@@ -85,9 +86,9 @@ pub view Hurry() {
 pub view Pause() {
   <button
     class="ticket pause"
-    aria-label={if show.is_paused { "Play" } else { "Pause" }}
-    on.click={show.toggle_pause()}
+    aria-label={if pace.is_paused { "Play" } else { "Pause" }}
+    on.click={pace.set_paused(not pace.is_paused)}
   >
-    <Icon name={if show.is_paused { icons.play } else { icons.pause }}/>
+    <Icon name={if pace.is_paused { icons.play } else { icons.pause }}/>
   </button>
 }

@@ -53,7 +53,7 @@ pub LoadedDice is Random {
 
 // The seed that the page then draws for its voyage, which a test needs to play a twin of it. It's
 // up to the test browser, so a new toolchain may change it. To find it again, `trace` the seed in
-// `show.run`, and run a test that has these dice. Its report says "logged  seed = 198706".
+// `show.begin`, and run a test that has these dice. Its report says "logged  seed = 198706".
 pub const loaded_seed = 198_706
 
 // Keeping time by the player's clock.
