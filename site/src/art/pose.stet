@@ -1,17 +1,10 @@
 import ../rules/deck
-import ../rules/passenger { Passenger }
 import ../rules/vector { Vector, toward, xy }
 import ../rules/voyage { Voyage }
 import ./camera { project, relief }
 
 // Where the canoe's deck is in the picture, as it heaves, pitches, rolls and turns.
-pub data Pose {
-  middle: Vector,
-  forward: Vector,
-  starboard: Vector,
-  heading: Vector,
-  sea_corner: Vector,
-}
+pub data Pose { middle: Vector, forward: Vector, starboard: Vector, heading: Vector }
 
 pub fn Pose.new(voyage: Voyage) -> Pose {
   canoe = voyage.canoe
@@ -23,7 +16,6 @@ pub fn Pose.new(voyage: Voyage) -> Pose {
     forward: project(heading, tilt.dot(heading)),
     starboard: project(abeam, tilt.dot(abeam)),
     heading,
-    sea_corner: project(voyage.chart.corner, 0.0),
   }
 }
 
@@ -36,14 +28,6 @@ pub fn Pose.at(self, along: F64, across: F64, up: F64) -> Vector {
 pub fn Pose.water_at(self, point: Vector) -> Vector {
   offset = point - @at(0.0, 0.0, -deck.height)
   xy(offset.cross(@starboard), @forward.cross(offset)) / @forward.cross(@starboard)
-}
-
-// A dive falls short where it would end beyond the frame or the horizon, with room for its pool.
-pub fn Pose.feet_of(self, passenger: Passenger) -> Vector {
-  body = passenger.body
-  room = @sea_corner - xy(passenger.species.radius + 22.0, 22.0)
-  water = @at(body.spot.x, body.spot.y, -deck.height).kept_within(room)
-  water - xy(0.0, deck.height + body.height)
 }
 
 // Things that are nearer to the viewer are drawn later.

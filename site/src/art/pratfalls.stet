@@ -7,11 +7,19 @@ import ../rules/vector { Vector, toward, xy }
 import ./animals { Look }
 import ./crew
 import ./ink { Pen }
+import ./pool
 import ./pose { Pose }
+import ./swimmers { Placement }
 
-pub fn draw(pen: Pen, pose: Pose, passenger: Passenger, index: Int, time: F64) {
-  body = passenger.body
-  feet = pose.feet_of(passenger)
+pub fn draw(
+  pen: Pen,
+  pose: Pose,
+  passenger: Passenger,
+  placement: Placement,
+  index: Int,
+  time: F64,
+) {
+  (body, feet) = (placement.body, placement.feet)
   is_alarmed = passenger.is_roused or body.height != 0.0
   look = Look { coat: index, is_alarmed, time: time + F64(index) * 1.3 }
   facing = 1.0.copysign(pose.forward.x * body.gaze.x + pose.starboard.x * body.gaze.y)
@@ -75,9 +83,7 @@ fn draw_flurry(pen: Pen, passenger: Passenger, time: F64) {
 fn draw_swimmer(pen: Pen, passenger: Passenger, dunking: Dunking, facing: F64, look: Look) {
   radius = passenger.species.radius
   if dunking.stage() == :floundering { draw_splash(pen, radius, dunking.progress() * 2.5) }
-  pool = ink.oval(0.0, 0.0, radius + 15.0, radius * 0.3 + 6.0)
-  ink.foam(pen, pool, 13.0)
-  ink.fill(pen, pool, ink.pale_blue)
+  pool.draw(pen, passenger.species)
   pen.clip(Path2D("M-80-90H80V0Q0 6-80 0Z"))
   pen.scale(facing, 1)
   pen.translate(0, passenger.species.back * (0.45 + 0.07 * (look.time * 7.0).sin()))

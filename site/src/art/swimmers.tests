@@ -1,4 +1,4 @@
-// Where swimmers are drawn when the island is near.
+// Where swimmers are drawn, and what they keep clear of.
 import math { tau }
 import random
 import test_tabs { css, wait }
@@ -43,14 +43,14 @@ type Lifeguard {
 fn Lifeguard.watch_tick(edit self, edit game: Game) {
   game.tick()
   @swimmers.follow(game.voyage)
-  for index, swimmer in @swimmers.as_seen(game.voyage) {
+  placements = @swimmers.placements(game.voyage)
+  for index, swimmer in game.voyage.troupe.passengers {
     if not swimmer.is_wet() {
       if @ticks_in_sight.swap_remove(index) is some(ticks) { expect ticks >= 30 }
       continue
     }
 
-    pose = Pose(game.voyage)
-    feet = pose.feet_of(swimmer)
+    (pose, feet) = (Pose(game.voyage), placements[index].feet)
     is_seen = not is_hidden(feet - xy(0.0, 8.0), pose)
     @ticks_in_sight.get_or_insert(index, 0) += if is_seen { 1 } else { 0 }
     expect not is_on_canoe(pose.water_at(feet))
@@ -145,6 +145,32 @@ test "on any screen and any course, wherever the island lies, nobody swims on it
   expect lifeguard.swims > 0
 }
 
+test "on any screen and any course, each swimmer's pool is between the frame and the horizon" (
+  seed: u32,
+) {
+  set_time_limit(120s)
+  var rng = random.new(seed)
+  screen = any_screen(edit rng)
+  var game = Game(Voyage(screen.chart(), seed)), swimmers = Swimmers(), sightings = 0
+  game.play(rng.below(120 * 60))
+  for _ in 0..15 * 60 {
+    game.demonstrate(Rhythm.all)
+    game.tick()
+    swimmers.follow(game.voyage)
+    for index, placement in swimmers.placements(game.voyage) {
+      swimmer = game.voyage.troupe.passengers[index]
+      if not swimmer.is_wet() { continue }
+      pixel = screen.origin() + placement.feet * screen.zoom()
+      margin = xy(swimmer.species.radius + 21.0, 21.0) * screen.zoom()
+      expect margin.x <= pixel.x <= screen.width - margin.x
+      expect 0.2 * screen.height + margin.y <= pixel.y <= screen.height - margin.y
+      sightings += 1
+    }
+  }
+
+  expect sightings > 0
+}
+
 test "the page draws a pig that's kept off the island in the water beside it"
     with test_tabs, Random = LoadedDice {} {
   set_time_limit(240s)
@@ -166,9 +192,10 @@ test "the page draws a pig that's kept off the island in the water beside it"
       game.demonstrate([:roll])
     }
 
-    for index, pig in lifeguard.swimmers.as_seen(game.voyage) {
+    for index, placement in lifeguard.swimmers.placements(game.voyage) {
+      pig = game.voyage.troupe.passengers[index]
       if not pig.is_wet() or lifeguard.swimmers.swings.get(index) == 0.0 { continue }
-      feet = desktop.origin() + Pose(game.voyage).feet_of(pig) * desktop.zoom()
+      feet = desktop.origin() + placement.feet * desktop.zoom()
       expect ink_at(tab, feet.x, feet.y + 8.0) == ink.pale_blue
       expect has_ink(tab, ink.pink, feet - xy(25.0, 10.0), feet + xy(25.0, -10.0))
       sightings += 1

@@ -1,5 +1,6 @@
 // A trip over the side and back. The crew have a line on everyone, so the whole trip is measured
-// from the canoe, and nothing that the sea does can lengthen it.
+// from the canoe, and nothing that the sea does can lengthen it. This file times the trip, along
+// whatever route it's given. art/swimmers.stet chooses the route that's drawn.
 import ./body { Body }
 import ./deck
 import ./vector { Vector, xy }
@@ -16,6 +17,9 @@ pub table Stage | start: Int | end: Int {
 pub type Elapsed = Int where 0 <= it < duration
 
 pub data Dunking { exit: Vector, exit_height: F64, elapsed: Elapsed = 0 }
+
+// A swimmer splashes down in the far water, and is lifted aboard from the near.
+pub data Route { far: Vector, near: Vector }
 
 pub fn Dunking.stage(self) -> Stage {
   Stage.all.first_where(it => @elapsed < it.end) else :boarding
@@ -37,15 +41,11 @@ fn Dunking.water(self, out: F64) -> Vector {
   }
 }
 
-// It splashes down in the one, and is lifted aboard from the other.
-pub fn Dunking.far_water(self) -> Vector { @water(110.0) }
-pub fn Dunking.near_water(self) -> Vector { @water(20.0) }
+// The rules go by this route, for which swells a swimmer feels. It knows nothing of the island.
+pub fn Dunking.straight_route(self) -> Route { Route { far: @water(110.0), near: @water(20.0) } }
 
-pub fn Dunking.body(self, berth: Vector) -> Body {
-  @body_by_way_of(@far_water(), @near_water(), berth)
-}
-
-pub fn Dunking.body_by_way_of(self, far: Vector, near: Vector, berth: Vector) -> Body {
+pub fn Dunking.body_on(self, route: Route, berth: Vector) -> Body {
+  (far, near) = (route.far, route.near)
   wet = -deck.height
   match @stage() {
     :falling => @travel(@exit, @exit_height, far, wet, 100.0)

@@ -148,7 +148,7 @@ fn Passenger.make_room(edit self, company: [Passenger]) {
 fn Passenger.be_rescued(edit self, trip: Dunking) {
   if dunking.Elapsed.of(trip.elapsed + 1) is some(elapsed) {
     next = Dunking { ..trip, elapsed }
-    @body = next.body(@berth)
+    @body = next.body_on(next.straight_route(), @berth)
     @place = :overboard(next)
   } else {
     @body = Body { spot: @berth, gaze: @body.gaze }
