@@ -12,6 +12,22 @@ const half_length = 275.0
 const half_width = 38.0
 const stations = 22
 
+// How far the canoe reaches from its middle, at each ten degrees from its keel to its beam. That's
+// the edge of `deck.side`, in whole units, but for three that go round the prows, which stick out.
+const round_the_prow: List<F64> = [245.0, 315.0, 320.0]
+
+const along_the_side: List<F64> =
+  [40.0, 50.0, 60.0, 70.0, 80.0, 90.0].map(it => (deck.side.y / it.to_radians().sin()).round())
+
+const outline: List<F64> = [deck.side.x] + round_the_prow + along_the_side
+
+// How far it reaches in the direction of a spot that's measured from its middle.
+pub fn reach_toward(spot: Vector) -> F64 {
+  tens = spot.y.abs().atan2(spot.x.abs()).to_degrees() / 10.0
+  below = tens.to_int_clamped(0, outline.size - 2)
+  outline[below] + (outline[below + 1] - outline[below]) * (tens - F64(below))
+}
+
 // A line along one side of a hull, at a share of its width and a depth below its gunwale.
 data Strake { keel: F64, width: F64, depth: F64 }
 

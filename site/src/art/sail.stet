@@ -8,6 +8,15 @@ pub const spot = xy(180.0, 0.0)
 
 const cloth = "M0-8Q26-130-6-262Q-46-178-142-208Q-108-76 0-8Z"
 
+// The mast and the boom are curves from the sail's foot, by way of a bend to a tip.
+const mast_bend = xy(27.0, -130.0)
+const mast_tip = xy(-8.0, -272.0)
+const boom_bend = xy(-109.0, -76.0)
+const boom_tip = xy(-144.0, -218.0)
+
+const spars =
+  ink.curve(mast_tip, mast_bend, xy(0.0, 0.0)) + ink.curve(xy(0.0, -8.0), boom_bend, boom_tip)
+
 // The sail streams aft, and swings across as the bows pass north or south.
 fn spread(pose: Pose) -> F64 { (pose.heading.x * 12.0).tanh() }
 
@@ -19,11 +28,19 @@ pub fn sheet_end(pose: Pose) -> Vector {
 // How much of its full width is seen. It's negative if the bows are to the left.
 fn breadth(pose: Pose) -> F64 { max(spread(pose).abs(), 0.3) * pose.facing() }
 
+// What the sail covers is taken to be the spars' box, with a little to spare fore and aft. The open
+// corner under the boom is cut off, by a line that starts below the foot and rises aft.
+const fore_edge = mast_bend.x + 3.0
+const aft_edge = boom_tip.x - 6.0
+const below_the_foot = 20.0
+const rise_under_the_boom = 0.9
+
 // Whether a point of the picture is behind the sail, or close to its mast or its boom.
 pub fn covers(pose: Pose, point: Vector) -> Bool {
   offset = point - pose.at(spot.x, spot.y, 0.0)
   forward = offset.x / breadth(pose)
-  -150.0 <= forward <= 30.0 and -272.0 <= offset.y <= 0.9 * min(forward, 0.0) + 20.0
+  lower_edge = rise_under_the_boom * min(forward, 0.0) + below_the_foot
+  aft_edge <= forward <= fore_edge and mast_tip.y <= offset.y <= lower_edge
 }
 
 pub fn draw(pen: Pen, pose: Pose, time: F64) {
@@ -37,7 +54,7 @@ pub fn draw(pen: Pen, pose: Pose, time: F64) {
     ink.line(pen, cloth)
     draw_streamer(pen, xy(-8.0, -270.0), time)
     draw_streamer(pen, xy(-144.0, -216.0), time + 0.4)
-    ink.limb(pen, "M-8-272Q27-130 0 0M0-8Q-109-76-144-218", ink.tan, 4.5)
+    ink.limb(pen, spars, ink.tan, 4.5)
   })
 }
 

@@ -10,6 +10,7 @@ import ../rules/species { Species }
 import ../rules/vector { Vector, xy }
 import ../rules/voyage { Voyage }
 import ./camera { project }
+import ./hulls
 import ./island
 import ./pool
 import ./pose { Pose }
@@ -21,9 +22,6 @@ const wide_berth = 25.0
 // How many radians a route swings in a tick, which is faster than the canoe can turn. A search for
 // a clear route goes by the same steps.
 const swing_step = 0.012
-
-// How far the canoe reaches from its middle, at each ten degrees from its keel to its beam.
-const outline: List<F64> = [240.0, 245.0, 315.0, 320.0, 268.0, 225.0, 199.0, 183.0, 175.0, 172.0]
 
 // Where a passenger is drawn. Its body is measured from the canoe, and its feet are in the picture.
 pub data Placement { body: Body, feet: Vector }
@@ -77,7 +75,7 @@ fn Setting.place_swimmer(self, swimmer: Passenger, dunking: Dunking, swing: F64)
 // A spot stays as far out from the canoe as it was.
 fn swung(spot: Vector, swing: F64) -> Vector {
   turned = spot.turned(swing)
-  turned.with_length(spot.length() + reach_toward(turned) - reach_toward(spot))
+  turned.with_length(spot.length() + hulls.reach_toward(turned) - hulls.reach_toward(spot))
 }
 
 // A dive falls short where it would end beyond the frame or the horizon, with room for its pool.
@@ -123,7 +121,7 @@ fn Setting.is_off_the_island(self, feet: Vector, clearance: F64) -> Bool {
 // The frame can cut a dive short on a hull.
 fn Setting.is_off_the_canoe(self, feet: Vector) -> Bool {
   spot = @pose.water_at(feet)
-  spot.length() >= reach_toward(spot)
+  spot.length() >= hulls.reach_toward(spot)
 }
 
 // A hull hides the water that's just behind it.
@@ -142,10 +140,4 @@ fn nearest(swing: F64, is_good: fn(F64) -> Bool) -> F64 {
   }
 
   swing
-}
-
-fn reach_toward(spot: Vector) -> F64 {
-  tens = spot.y.abs().atan2(spot.x.abs()).to_degrees() / 10.0
-  below = tens.to_int_clamped(0, outline.size - 2)
-  outline[below] + (outline[below + 1] - outline[below]) * (tens - F64(below))
 }

@@ -4,7 +4,7 @@ import ./vector { xy }
 // The corner of the railed deck where the passengers ride.
 pub const rail = xy(150.0, 76.0)
 
-// The corner of the whole canoe, beyond which is open water.
+// The corner of the box that a dive is measured from. It holds all of the canoe but its prows.
 pub const side = xy(240.0, 172.0)
 
 pub const height = 32.0
