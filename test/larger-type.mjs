@@ -1,6 +1,7 @@
 #!/usr/bin/env node
 // Measures the words under the picture with larger type, which is a setting of the browser's.
 import assert from "node:assert/strict"
+import { readFileSync } from "node:fs"
 import { withTab } from "./chromium.mjs"
 
 const islands = ["mount_matinee", "good_dog_atoll", "breakfast_bay", "hush_rock", "plunge_point", "big_top"]
@@ -67,7 +68,8 @@ function measure(sizes) {
 const typeSizes = [16, 17, 18, 19, 20, 21, 22, 23, 24]
 
 // Each side of every width at which the styles change, and others between, both short and tall.
-const widths = [479, 480, 525, 526, 620, 621, 740, 741, 1100, 1101, 1279, 1920]
+const edges = JSON.parse(readFileSync(new URL("width-edges.json", import.meta.url)))
+const widths = [...edges.map(([width]) => width), 1920]
 for (let width = 320; width < 1600; width += Math.floor(width / 16)) widths.push(width)
 const windows = widths.flatMap(it => [[it, 320], [it, 800]])
 

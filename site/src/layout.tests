@@ -1,4 +1,5 @@
 // What the page's words do to the picture, on every size of screen.
+import json
 import test_tabs { BrowserTab, becomes_true, css, wait }
 import ./art/ink
 import ./rules/islands { Island }
@@ -10,13 +11,30 @@ import ./testing/page {
 
 with test_tabs
 
-// Phones both ways up, desktops, and each side of every width at which the styles change.
-const screens: List<(Int, Int)> = [
-  (320, 480), (320, 568), (340, 600), (360, 560), (390, 664), (390, 844), (479, 600), (480, 600),
-  (525, 480), (526, 320), (568, 320), (620, 400), (621, 320), (667, 331), (740, 360), (741, 500),
-  (800, 390), (844, 390), (960, 520), (1000, 600), (1100, 700), (1101, 700), (1240, 700),
-  (1241, 700), (1279, 700), (1280, 800), (1920, 1080),
-]
+// A window on each side of every width at which the styles change. larger-type.mjs reads these too.
+const edges_text: Str = embed "../../test/width-edges.json"
+const edges = json.try_decode<List<(Int, Int)>>(edges_text) else panic("it's a list of sizes")
+
+// Those, phones both ways up, and desktops.
+const screens: List<(Int, Int)> = (
+  edges + [
+    (320, 480), (320, 568), (340, 600), (360, 560), (390, 664), (390, 844), (568, 320), (667, 331),
+    (800, 390), (844, 390), (960, 520), (1000, 600), (1920, 1080),
+  ]
+).sorted()
+
+const styles: Str = embed "../style.css"
+
+test "the windows at the edges are on each side of just the widths that the styles name" {
+  queries = styles.lines().filter(line => line.trim().starts_with("@media")).join(" ")
+  words = queries.replace("(", " ").replace(")", " ")
+  named = words.split(' ').list().filter_map(word => word.strip_suffix("px")?.to_int())
+  expect Set.of(named).size == edges.size / 2
+  for pair in edges.chunks(2) {
+    (below, above) = (pair[0].0, pair[1].0)
+    expect below + 1 == above and (named.has(below) or named.has(above))
+  }
+}
 
 // No time passes here.
 fn on_every_screen(tab: BrowserTab, look: fn()) {
